@@ -1,37 +1,83 @@
-// Signing up, logging in and leaving.
+// Accounts and roles. Nobody joins by themselves: a lead adds them.
+import json { Json }
 import server/account
-import server/http { Anyone, NoLimit, Request, Response, SignedIn }
+import server/http { Anyone, Created, NoLimit, Reply, Request, Response, SignedIn, Staff }
 import server/members
 import server/verbs { Verbs }
+import ./paging { Paging }
 import ./state { database }
+
+// A role includes those with a lower rank. Ranks are saved, so they mustn't change.
+pub table Role | rank: Int {
+  tester       | 0
+  lead         | 1
+  admin        | 2
+}
+
+// A caller who is a lead or an admin.
+pub type Lead = Staff<Text>
 
 pub fn add_routes(edit router: http.Router<Text>) {
   router.write("POST /logout", log_out)
+  router.read("GET /people", list)
+  router.write("DELETE /people/:id", remove)
 
   // These hash a password, so they get a longer time limit.
   router.with(members.slow, group => {
-    group.write("POST /join", join)
     group.write("POST /login", log_in)
-    group.write("DELETE /me", leave)
+    group.write("PUT /password", change_password)
+    group.write("POST /people", add)
   })
 }
 
-// server/members limits these two itself. Give any other route that lets anyone write a rate limit
-// (`stet doc http.Limit`).
-fn join(_: Anyone<NoLimit>, request: Request) -> Response {
-  members.sign_up_by_name(request, database)
+data Person is Json { id: Text, name: Text, role: Role }
+
+fn person(member: members.Member) -> Person {
+  role = Role.all.first_where(role => role.rank == member.role) else panic("an unknown role")
+  Person { id: member.id, name: member.name, role }
 }
 
+// server/members limits the rate of logins itself.
 fn log_in(_: Anyone<NoLimit>, request: Request) -> Response {
-  members.log_in_by_name(request, database)
+  members.log_in(request, members.login_in(request, "name"), database, (_, member) => {
+    http.json_of(200, person(member))
+  })
 }
 
 fn log_out(caller: SignedIn<Text>, request: Request) -> Response {
   members.log_out(request, caller, database)
 }
 
-// Ten minutes after logging in, a member has to send their password to do this.
-fn leave(caller: SignedIn<Text>, request: Request) -> Response {
-  password = account.password_if_sent(request)
-  members.delete_account(request, caller, password, database, password_grace: 600s)
+data NewPassword is Json { password: account.Password, new_password: account.Password }
+
+fn change_password(caller: SignedIn<Text>, request: Request, sent: NewPassword) -> Response {
+  members.new_password(request, caller, sent.password, sent.new_password, database, (_, member) => {
+    http.json_of(200, person(member))
+  })
+}
+
+data NewPerson is Json { name: Text, password: Text, role: Role }
+
+fn add(lead: Lead, request: Request, new: NewPerson) -> Response {
+  password = members.hash_password(new.password, database)
+  database.write(request, lead, (_, tx) => {
+    member = members.add_account(edit tx, new.name, password, database)
+    members.set_role(edit tx, member.id, new.role.rank, members.as_staff(lead), database)
+    Created(Person { id: member.id, name: member.name, role: new.role }).respond()
+  })
+}
+
+data People { people: List<Person>, next: Text? }
+People is Json { writes_null = true }
+
+fn list(_: Lead, paging: Paging) -> People {
+  page = database.members().list(paging.from, paging.limit)
+  People { people: page.items.map(person), next: page.next }
+}
+
+fn remove(lead: Lead, request: Request, id: Str) -> Response {
+  database.write(request, lead, (_, tx) => {
+    members.remove_account(edit tx, id, members.as_staff(lead), database)
+    http.empty(204)
+  })
 }

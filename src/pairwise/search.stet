@@ -1,0 +1,103 @@
+// A backtracking search for an allowed case that holds some given values.
+import random
+import ./guide { Guide, Slots }
+import ./model { Case, Model, Value, holds_all }
+
+pub type Answer = found(Case) | impossible | undecided
+
+// One Search serves many questions about one model, and learns from each which parameters conflict.
+pub type Search {
+  guide: Guide,
+  order: List<Size>,
+  rng: random.Rng,
+  dead_ends_left: Int = 0,       // for the current question
+  pub readonly steps_left: Int,  // for all questions together
+}
+
+// The seed is fixed, so that the same questions always get the same answers.
+pub fn Search.new(model: Model, steps: Int) -> Search {
+  order = List.filled_by(model.parameter_count(), parameter => Size(parameter))
+  Search { guide: Guide(model), order, rng: random.new(1), steps_left: steps }
+}
+
+// Gives up if it has to back out of more than `dead_ends` dead ends, or runs out of steps. Values
+// that score higher are tried first.
+pub fn Search.complete(
+  edit self,
+  model: Model,
+  values: [Value],
+  dead_ends: Int,
+  score: fn(Slots, Value) -> Int,
+) -> Answer {
+  claim if result is :found(case) { model.is_allowed(case) and holds_all(case, values) }
+  claim if result is :impossible { model.is_impossible(values) }
+
+  @dead_ends_left = dead_ends
+  @rng.shuffle(edit @order)
+  mark = @guide.mark()
+  var slots = Slots.filled(model.parameter_count(), none)
+  for value in values {
+    parameter = model.parameter_of[value]
+    clashes = slots[parameter] is some(other) and other != value
+    slots[parameter] = value
+    if clashes or @is_refuted(model, slots, value) {
+      @guide.undo_to(model, mark)
+      return :impossible
+    }
+
+    @steps_left -= @guide.note_choice(model, slots, value)
+  }
+
+  answer = @descend(model, edit slots, score)
+  @guide.undo_to(model, mark)
+  answer
+}
+
+fn Search.descend(
+  edit self,
+  model: Model,
+  edit slots: Slots,
+  score: fn(Slots, Value) -> Int,
+) -> Answer {
+  if @steps_left <= 0 { return :undecided }
+  parameter = @guide.next_parameter(slots, @order) else {
+    case = slots.map(slot => slot else panic("the guide skipped a parameter"))
+    @steps_left -= model.forbidden.size
+    return if model.allows(case) { :found(case) } else { :impossible }
+  }
+
+  for value in @best_first(model.values_of[parameter], slots, score) {
+    slots[parameter] = value
+    if @is_refuted(model, slots, value) { continue }
+    mark = @guide.mark()
+    @steps_left -= @guide.note_choice(model, slots, value)
+    answer = @descend(model, edit slots, score)
+    @guide.undo_to(model, mark)
+    if answer is not :impossible { return answer }
+    if @dead_ends_left < 0 { return :undecided }
+  }
+
+  slots[parameter] = none
+  @guide.note_dead_end(parameter)
+  @dead_ends_left -= 1
+  :impossible
+}
+
+// Returns true if the slots, with `value` just chosen, hold a forbidden combination.
+fn Search.is_refuted(self, model: Model, slots: Slots, value: Value) -> Bool {
+  index = @guide.blocker(value) else return false
+  model.forbidden[index].all(member => slots[model.parameter_of[member]] == member)
+}
+
+// Ties go by chance.
+fn Search.best_first(
+  edit self,
+  values: [Value],
+  slots: Slots,
+  score: fn(Slots, Value) -> Int,
+) -> List<Value> {
+  @steps_left -= (values.size + 1) * (slots.size + 20)
+  var ranked = values.map(value => (-score(slots, value), @rng.below(1 << 16), value))
+  ranked.sort()
+  ranked.map(((_, _, value)) => value)
+}

@@ -1,0 +1,27 @@
+// Helpers for the tests that run the real server on a simulated network, disk and clock.
+import json
+import server/scenarios { Reply, TestClient, anonymous, as_user }
+import ./main
+
+pub fn with_server(scene: fn()) {
+  scenarios.run(main.main, settings: ["ADMIN_NAME=root", "ADMIN_PASSWORD=root password"], scene)
+}
+
+pub fn try_login(name: Str, password: Str) -> Reply {
+  anonymous().post("/login", json.object().put("name", name).put("password", password).finish())
+}
+
+pub fn sign_in(name: Str) -> TestClient {
+  as_user(name).with_login(try_login(name, "{name} password"))
+}
+
+pub fn add_person(by: TestClient, name: Str, role: Str) -> Reply {
+  person = json.object().put("name", name).put("password", "{name} password").put("role", role)
+  by.post("/people", person.finish())
+}
+
+// Has the admin add someone, and returns them signed in.
+pub fn hire(name: Str, role: Str) -> TestClient {
+  expect add_person(sign_in("root"), name, role).status() == 201
+  sign_in(name)
+}
