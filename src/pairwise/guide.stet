@@ -48,7 +48,7 @@ pub fn Guide.note_choice(edit self, model: Model, slots: Slots, chosen: Value) -
     index = @containing[chosen][position]
     var missing: Value? = none
     for value in model.forbidden[index] {
-      steps += 1
+      steps += 5  // These branches are hard to predict.
       slot = slots[model.parameter_of[value]]
       if slot == value { continue }
       if slot is not none or missing is not none {
@@ -75,7 +75,17 @@ pub fn Guide.undo_to(edit self, model: Model, mark: Size) {
   }
 }
 
-pub fn Guide.note_dead_end(edit self, parameter: Size) { @trouble[parameter] += 1 }
+// Blames the combinations that left this parameter no value. Returns the steps it took.
+pub fn Guide.note_dead_end(edit self, model: Model, parameter: Size) -> Int {
+  var steps = 0
+  for value in model.values_of[parameter] {
+    index = @blockers[value] else continue
+    for member in model.forbidden[index] { @trouble[model.parameter_of[member]] += 1 }
+    steps += model.forbidden[index].size
+  }
+
+  steps
+}
 
 // Returns an open parameter: one with no choice left to make, or else the one with the fewest
 // values for the trouble that it has caused. So a conflict among a few parameters is found once,

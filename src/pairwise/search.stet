@@ -6,6 +6,8 @@ import ./model { Case, Model, Value, holds_all }
 pub type Answer = found(Case) | impossible | undecided
 
 // One Search serves many questions about one model, and learns from each which parameters conflict.
+// Its work is counted in steps and not by the clock, so that answers don't depend on the machine.
+// A step takes a nanosecond or two.
 pub type Search {
   guide: Guide,
   order: List<Size>,
@@ -33,6 +35,7 @@ pub fn Search.complete(
   claim if result is :impossible { model.is_impossible(values) }
 
   @dead_ends_left = dead_ends
+  @steps_left -= model.value_count()
   @rng.shuffle(edit @order)
   mark = @guide.mark()
   var slots = Slots.filled(model.parameter_count(), none)
@@ -66,20 +69,25 @@ fn Search.descend(
     return if model.allows(case) { :found(case) } else { :impossible }
   }
 
+  var has_backed_out = false
   for value in @best_first(model.values_of[parameter], slots, score) {
     slots[parameter] = value
     if @is_refuted(model, slots, value) { continue }
+    if has_backed_out {
+      if @dead_ends_left <= 0 { return :undecided }
+      @dead_ends_left -= 1
+    }
+
     mark = @guide.mark()
     @steps_left -= @guide.note_choice(model, slots, value)
     answer = @descend(model, edit slots, score)
     @guide.undo_to(model, mark)
     if answer is not :impossible { return answer }
-    if @dead_ends_left < 0 { return :undecided }
+    has_backed_out = true
   }
 
   slots[parameter] = none
-  @guide.note_dead_end(parameter)
-  @dead_ends_left -= 1
+  if not has_backed_out { @steps_left -= @guide.note_dead_end(model, parameter) }
   :impossible
 }
 
