@@ -3,6 +3,7 @@ import ./gaps { Gaps }
 import ./model { Case, Model, Value }
 import ./pair_set { PairSet }
 import ./search { Answer, Search }
+import ./shorten { shorten }
 
 pub data Growth { added: List<Case>, impossible: PairSet }
 
@@ -31,6 +32,7 @@ pub fn grow(model: Model, edit search: Search, kept: [Case], dead_ends: Int, roo
     growth.fill(model, edit search, covered, round, room)
   }
 
+  growth.added = shorten(model, kept, growth.added)
   growth
 }
 

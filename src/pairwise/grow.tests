@@ -28,3 +28,13 @@ test "a table that needs more room than it has is refused" {
 test "two parameters need a case for each pair, which takes no search at all" {
   expect grown(Model([1, 4], [])).added.size == 4
 }
+
+// The first five are the fewest possible.
+test "tables are short" {
+  expect grown(Model([3, 3, 3, 3], [])).added.size == 9
+  expect grown(Model([2; 10], [])).added.size == 6
+  expect grown(Model([2; 100], [])).added.size == 10
+  expect grown(Model([2, 3, 4, 5, 6, 7], [])).added.size == 42
+  expect grown(Model([3, 30, 4, 5], [])).added.size == 150
+  expect grown(Model([3; 13], [])).added.size <= 16
+}
