@@ -66,6 +66,13 @@ pub fn Model.allows(self, case: [Value]) -> Bool {
   not @forbidden.any(combination => combination.all(value => case[@parameter_of[value]] == value))
 }
 
+// Returns true if these values, which needn't be a whole case, hold a forbidden combination.
+pub fn Model.forbids(self, values: [Value]) -> Bool {
+  var is_held = List.filled(@value_count(), false)
+  for value in values { is_held[value] = true }
+  @forbidden.any(combination => combination.all(value => is_held[value]))
+}
+
 test "a case is allowed if it's whole and holds no forbidden combination" {
   model = Model([2, 3, 1], [[1, 4]])
   expect model.allows([0, 4, 5]) and model.allows([1, 2, 5])

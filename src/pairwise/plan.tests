@@ -1,0 +1,81 @@
+import random
+import ./samples { all_pairs, allowed_cases, has_all, pigeonholes, small_model }
+
+const roomy = Limits { dead_ends: 10_000 }
+
+fn ran(values: Case) -> Earlier { Earlier { values, was_run: true } }
+fn unrun(values: Case) -> Earlier { Earlier { values, was_run: false } }
+
+// Cases that ignore what's forbidden, and sometimes lack a parameter.
+fn earlier_cases(model: Model, seed: u32) -> List<Earlier> {
+  var rng = random.new(seed)
+  List.filled_by(rng.below(8), _ => {
+    present = model.values_of.filter(_ => rng.below(5) > 0)
+    values = present.map(choices => choices[rng.below(choices.size)])
+    Earlier { values, was_run: rng.chance(0.5) }
+  })
+}
+
+fn table_of(plan: Plan, earlier: [Earlier]) -> List<Case> {
+  var table = copy plan.added
+  for index, case in earlier {
+    if plan.unfit[index] is none { table.push(case.values) }
+  }
+
+  table
+}
+
+test "a plan agrees with a list of every allowed case" (seed: u32, history: u32) {
+  model = small_model(seed)
+  (allowed, earlier) = (allowed_cases(model), earlier_cases(model, history))
+  plan = make_plan(model, earlier, roomy)
+  for index, case in earlier {
+    fits = allowed.any(whole => has_all(whole, case.values))
+    stays = allowed.has(case.values) or (case.was_run and case.values.size >= 2 and fits)
+    expect (plan.unfit[index] is none) == stays
+  }
+
+  table = table_of(plan, earlier)
+  expect plan.added.all(case => allowed.has(case))
+  expect plan.pairs.map(entry => (entry.first, entry.second)) == all_pairs(model)
+  for Entry { first, second, status } in plan.pairs {
+    is_possible = allowed.any(case => has_all(case, [first, second]))
+    expect status == if is_possible { :covered } else { :impossible }
+    expect table.any(case => has_all(case, [first, second])) == is_possible
+  }
+}
+
+test "a starved search says less, but nothing false" (seed: u32, history: u32, steps: u16) {
+  model = small_model(seed)
+  (allowed, earlier) = (allowed_cases(model), earlier_cases(model, history))
+  plan = make_plan(model, earlier, Limits { dead_ends: 0, steps })
+  table = table_of(plan, earlier)
+  expect plan.added.all(case => allowed.has(case))
+  expect plan.pairs.map(entry => (entry.first, entry.second)) == all_pairs(model)
+  for Entry { first, second, status } in plan.pairs {
+    expect (status == :covered) == table.any(case => has_all(case, [first, second]))
+    if status == :impossible {
+      expect not allowed.any(case => has_all(case, [first, second]))
+    }
+  }
+}
+
+test "each case that leaves is given its reason" {
+  model = Model([2, 2, 2], [[1, 3], [0, 4], [2, 5]])
+  earlier = [ran([1, 3, 4]), ran([0, 2]), unrun([1, 2]), ran([1]), ran([1, 2]), unrun([0, 3, 5])]
+  expect make_plan(model, earlier, roomy).unfit
+    == [:forbidden, :impossible, :incomplete, :incomplete, none, none]
+}
+
+test "a case that was run stays until it's shown to be invalid" {
+  model = pigeonholes(2, 6)
+  expect make_plan(model, [ran([0, 2])], Limits { dead_ends: 1 }).unfit == [none]
+  expect make_plan(model, [ran([0, 2])], roomy).unfit == [:impossible]
+}
+
+test "kept cases count toward the limit on a table" {
+  (model, limits) = (Model([1, 2], []), Limits { ..roomy, cases: 2 })
+  expect make_plan(model, [ran([0, 1])], limits).added == [[0, 2]]
+  expect make_plan(model, [ran([0, 1]), ran([0, 1])], limits) fails TooManyCases {}
+  expect make_plan(model, [ran([0, 1]), ran([0, 1]), ran([0, 2])], limits) fails TooManyCases {}
+}
