@@ -1,5 +1,5 @@
 // Hints that keep the search short: which values the choices so far rule out, and which parameter
-// to try next. A wrong hint could only slow the search down, since it checks those that matter.
+// to try next. The search checks a blocker before it relies on one, so they need no proof.
 import ./model { Model, Value }
 
 // The value that's been chosen for each parameter, if any.
@@ -91,6 +91,8 @@ pub fn Guide.note_dead_end(edit self, model: Model, parameter: Size) -> Int {
 // values for the trouble that it has caused. So a conflict among a few parameters is found once,
 // and not again for each mix of the others. Ties go by `order`.
 pub fn Guide.next_parameter(self, slots: Slots, order: [Size]) -> Size? {
+  claim if result is some(open) { open < slots.size and slots[open] is none }
+
   var best: Size? = none
   for parameter in order {
     if slots[parameter] is not none { continue }

@@ -68,8 +68,15 @@ pub fn Model.allows(self, case: [Value]) -> Bool {
 
 // Returns true if these values, which needn't be a whole case, hold a forbidden combination.
 pub fn Model.forbids(self, values: [Value]) -> Bool {
+  claim result == any combination in @forbidden { holds_all(values, combination) }
+
   var is_held = List.filled(@value_count(), false)
-  for value in values { is_held[value] = true }
+  for done, value in values {
+    invariant every other, held in is_held { held == values[..done].has(other) }
+
+    is_held[value] = true
+  }
+
   @forbidden.any(combination => combination.all(value => is_held[value]))
 }
 

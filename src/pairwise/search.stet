@@ -39,7 +39,16 @@ pub fn Search.complete(
   @rng.shuffle(edit @order)
   mark = @guide.mark()
   var slots = Slots.filled(model.parameter_count(), none)
-  for value in values {
+  for placed, value in values {
+    invariant slots.size == model.values_of.size
+    invariant every earlier in values[..placed] {
+      earlier < model.parameter_of.size and slots[model.parameter_of[earlier]] == earlier
+    }
+
+    invariant every case: Case {
+      if model.is_allowed(case) and holds_all(case, values) { fits(case, slots) }
+    }
+
     parameter = model.parameter_of[value]
     clashes = slots[parameter] is some(other) and other != value
     slots[parameter] = value
@@ -56,12 +65,25 @@ pub fn Search.complete(
   answer
 }
 
+spec fn fits(case: [Value], slots: [Value?]) -> Bool {
+  case.size == slots.size
+    and every parameter, slot in slots { slot is none or slot == case[parameter] }
+}
+
+// No allowed case agrees with these slots.
+spec fn is_dead_end(model: Model, slots: [Value?]) -> Bool {
+  every case: Case { not (model.is_allowed(case) and fits(case, slots)) }
+}
+
 fn Search.descend(
   edit self,
   model: Model,
   edit slots: Slots,
   score: fn(Slots, Value) -> Int,
 ) -> Answer {
+  claim if result is :found(case) { model.is_allowed(case) and fits(case, old slots) }
+  claim if result is :impossible { slots == old slots and is_dead_end(model, slots) }
+
   if @steps_left <= 0 { return :undecided }
   parameter = @guide.next_parameter(slots, @order) else {
     case = slots.map(slot => slot else panic("the guide skipped a parameter"))
@@ -70,7 +92,16 @@ fn Search.descend(
   }
 
   var has_backed_out = false
-  for value in @best_first(model.values_of[parameter], slots, score) {
+  candidates = @best_first(model.values_of[parameter], slots, score)
+  for tried, value in candidates {
+    invariant slots.size == (old slots).size
+    invariant every other, slot in slots { other == parameter or slot == (old slots)[other] }
+    invariant every case: Case {
+      if model.is_allowed(case) and fits(case, old slots) {
+        not candidates[..tried].has(case[parameter])
+      }
+    }
+
     slots[parameter] = value
     if @is_refuted(model, slots, value) { continue }
     if has_backed_out {
@@ -93,6 +124,8 @@ fn Search.descend(
 
 // Returns true if the slots, with `value` just chosen, hold a forbidden combination.
 fn Search.is_refuted(self, model: Model, slots: Slots, value: Value) -> Bool {
+  claim if result { is_dead_end(model, slots) }
+
   index = @guide.blocker(value) else return false
   model.forbidden[index].all(member => slots[model.parameter_of[member]] == member)
 }
@@ -104,8 +137,11 @@ fn Search.best_first(
   slots: Slots,
   score: fn(Slots, Value) -> Int,
 ) -> List<Value> {
+  claim every value in values { result.has(value) }
+
   @steps_left -= (values.size + 1) * (slots.size + 20)
-  var ranked = values.map(value => (-score(slots, value), @rng.below(1 << 16), value))
+  ranks = values.map(value => (-score(slots, value), @rng.below(1 << 16)))
+  var ranked = List.filled_by(values.size, index => (ranks[index], values[index]))
   ranked.sort()
-  ranked.map(((_, _, value)) => value)
+  ranked.map(((_, value)) => value)
 }
