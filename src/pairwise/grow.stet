@@ -7,6 +7,12 @@ import ./shorten { shorten }
 
 pub data Growth { added: List<Case>, impossible: PairSet }
 
+pub spec fn Growth.is_sound(self, model: Model) -> Bool {
+  (every case in @added { model.is_allowed(case) }) and every first: Value, second: Value {
+    if @impossible.holds(first, second) { model.is_impossible([first, second]) }
+  }
+}
+
 pub data TooManyCases {}
 
 // One try at all that's still open. It stops early if the search is down to `reserve` steps.
@@ -19,14 +25,20 @@ const max_rivals = 49
 
 // Each pair's search may back out of `dead_ends` dead ends. Fails if that takes over `room` cases.
 pub fn grow(model: Model, edit search: Search, kept: [Case], dead_ends: Int, room: Int) -> Growth {
+  claim if succeeds { result.is_sound(model) }
+
   var growth = Growth { added: [], impossible: PairSet(model.value_count()) }
   for combination in model.forbidden {
+    invariant growth.is_sound(model)
+
     if combination is [first, second] { growth.impossible.add(first, second) }
   }
 
   // A quick round comes first, so that hard pairs can't use up the steps that easy ones need.
   quick = Round { dead_ends: min(dead_ends, quick_dead_ends), reserve: search.steps_left / 2 }
   for round in [quick, Round { dead_ends, reserve: 0 }] {
+    invariant growth.is_sound(model)
+
     covered = PairSet.of(model.value_count(), kept + copy growth.added)
     growth.rule_out_values(model, edit search, covered, round)
     growth.fill(model, edit search, covered, round, room)
@@ -44,7 +56,11 @@ fn Growth.rule_out_values(
   covered: PairSet,
   round: Round,
 ) {
+  claim if (old self).is_sound(model) { @is_sound(model) }
+
   for value in 0..model.value_count() {
+    invariant if (old self).is_sound(model) { @is_sound(model) }
+
     if search.steps_left <= round.reserve { return }
     if covered.has(value, value) or @impossible.has(value, value) { continue }
     if search.complete(model, [value], round.dead_ends, (_, _) => 0) is :impossible {
@@ -62,8 +78,12 @@ fn Growth.fill(
   round: Round,
   room: Int,
 ) {
+  claim if (old self).is_sound(model) { @is_sound(model) }
+
   var gaps = Gaps(model, covered, @impossible)
   while search.steps_left > round.reserve {
+    invariant if (old self).is_sound(model) { @is_sound(model) }
+
     (first, second) = gaps.most_pressing() else return
     match best_case(model, edit search, gaps, [first, second], round.dead_ends) {
       :found(case) => {
@@ -87,6 +107,9 @@ fn best_case(
   pair: [Value],
   dead_ends: Int,
 ) -> Answer {
+  claim if result is :found(case) { model.is_allowed(case) }
+  claim if result is :impossible { model.is_impossible(pair) }
+
   steps_before = search.steps_left
   answer = search.complete(model, pair, dead_ends, (slots, value) => gaps.score(slots, value))
   :found(case) = answer else return answer

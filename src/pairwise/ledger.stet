@@ -1,16 +1,44 @@
 // The account of every pair: each is listed once, with one status.
-import ./model { Case, Model, Value }
+import ./model { Case, Model, Value, covers }
 import ./pair_set { PairSet }
 
 pub type Status = covered | impossible | undecided
 
 pub data Entry { first: Value, second: Value, status: Status }
 
+pub spec fn times_listed(entries: [Entry], first: Value, second: Value) -> Int {
+  entries.count(entry => entry.first == first and entry.second == second)
+}
+
+spec fn has_right_status(entry: Entry, table: [Case], impossible: PairSet) -> Bool {
+  (entry.status is :covered) == covers(table, entry.first, entry.second)
+    and (entry.status is not :impossible or impossible.holds(entry.first, entry.second))
+}
+
 pub fn list_pairs(model: Model, table: [Case], impossible: PairSet) -> List<Entry> {
+  claim every a: Value, b: Value {
+    times_listed(result, a, b) == if model.is_pair(a, b) { 1 } else { 0 }
+  }
+
+  claim every entry in result { has_right_status(entry, table, impossible) }
+
   covered = PairSet.of(model.value_count(), table)
   var entries = List<Entry>()
   for first in 0..model.value_count() {
+    invariant every a: Value, b: Value {
+      times_listed(entries, a, b) == if model.is_pair(a, b) and a < first { 1 } else { 0 }
+    }
+
+    invariant every entry in entries { has_right_status(entry, table, impossible) }
+
     for second in first + 1..model.value_count() {
+      invariant every a: Value, b: Value {
+        is_done = a < first or (a == first and b < second)
+        times_listed(entries, a, b) == if model.is_pair(a, b) and is_done { 1 } else { 0 }
+      }
+
+      invariant every entry in entries { has_right_status(entry, table, impossible) }
+
       if model.parameter_of[first] == model.parameter_of[second] { continue }
       status = status_of(covered.has(first, second), impossible.has(first, second))
       entries.push(Entry { first, second, status })

@@ -40,6 +40,15 @@ pub spec fn holds_all(case: [Value], values: [Value]) -> Bool {
   every value in values { case.has(value) }
 }
 
+pub spec fn covers(cases: [Case], first: Value, second: Value) -> Bool {
+  any case in cases { case.has(first) and case.has(second) }
+}
+
+// Values of two different parameters, with the lower one first.
+pub spec fn Model.is_pair(self, first: Value, second: Value) -> Bool {
+  first < second < @parameter_of.size and @parameter_of[first] != @parameter_of[second]
+}
+
 pub spec fn Model.is_whole(self, case: [Value]) -> Bool {
   case.size == @values_of.size and every parameter, value in case {
     value < @parameter_of.size and @parameter_of[value] == parameter

@@ -1,8 +1,8 @@
 // Works out the table for a definition: which earlier cases stay, what's added, and each pair's
 // status.
 import ./grow { TooManyCases, grow }
-import ./ledger { Entry, list_pairs }
-import ./model { Case, Model }
+import ./ledger { Entry, list_pairs, times_listed }
+import ./model { Case, Model, Value, covers, holds_all }
 import ./search { Search }
 
 // A case from before, with only its values for the parameters that the model has.
@@ -23,9 +23,60 @@ pub data Limits {
 // `unfit` has an item for each earlier case, which is none if that stays.
 pub data Plan { unfit: List<Unfit?>, added: List<Case>, pairs: List<Entry> }
 
+// The table is the earlier cases that stay, and the added ones.
+spec fn Plan.holds_pair(self, earlier: [Earlier], first: Value, second: Value) -> Bool {
+  covers(@added, first, second) or keeps_pair(earlier, @unfit, first, second)
+}
+
+spec fn keeps_pair(earlier: [Earlier], unfit: [Unfit?], first: Value, second: Value) -> Bool {
+  any index in 0..min(earlier.size, unfit.size) {
+    unfit[index] is none and earlier[index].values.has(first) and earlier[index].values.has(second)
+  }
+}
+
+spec fn is_judged_fairly(model: Model, case: Earlier, reason: Unfit?) -> Bool {
+  if reason is none {
+    return (case.was_run or model.is_allowed(case.values))
+      and every combination in model.forbidden { not holds_all(case.values, combination) }
+  }
+
+  not model.is_allowed(case.values)
+    and (not case.was_run or case.values.size < 2 or model.is_impossible(case.values))
+}
+
 pub fn make_plan(model: Model, earlier: [Earlier], limits: Limits) -> Plan {
+  // No new case contains a forbidden combination.
+  claim if succeeds {
+    every case in result.added { model.is_allowed(case) }
+  }
+
+  // Every pair is counted exactly once, and nothing else is.
+  claim if succeeds {
+    every a: Value, b: Value {
+      times_listed(result.pairs, a, b) == if model.is_pair(a, b) { 1 } else { 0 }
+    }
+  }
+
+  // A pair is covered just if the table holds it, and impossible only if no allowed case could.
+  claim if succeeds {
+    every entry in result.pairs {
+      (entry.status is :covered) == result.holds_pair(earlier, entry.first, entry.second)
+        and (entry.status is not :impossible or model.is_impossible([entry.first, entry.second]))
+    }
+  }
+
+  // Whatever the limits, a valid case stays, and one with a forbidden combination doesn't.
+  claim if succeeds {
+    result.unfit.size == earlier.size
+      and every index, case in earlier { is_judged_fairly(model, case, result.unfit[index]) }
+  }
+
   var judge = Search(model, limits.steps / 4), unfit = List<Unfit?>(), kept = List<Case>()
-  for case in earlier {
+  for done, case in earlier {
+    invariant unfit.size == done
+      and every index, reason in unfit { is_judged_fairly(model, earlier[index], reason) }
+    invariant every a: Value, b: Value { covers(kept, a, b) == keeps_pair(earlier, unfit, a, b) }
+
     reason = unfitness(model, edit judge, case, limits.dead_ends)
     if reason is none { kept.push(case.values) }
     unfit.push(reason)
@@ -39,6 +90,8 @@ pub fn make_plan(model: Model, earlier: [Earlier], limits: Limits) -> Plan {
 }
 
 fn unfitness(model: Model, edit search: Search, case: Earlier, dead_ends: Int) -> Unfit? {
+  claim is_judged_fairly(model, case, result)
+
   if model.allows(case.values) { return none }
   if model.forbids(case.values) { return :forbidden }
   if not case.was_run or case.values.size < 2 { return :incomplete }

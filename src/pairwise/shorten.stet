@@ -15,14 +15,22 @@ type Draft {
   steps: Int = 0,
 }
 
+spec fn are_allowed(model: Model, cases: [Case]) -> Bool {
+  every case in cases { model.is_allowed(case) }
+}
+
 // Returns cases that, along with `kept`, hold every pair that `added` does.
 pub fn shorten(model: Model, kept: [Case], added: [Case]) -> List<Case> {
+  claim if are_allowed(model, added) { are_allowed(model, result) }
+
   holders = List.filled(model.value_count(), List.filled(model.value_count(), 0))
   var draft = Draft { cases: copy added, holders, rng: random.new(1) }
   for case in kept { draft.count_case(case, 1) }
   for case in added { draft.count_case(case, 1) }
 
   loop {
+    invariant if are_allowed(model, added) { are_allowed(model, draft.cases) }
+
     shortest = copy draft.cases
     draft.steps += shortest.size * (model.parameter_count() + 20)
     dropped = draft.cases.pop() else return shortest
@@ -44,22 +52,28 @@ fn Draft.count_pair(edit self, first: Value, second: Value, change: Int) {
 }
 
 fn Draft.regain_lost_pairs(edit self, model: Model) -> Bool {
+  claim if are_allowed(model, old @cases) { are_allowed(model, @cases) }
+
   for _ in 0..max_moves_per_case {
+    invariant if are_allowed(model, old @cases) { are_allowed(model, @cases) }
+
     if @steps > max_steps { return false }
     @steps += @lost.size
     @lost = @lost.filter(((first, second)) => @holders[first][second] == 0)
     if @lost.is_empty() { return true }
     (first, second) = @lost[@rng.below(@lost.size)]
-    if @best_move(model, first, second) is some((index, value)) { @set_value(model, index, value) }
+    if @best_move(model, first, second) is some((index, case)) { @replace_case(index, case) }
   }
 
   false
 }
 
-// Returns a case that has one of these values, and the other value to put in it. Chance has a part,
-// or two moves could undo each other forever.
-fn Draft.best_move(edit self, model: Model, first: Value, second: Value) -> (Size, Value)? {
-  var best: (Size, Value)? = none, least = Int.max_value()
+// Picks a case that has one of these values, and returns it with the other put in. Chance has a
+// part, or two moves could undo each other forever.
+fn Draft.best_move(edit self, model: Model, first: Value, second: Value) -> (Size, Case)? {
+  claim if result is some((_, case)) { model.is_allowed(case) }
+
+  var best: (Size, Case)? = none, least = Int.max_value()
   for index, case in @cases {
     @steps += 5
     for (held, value) in [(first, second), (second, first)] {
@@ -72,7 +86,7 @@ fn Draft.best_move(edit self, model: Model, first: Value, second: Value) -> (Siz
       @steps += 5 * model.forbidden.size
       var changed = copy case
       changed[parameter] = value
-      if model.allows(changed) { (best, least) = ((index, value), cost) }
+      if model.allows(changed) { (best, least) = ((index, changed), cost) }
     }
   }
 
@@ -86,11 +100,15 @@ fn net_loss(holders: List<List<Int>>, case: Case, from: Value, to: Value) -> Int
     - case.count(other => other != from and arriving[other] == 0)
 }
 
-fn Draft.set_value(edit self, model: Model, index: Size, value: Value) {
-  replaced = replace(edit @cases[index][model.parameter_of[value]], value)
-  for other in copy @cases[index] {
-    if other == value { continue }
-    @count_pair(replaced, other, -1)
-    @count_pair(value, other, 1)
+// The new case differs from the old in one value.
+fn Draft.replace_case(edit self, index: Size, case: Case) {
+  before = replace(edit @cases[index], case)
+  for parameter, value in case {
+    if value == before[parameter] { continue }
+    for other in case {
+      if other == value { continue }
+      @count_pair(before[parameter], other, -1)
+      @count_pair(value, other, 1)
+    }
   }
 }
