@@ -25,3 +25,27 @@ pub fn hire(name: Str, role: Str) -> TestClient {
   expect add_person(sign_in("root"), name, role).status() == 201
   sign_in(name)
 }
+
+// Three of its 21 pairs are forbidden, and those make a fourth impossible: prepaid cards work only
+// at an ATM, which has no dollars.
+pub const payments = `
+  "parameters": [
+    {"name": "card", "values": ["debit", "credit", "prepaid"]},
+    {"name": "currency", "values": ["EUR", "USD"]},
+    {"name": "channel", "values": ["atm", "web", "branch"]}
+  ],
+  "forbidden": [
+    {"card": "prepaid", "channel": "web"},
+    {"card": "prepaid", "channel": "branch"},
+    {"currency": "USD", "channel": "atm"}
+  ]
+  `
+
+pub fn post_suite(lead: TestClient, definition: Str) -> Reply {
+  lead.post("/suites", "\{\"name\": \"Payments\", {definition}}")
+}
+
+// Returns the new suite's path.
+pub fn add_suite(lead: TestClient, definition: Str) -> Text {
+  "/suites/{post_suite(lead, definition).text_at("id")}"
+}

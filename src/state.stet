@@ -1,24 +1,58 @@
 // The stored data, and the rules that every change to it has to pass.
 import server/saved_state { Tx }
 import server/store
+import ./accounts { Role }
+import ./definition { Definition, Name }
+import ./pairwise/ledger { Entry }
+import ./pairwise/model { Value }
 
-pub type SuiteName = Text where 1 <= it.size <= 200
+// A suite's id and a case's.
+pub type CaseKey = (Text, Text)
 
-pub data Suite { name: SuiteName }
+// `revision` is the number of its latest definition. They count from 1.
+pub data Suite { name: Name, revision: Int }
 
-pub type State { pub suites: store.Table<Text, Suite> = store.Table() }
+// The values are numbered by the definition that the case was made for, and not by the latest one.
+pub data StoredCase { revision: Int, values: List<Value> }
+
+pub type State {
+  pub suites: store.Table<Text, Suite> = store.Table(),
+  pub definitions: store.Table<(Text, Int), Definition> = store.Table(),  // by suite and revision
+  pub cases: store.Table<CaseKey, StoredCase> = store.Table(),  // every case that was ever made
+  // those in the table, and since which revision
+  pub current: store.Table<CaseKey, Int> = store.Table(),
+  pub pairs: store.Table<Text, List<Entry>> = store.Table(),  // for each suite's latest revision
+}
+
 pub State is store.Tables
 
 pub const database = saved_state.Database<State>.new()
+
+pub fn State.definition(self, suite_id: Str, revision: Int) -> Definition {
+  @definitions.get((suite_id, revision)) else panic("a revision has no definition")
+}
 
 pub State is saved_state.Stored {
   keeps_members = true
 
   fn rules(before: State, after: State, edit tx: Tx) {
     // A new table won't compile until it's listed here.
-    State { suites } = after
+    State { suites, definitions, cases, current, pairs: _ } = after
 
     suites_stay = suites.all_changes(before.suites, (_, _, suite) => suite is not none)
     tx.guard_rule("a suite is never deleted", suites_stay)
+
+    // A case's meaning depends on its definition, so it takes both of these to keep it the same.
+    cases_are_fixed = cases.all_old_rows(before.cases, _ => false)
+    tx.guard_rule("a case is never altered or deleted", cases_are_fixed)
+
+    definitions_are_fixed = definitions.all_old_rows(before.definitions, _ => false)
+    tx.guard_rule("a saved definition is never altered or deleted", definitions_are_fixed)
+
+    by_lead = definitions.all_changes(before.definitions, (_, _, _) => tx.role >= Role.lead.rank)
+    tx.guard_rule("only a lead can change a definition", by_lead)
+
+    cases_exist = current.all_changes(before.current, (key, _, _) => cases.has(key))
+    tx.guard_rule("a table holds only its own suite's cases", cases_exist)
   }
 }

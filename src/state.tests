@@ -1,17 +1,53 @@
 // These tests break each rule in `State.rules` on purpose. The routes never do, so nothing else
 // would notice if a rule were weakened.
+import ./definition { Parameter }
 
-// Returns whether the rules allow this edit, starting from a State with the one suite "s".
-fn is_allowed(make_edit: fn(edit State)) -> Bool {
+fn sample(value: Name) -> Definition {
+  Definition {
+    parameters: [
+      Parameter { name: "a", values: [value] },
+      Parameter { name: "b", values: [value] },
+    ],
+  }
+}
+
+// Returns whether the rules allow this edit, starting from the suite "s" with the one case "c".
+fn is_allowed(make_edit: fn(edit State), role: Role = :lead) -> Bool {
   var before = State {}
-  before.suites.insert("s", Suite { name: "Payments" })
-  var after = copy before, tx = saved_state.fake_tx("ann", Moment.epoch())
+  before.suites.insert("s", Suite { name: "Payments", revision: 1 })
+  before.definitions.insert(("s", 1), sample("x"))
+  before.cases.insert(("s", "c"), StoredCase { revision: 1, values: [0, 1] })
+  before.current.insert(("s", "c"), 1)
+  var after = copy before, tx = saved_state.fake_tx("ann", Moment.epoch(), role.rank)
   make_edit(edit after)
   saved_state.run_rules(before, after, edit tx)
   tx.broken_rule is none
 }
 
 test "a suite is never deleted" {
-  expect is_allowed(state => state.suites.insert("t", Suite { name: "Loans" }))
+  expect is_allowed(state => state.suites.insert("t", Suite { name: "Loans", revision: 0 }))
   expect not is_allowed(state => state.suites.remove("s"))
+}
+
+test "a case is never altered or deleted" {
+  expect not is_allowed(state => state.cases.put(("s", "c"), StoredCase {
+    revision: 2,
+    values: [0, 1],
+  }))
+
+  expect not is_allowed(state => state.cases.remove(("s", "c")))
+}
+
+test "a saved definition is never altered or deleted" {
+  expect not is_allowed(state => state.definitions.put(("s", 1), sample("y")))
+  expect not is_allowed(state => state.definitions.remove(("s", 1)))
+}
+
+test "only a lead can change a definition" {
+  expect is_allowed(state => state.definitions.insert(("s", 2), sample("y")))
+  expect not is_allowed(state => state.definitions.insert(("s", 2), sample("y")), :tester)
+}
+
+test "a table holds only its own suite's cases" {
+  expect not is_allowed(state => state.current.insert(("t", "c"), 1))
 }

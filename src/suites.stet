@@ -1,19 +1,82 @@
 // The routes that create and show suites.
+import error
+import format { Flat }
 import json { Json }
-import server/http { Created, Reply, Request, Response }
+import server/http { Created, Reply, Request, Response, SignedIn }
 import server/verbs { Verbs }
 import ./accounts { Lead }
-import ./state { database, Suite, SuiteName }
+import ./definition { Definition, Name }
+import ./paging { Paging }
+import ./revisions
+import ./state { database, State, Suite }
 
-pub fn add_routes(edit router: http.Router<Text>) { router.write("POST /suites", create) }
+const planning = http.Options { max_body: 2_000_000, cpu: 60s, time_limit: 120s }
 
-data NewSuite is Json { name: SuiteName }
-data SuiteView is Json { id: Text, name: Text }
+pub fn add_routes(edit router: http.Router<Text>) {
+  router.read("GET /suites", list)
+  router.read("GET /suites/:id", show)
+  router.read("GET /suites/:id/definition", show_definition)
+
+  // allow(mass-assignment): a lead sets every field of a Definition.
+  router.with(planning, group => group.write("POST /suites", create))
+}
+
+data PairCounts { total: Int, covered: Int, impossible: Int, undecided: Int }
+data Summary is Json { id: Text, name: Text, revision: Int, cases: Int, pairs: PairCounts }
+
+fn summary(state: State, id: Str) -> Summary {
+  suite = error.found(state.suites.get(id))
+  pairs = state.pairs.read(id, entries => PairCounts {
+    total: entries.size,
+    covered: entries.count(entry => entry.status is :covered),
+    impossible: entries.count(entry => entry.status is :impossible),
+    undecided: entries.count(entry => entry.status is :undecided),
+  }) else panic("a suite has no pairs")
+
+  Summary {
+    id,
+    name: suite.name,
+    revision: suite.revision,
+    cases: state.current.count_under(id),
+    pairs,
+  }
+}
+
+data NewSuite is Json { name: Name, definition: Flat<Definition> }
 
 fn create(lead: Lead, request: Request, new: NewSuite) -> Response {
+  proposal = request.compute(() => revisions.propose(new.definition.value))
   database.write(request, lead, (state, tx) => {
     id = tx.new_id()
-    state.suites.insert(id, Suite { name: new.name })
-    Created(SuiteView { id, name: new.name }).respond()
+    state.suites.insert(id, Suite { name: new.name, revision: 0 })
+    proposal.save(edit state, edit tx, id)
+    Created(summary(state, id)).respond()
+  })
+}
+
+data Listed { id: Text, name: Text, revision: Int }
+data Suites { suites: List<Listed>, next: Text? }
+Suites is Json { writes_null = true }
+
+fn list(_: SignedIn<Text>, request: Request, paging: Paging) -> Suites {
+  database.read(request, state => {
+    page = state.suites.all().page(paging.from, paging.limit, (id, suite) => {
+      Listed { id, name: suite.name, revision: suite.revision }
+    })
+
+    Suites { suites: page.items, next: page.next }
+  })
+}
+
+fn show(_: SignedIn<Text>, request: Request, id: Str) -> Summary {
+  database.read(request, state => summary(state, id))
+}
+
+data Revision is Json { revision: Int, definition: Flat<Definition> }
+
+fn show_definition(_: SignedIn<Text>, request: Request, id: Str) -> Revision {
+  database.read(request, state => {
+    revision = error.found(state.suites.get(id)).revision
+    Revision { revision, definition: Flat(state.definition(id, revision)) }
   })
 }
