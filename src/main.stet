@@ -9,12 +9,16 @@ import server/http
 import server/members
 import server/saved_state
 import ./accounts { Role }
+import ./cases
+import ./pairs
 import ./state { database }
 import ./suites
 
 fn add_routes(edit router: http.Router<Text>) {
   accounts.add_routes(edit router)
   suites.add_routes(edit router)
+  cases.add_routes(edit router)
+  pairs.add_routes(edit router)
   router.health("/healthz", () => true)
 }
 

@@ -20,7 +20,7 @@ pub fn propose(definition: Definition) -> Proposal {
 }
 
 pub fn Proposal.save(self, edit state: State, edit tx: Tx, suite_id: Str) {
-  var suite = error.found(state.suites.get(suite_id))
+  var suite = state.suite(suite_id)
   suite.revision += 1
   revision = suite.revision
   state.suites.put(suite_id, suite)

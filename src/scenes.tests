@@ -1,5 +1,5 @@
 // Helpers for the tests that run the real server on a simulated network, disk and clock.
-import json
+import json { Json }
 import server/scenarios { Reply, TestClient, anonymous, as_user }
 import ./main
 
@@ -49,3 +49,36 @@ pub fn post_suite(lead: TestClient, definition: Str) -> Reply {
 pub fn add_suite(lead: TestClient, definition: Str) -> Text {
   "/suites/{post_suite(lead, definition).text_at("id")}"
 }
+
+pub type Named = Map<Text, Text>
+
+pub data SeenCase { id: Text, revision: Int, values: Named }
+pub data SeenPair { values: Named, status: Text }
+data Page is Json { cases: List<SeenCase> = [], pairs: List<SeenPair> = [], next: Text? }
+
+// Reads a list to its end, a few items at a time.
+fn all_pages(client: TestClient, path: Str) -> List<Page> {
+  var pages = List<Page>(), from = ""
+  loop {
+    reply = client.get("{path}{if path.has('?') { "&" } else { "?" }}limit=6&from={from}")
+    expect reply.status() == 200
+    page = json.decode<Page>(reply.body) catch e { panic("{e}") }
+    pages.push(page)
+    from = page.next else return pages
+  }
+}
+
+pub fn cases_at(client: TestClient, path: Str) -> List<SeenCase> {
+  all_pages(client, path).flat_map(page => page.cases)
+}
+
+pub fn pairs_at(client: TestClient, path: Str) -> List<SeenPair> {
+  all_pages(client, path).flat_map(page => page.pairs)
+}
+
+pub fn holds(values: Named, part: Named) -> Bool {
+  part.all((name, value) => values.get(name) == value)
+}
+
+// As in "debit EUR atm".
+pub fn spelled(values: Named) -> Text { values.values().join(" ") }

@@ -1,8 +1,9 @@
 // The stored data, and the rules that every change to it has to pass.
+import error
 import server/saved_state { Tx }
 import server/store
 import ./accounts { Role }
-import ./definition { Definition, Name }
+import ./definition { Choices, Definition, Name }
 import ./pairwise/ledger { Entry }
 import ./pairwise/model { Value }
 
@@ -28,8 +29,21 @@ pub State is store.Tables
 
 pub const database = saved_state.Database<State>.new()
 
+// Fails with 404 if there's no such suite.
+pub fn State.suite(self, suite_id: Str) -> Suite { error.found(@suites.get(suite_id)) }
+
 pub fn State.definition(self, suite_id: Str, revision: Int) -> Definition {
   @definitions.get((suite_id, revision)) else panic("a revision has no definition")
+}
+
+pub fn State.name_values(self, suite_id: Str, revision: Int, values: [Value]) -> Choices {
+  @definitions.read((suite_id, revision), definition => definition.name_values(values))
+    else panic("a revision has no definition")
+}
+
+// There may be half a million, so this lends them to `f` and doesn't copy them.
+pub fn State.read_pairs<R: Owned>(self, suite_id: Str, f: fn([Entry]) -> R) -> R {
+  @pairs.read(suite_id, entries => f(entries)) else panic("a suite has no pairs")
 }
 
 pub State is saved_state.Stored {

@@ -1,5 +1,4 @@
 // The routes that create and show suites.
-import error
 import format { Flat }
 import json { Json }
 import server/http { Created, Reply, Request, Response, SignedIn }
@@ -25,13 +24,13 @@ data PairCounts { total: Int, covered: Int, impossible: Int, undecided: Int }
 data Summary is Json { id: Text, name: Text, revision: Int, cases: Int, pairs: PairCounts }
 
 fn summary(state: State, id: Str) -> Summary {
-  suite = error.found(state.suites.get(id))
-  pairs = state.pairs.read(id, entries => PairCounts {
+  suite = state.suite(id)
+  pairs = state.read_pairs(id, entries => PairCounts {
     total: entries.size,
     covered: entries.count(entry => entry.status is :covered),
     impossible: entries.count(entry => entry.status is :impossible),
     undecided: entries.count(entry => entry.status is :undecided),
-  }) else panic("a suite has no pairs")
+  })
 
   Summary {
     id,
@@ -76,7 +75,7 @@ data Revision is Json { revision: Int, definition: Flat<Definition> }
 
 fn show_definition(_: SignedIn<Text>, request: Request, id: Str) -> Revision {
   database.read(request, state => {
-    revision = error.found(state.suites.get(id)).revision
+    revision = state.suite(id).revision
     Revision { revision, definition: Flat(state.definition(id, revision)) }
   })
 }

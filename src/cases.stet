@@ -1,0 +1,42 @@
+// The routes that show a suite's cases.
+import error
+import json { Json }
+import server/http { Request, SignedIn }
+import server/verbs { Verbs }
+import ./definition { Choices }
+import ./paging { Paging }
+import ./state { CaseKey, database, State }
+
+pub fn add_routes(edit router: http.Router<Text>) {
+  router.read("GET /suites/:id/cases", list)
+  router.read("GET /suites/:id/cases/:case_id", show)
+}
+
+// `revision` is the one that the case was made for.
+data CaseView { id: Text, revision: Int, values: Choices }
+CaseView is Json { writes_null = true }
+
+fn view(state: State, key: CaseKey) -> CaseView {
+  case = error.found(state.cases.get(key))
+  CaseView {
+    id: key.1,
+    revision: case.revision,
+    values: state.name_values(key.0, case.revision, case.values),
+  }
+}
+
+data Cases { cases: List<CaseView>, next: Text? }
+Cases is Json { writes_null = true }
+
+fn list(_: SignedIn<Text>, request: Request, id: Str, paging: Paging) -> Cases {
+  database.read(request, state => {
+    _ = state.suite(id)
+    page =
+      state.current.all().under(id).page(paging.from, paging.limit, (key, _) => view(state, key))
+    Cases { cases: page.items, next: page.next }
+  })
+}
+
+fn show(_: SignedIn<Text>, request: Request, id: Str, case_id: Str) -> CaseView {
+  database.read(request, state => view(state, (id, case_id)))
+}
