@@ -5,7 +5,7 @@ import server/http { Request, SignedIn }
 import server/verbs { Verbs }
 import ./definition { Choices }
 import ./paging { Paging }
-import ./state { CaseKey, database, State }
+import ./state { CaseKey, database, Outcome, State }
 
 pub fn add_routes(edit router: http.Router<Text>) {
   router.read("GET /suites/:id/cases", list)
@@ -13,7 +13,7 @@ pub fn add_routes(edit router: http.Router<Text>) {
 }
 
 // `revision` is the one that the case was made for.
-data CaseView { id: Text, revision: Int, values: Choices }
+data CaseView { id: Text, revision: Int, values: Choices, outcome: Outcome? }
 CaseView is Json { writes_null = true }
 
 fn view(state: State, key: CaseKey) -> CaseView {
@@ -22,6 +22,7 @@ fn view(state: State, key: CaseKey) -> CaseView {
     id: key.1,
     revision: case.revision,
     values: state.name_values(key.0, case.revision, case.values),
+    outcome: state.outcome(key),
   }
 }
 

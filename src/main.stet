@@ -11,6 +11,7 @@ import server/saved_state
 import ./accounts { Role }
 import ./cases
 import ./pairs
+import ./results
 import ./state { database }
 import ./suites
 
@@ -19,6 +20,7 @@ fn add_routes(edit router: http.Router<Text>) {
   suites.add_routes(edit router)
   cases.add_routes(edit router)
   pairs.add_routes(edit router)
+  results.add_routes(edit router)
   router.health("/healthz", () => true)
 }
 
@@ -35,7 +37,7 @@ pub fn main() {
   http_config = http.Config {
     max_body: 65_536,
     staff_role: Role.lead.rank,
-    logged_params: ["id"],  // The log shows each write's :id, so it mustn't be a secret.
+    logged_params: ["id", "case_id"],
   }
 
   // Check the settings first, since opening the data may upgrade it, and that can't be undone.

@@ -50,9 +50,13 @@ pub fn add_suite(lead: TestClient, definition: Str) -> Text {
   "/suites/{post_suite(lead, definition).text_at("id")}"
 }
 
+pub fn post_result(tester: TestClient, suite: Str, case_id: Str, outcome: Str) -> Reply {
+  tester.post("{suite}/cases/{case_id}/results", json.object().put("outcome", outcome).finish())
+}
+
 pub type Named = Map<Text, Text>
 
-pub data SeenCase { id: Text, revision: Int, values: Named }
+pub data SeenCase { id: Text, revision: Int, values: Named, outcome: Text? }
 pub data SeenPair { values: Named, status: Text }
 data Page is Json { cases: List<SeenCase> = [], pairs: List<SeenPair> = [], next: Text? }
 

@@ -16,6 +16,12 @@ pub data Suite { name: Name, revision: Int }
 // The values are numbered by the definition that the case was made for, and not by the latest one.
 pub data StoredCase { revision: Int, values: List<Value> }
 
+pub type Outcome = passed | failed
+pub type Note = Text where it.size <= 4_000
+
+// One result for a case. It has the tester's name too, since their account may be removed.
+pub data Run { outcome: Outcome, note: Note, tester_id: Text, tester_name: Text, at: Moment }
+
 pub type State {
   pub suites: store.Table<Text, Suite> = store.Table(),
   pub definitions: store.Table<(Text, Int), Definition> = store.Table(),  // by suite and revision
@@ -23,6 +29,7 @@ pub type State {
   // those in the table, and since which revision
   pub current: store.Table<CaseKey, Int> = store.Table(),
   pub pairs: store.Table<Text, List<Entry>> = store.Table(),  // for each suite's latest revision
+  pub runs: store.Table<(Text, Text, Text), Run> = store.Table(),  // by case, oldest first
 }
 
 pub State is store.Tables
@@ -41,6 +48,11 @@ pub fn State.name_values(self, suite_id: Str, revision: Int, values: [Value]) ->
     else panic("a revision has no definition")
 }
 
+// A case counts by its latest result. Returns none if it hasn't been run.
+pub fn State.outcome(self, key: CaseKey) -> Outcome? {
+  @runs.all().under(key).reversed().limit(1).values().first()?.outcome
+}
+
 // There may be half a million, so this lends them to `f` and doesn't copy them.
 pub fn State.read_pairs<R: Owned>(self, suite_id: Str, f: fn([Entry]) -> R) -> R {
   @pairs.read(suite_id, entries => f(entries)) else panic("a suite has no pairs")
@@ -51,7 +63,7 @@ pub State is saved_state.Stored {
 
   fn rules(before: State, after: State, edit tx: Tx) {
     // A new table won't compile until it's listed here.
-    State { suites, definitions, cases, current, pairs: _ } = after
+    State { suites, definitions, cases, current, pairs: _, runs } = after
 
     suites_stay = suites.all_changes(before.suites, (_, _, suite) => suite is not none)
     tx.guard_rule("a suite is never deleted", suites_stay)
@@ -68,5 +80,14 @@ pub State is saved_state.Stored {
 
     cases_exist = current.all_changes(before.current, (key, _, _) => cases.has(key))
     tx.guard_rule("a table holds only its own suite's cases", cases_exist)
+
+    runs_are_fixed = runs.all_old_rows(before.runs, _ => false)
+    tx.guard_rule("a result is never altered, moved or deleted", runs_are_fixed)
+
+    runs_have_cases = runs.all_changes(
+      before.runs,
+      ((suite_id, case_id, _), _, _) => before.cases.has((suite_id, case_id)),
+    )
+    tx.guard_rule("a result is for a case that already exists", runs_have_cases)
   }
 }

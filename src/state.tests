@@ -11,13 +11,19 @@ fn sample(value: Name) -> Definition {
   }
 }
 
-// Returns whether the rules allow this edit, starting from the suite "s" with the one case "c".
+fn sample_run(outcome: Outcome) -> Run {
+  Run { outcome, note: "", tester_id: "ann", tester_name: "Ann", at: Moment.epoch() }
+}
+
+// Returns whether the rules allow this edit, starting from a suite "s" whose one case "c" has
+// failed.
 fn is_allowed(make_edit: fn(edit State), role: Role = :lead) -> Bool {
   var before = State {}
   before.suites.insert("s", Suite { name: "Payments", revision: 1 })
   before.definitions.insert(("s", 1), sample("x"))
   before.cases.insert(("s", "c"), StoredCase { revision: 1, values: [0, 1] })
   before.current.insert(("s", "c"), 1)
+  before.runs.insert(("s", "c", "r"), sample_run(:failed))
   var after = copy before, tx = saved_state.fake_tx("ann", Moment.epoch(), role.rank)
   make_edit(edit after)
   saved_state.run_rules(before, after, edit tx)
@@ -50,4 +56,17 @@ test "only a lead can change a definition" {
 
 test "a table holds only its own suite's cases" {
   expect not is_allowed(state => state.current.insert(("t", "c"), 1))
+}
+
+test "a result is never altered, moved or deleted" {
+  expect is_allowed(state => state.runs.insert(("s", "c", "r2"), sample_run(:passed)), :tester)
+  expect not is_allowed(state => state.runs.put(("s", "c", "r"), sample_run(:passed)))
+  expect not is_allowed(state => state.runs.remove(("s", "c", "r")))
+}
+
+test "a result is for a case that already exists" {
+  expect not is_allowed(state => {
+    state.cases.insert(("s", "d"), StoredCase { revision: 1, values: [0, 1] })
+    state.runs.insert(("s", "d", "r"), sample_run(:failed))
+  })
 }

@@ -21,7 +21,16 @@ pub fn add_routes(edit router: http.Router<Text>) {
 }
 
 data PairCounts { total: Int, covered: Int, impossible: Int, undecided: Int }
-data Summary is Json { id: Text, name: Text, revision: Int, cases: Int, pairs: PairCounts }
+data Progress { passed: Int, failed: Int, not_run: Int }
+
+data Summary is Json {
+  id: Text,
+  name: Text,
+  revision: Int,
+  cases: Int,
+  pairs: PairCounts,
+  results: Progress,
+}
 
 fn summary(state: State, id: Str) -> Summary {
   suite = state.suite(id)
@@ -32,13 +41,14 @@ fn summary(state: State, id: Str) -> Summary {
     undecided: entries.count(entry => entry.status is :undecided),
   })
 
-  Summary {
-    id,
-    name: suite.name,
-    revision: suite.revision,
-    cases: state.current.count_under(id),
-    pairs,
+  outcomes = state.current.all().under(id).keys().map(key => state.outcome(key))
+  results = Progress {
+    passed: outcomes.count(outcome => outcome is some(:passed)),
+    failed: outcomes.count(outcome => outcome is some(:failed)),
+    not_run: outcomes.count(outcome => outcome is none),
   }
+
+  Summary { id, name: suite.name, revision: suite.revision, cases: outcomes.size, pairs, results }
 }
 
 data NewSuite is Json { name: Name, definition: Flat<Definition> }
