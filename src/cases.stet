@@ -5,15 +5,18 @@ import server/http { Request, SignedIn }
 import server/verbs { Verbs }
 import ./definition { Choices }
 import ./paging { Paging }
-import ./state { CaseKey, database, Outcome, State }
+import ./state { CaseKey, database, Outcome, Reason, State }
 
 pub fn add_routes(edit router: http.Router<Text>) {
   router.read("GET /suites/:id/cases", list)
+  router.read("GET /suites/:id/retired-cases", list_retired)
   router.read("GET /suites/:id/cases/:case_id", show)
 }
 
+data Retired { revision: Int, reason: Reason }
+
 // `revision` is the one that the case was made for.
-data CaseView { id: Text, revision: Int, values: Choices, outcome: Outcome? }
+data CaseView { id: Text, revision: Int, values: Choices, outcome: Outcome?, retired: Retired? }
 CaseView is Json { writes_null = true }
 
 fn view(state: State, key: CaseKey) -> CaseView {
@@ -21,8 +24,10 @@ fn view(state: State, key: CaseKey) -> CaseView {
   CaseView {
     id: key.1,
     revision: case.revision,
-    values: state.name_values(key.0, case.revision, case.values),
+    values: state.case_values(key),
     outcome: state.outcome(key),
+    retired: state.retired.get(key)
+      .map(row => Retired { revision: row.revision, reason: row.reason }),
   }
 }
 
@@ -34,6 +39,15 @@ fn list(_: SignedIn<Text>, request: Request, id: Str, paging: Paging) -> Cases {
     _ = state.suite(id)
     page =
       state.current.all().under(id).page(paging.from, paging.limit, (key, _) => view(state, key))
+    Cases { cases: page.items, next: page.next }
+  })
+}
+
+fn list_retired(_: SignedIn<Text>, request: Request, id: Str, paging: Paging) -> Cases {
+  database.read(request, state => {
+    _ = state.suite(id)
+    page =
+      state.retired.all().under(id).page(paging.from, paging.limit, (key, _) => view(state, key))
     Cases { cases: page.items, next: page.next }
   })
 }

@@ -85,6 +85,18 @@ pub fn Numbered.new(definition: Definition) -> Numbered {
   Numbered { definition, model: Model(sizes, forbidden), numbers }
 }
 
+// Returns the numbers of the choices that this definition has, in rising order.
+pub fn Numbered.known_values(self, choices: Choices) -> List<Value> {
+  choices.filter_map((parameter, value) => (try @numbers.get(parameter)).get(value)).sorted()
+}
+
+// Returns true if one of the choices is for a parameter that's still here, but without that value.
+pub fn Numbered.has_lost_value(self, choices: Choices) -> Bool {
+  choices.any(
+    (parameter, value) => @numbers.get(parameter) is some(values) and not values.has(value)
+  )
+}
+
 fn invalid(field: Str, reason: error.Sentence) -> error.Error {
   error.with_field(error.bad_request(reason), field)
 }

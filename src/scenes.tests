@@ -50,6 +50,18 @@ pub fn add_suite(lead: TestClient, definition: Str) -> Text {
   "/suites/{post_suite(lead, definition).text_at("id")}"
 }
 
+pub fn put_definition(lead: TestClient, suite: Str, revision: Int, definition: Str) -> Reply {
+  lead.put("{suite}/definition", "\{\"revision\": {revision}, {definition}}")
+}
+
+// `payments` with a fourth parameter.
+pub fn with_status() -> Text {
+  payments.replace(
+    `"parameters": [`,
+    `"parameters": [{"name": "status", "values": ["new", "vip"]},`,
+  )
+}
+
 pub fn post_result(tester: TestClient, suite: Str, case_id: Str, outcome: Str) -> Reply {
   tester.post("{suite}/cases/{case_id}/results", json.object().put("outcome", outcome).finish())
 }

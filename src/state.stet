@@ -16,6 +16,11 @@ pub data Suite { name: Name, revision: Int }
 // The values are numbered by the definition that the case was made for, and not by the latest one.
 pub data StoredCase { revision: Int, values: List<Value> }
 
+pub type Reason = value_removed | forbidden | impossible | incomplete
+
+// Which revision took a case out of the table, and why.
+pub data Retirement { revision: Int, reason: Reason }
+
 pub type Outcome = passed | failed
 pub type Note = Text where it.size <= 4_000
 
@@ -28,6 +33,7 @@ pub type State {
   pub cases: store.Table<CaseKey, StoredCase> = store.Table(),  // every case that was ever made
   // those in the table, and since which revision
   pub current: store.Table<CaseKey, Int> = store.Table(),
+  pub retired: store.Table<CaseKey, Retirement> = store.Table(),  // all of the others
   pub pairs: store.Table<Text, List<Entry>> = store.Table(),  // for each suite's latest revision
   pub runs: store.Table<(Text, Text, Text), Run> = store.Table(),  // by case, oldest first
 }
@@ -43,8 +49,9 @@ pub fn State.definition(self, suite_id: Str, revision: Int) -> Definition {
   @definitions.get((suite_id, revision)) else panic("a revision has no definition")
 }
 
-pub fn State.name_values(self, suite_id: Str, revision: Int, values: [Value]) -> Choices {
-  @definitions.read((suite_id, revision), definition => definition.name_values(values))
+pub fn State.case_values(self, key: CaseKey) -> Choices {
+  case = @cases.get(key) else panic("a case is missing")
+  @definitions.read((key.0, case.revision), definition => definition.name_values(case.values))
     else panic("a revision has no definition")
 }
 
@@ -53,9 +60,20 @@ pub fn State.outcome(self, key: CaseKey) -> Outcome? {
   @runs.all().under(key).reversed().limit(1).values().first()?.outcome
 }
 
+// The latest result of each case that has been run, by its id. That includes retired cases.
+pub fn State.outcomes(self, suite_id: Str) -> Map<Text, Outcome> {
+  var latest = Map<Text, Outcome>()
+  for row in @runs.all().under(suite_id) { latest[row.key().1] = row.value().outcome }
+  latest
+}
+
 // There may be half a million, so this lends them to `f` and doesn't copy them.
 pub fn State.read_pairs<R: Owned>(self, suite_id: Str, f: fn([Entry]) -> R) -> R {
   @pairs.read(suite_id, entries => f(entries)) else panic("a suite has no pairs")
+}
+
+fn State.is_placed(self, key: CaseKey) -> Bool {
+  @cases.has(key) and @current.has(key) != @retired.has(key)
 }
 
 pub State is saved_state.Stored {
@@ -63,7 +81,7 @@ pub State is saved_state.Stored {
 
   fn rules(before: State, after: State, edit tx: Tx) {
     // A new table won't compile until it's listed here.
-    State { suites, definitions, cases, current, pairs: _, runs } = after
+    State { suites, definitions, cases, current, retired, pairs: _, runs } = after
 
     suites_stay = suites.all_changes(before.suites, (_, _, suite) => suite is not none)
     tx.guard_rule("a suite is never deleted", suites_stay)
@@ -78,8 +96,10 @@ pub State is saved_state.Stored {
     by_lead = definitions.all_changes(before.definitions, (_, _, _) => tx.role >= Role.lead.rank)
     tx.guard_rule("only a lead can change a definition", by_lead)
 
-    cases_exist = current.all_changes(before.current, (key, _, _) => cases.has(key))
-    tx.guard_rule("a table holds only its own suite's cases", cases_exist)
+    all_placed = cases.all_changes(before.cases, (key, _, _) => after.is_placed(key))
+      and current.all_changes(before.current, (key, _, _) => after.is_placed(key))
+      and retired.all_changes(before.retired, (key, _, _) => after.is_placed(key))
+    tx.guard_rule("every case is either in its suite's table or retired", all_placed)
 
     runs_are_fixed = runs.all_old_rows(before.runs, _ => false)
     tx.guard_rule("a result is never altered, moved or deleted", runs_are_fixed)

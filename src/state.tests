@@ -54,7 +54,20 @@ test "only a lead can change a definition" {
   expect not is_allowed(state => state.definitions.insert(("s", 2), sample("y")), :tester)
 }
 
-test "a table holds only its own suite's cases" {
+test "every case is either in its suite's table or retired" {
+  retirement = Retirement { revision: 2, reason: :forbidden }
+  expect is_allowed(state => {
+    state.current.remove(("s", "c"))
+    state.retired.insert(("s", "c"), retirement)
+  })
+
+  expect not is_allowed(state => state.current.remove(("s", "c")))
+  expect not is_allowed(state => state.retired.insert(("s", "c"), retirement))
+  expect not is_allowed(state => state.cases.insert(("s", "d"), StoredCase {
+    revision: 1,
+    values: [0, 1],
+  }))
+
   expect not is_allowed(state => state.current.insert(("t", "c"), 1))
 }
 
@@ -67,6 +80,7 @@ test "a result is never altered, moved or deleted" {
 test "a result is for a case that already exists" {
   expect not is_allowed(state => {
     state.cases.insert(("s", "d"), StoredCase { revision: 1, values: [0, 1] })
+    state.current.insert(("s", "d"), 1)
     state.runs.insert(("s", "d", "r"), sample_run(:failed))
   })
 }

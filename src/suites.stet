@@ -1,4 +1,4 @@
-// The routes that create and show suites.
+// The routes that create, show and redefine suites.
 import format { Flat }
 import json { Json }
 import server/http { Created, Reply, Request, Response, SignedIn }
@@ -6,7 +6,7 @@ import server/verbs { Verbs }
 import ./accounts { Lead }
 import ./definition { Definition, Name }
 import ./paging { Paging }
-import ./revisions
+import ./revisions { Changes, Proposal }
 import ./state { database, State, Suite }
 
 const planning = http.Options { max_body: 2_000_000, cpu: 60s, time_limit: 120s }
@@ -16,8 +16,13 @@ pub fn add_routes(edit router: http.Router<Text>) {
   router.read("GET /suites/:id", show)
   router.read("GET /suites/:id/definition", show_definition)
 
-  // allow(mass-assignment): a lead sets every field of a Definition.
-  router.with(planning, group => group.write("POST /suites", create))
+  router.with(planning, group => {
+    // allow(mass-assignment): a lead sets every field of a Definition.
+    group.write("POST /suites", create)
+
+    // allow(mass-assignment): the same.
+    group.write("PUT /suites/:id/definition", redefine)
+  })
 }
 
 data PairCounts { total: Int, covered: Int, impossible: Int, undecided: Int }
@@ -54,11 +59,11 @@ fn summary(state: State, id: Str) -> Summary {
 data NewSuite is Json { name: Name, definition: Flat<Definition> }
 
 fn create(lead: Lead, request: Request, new: NewSuite) -> Response {
-  proposal = request.compute(() => revisions.propose(new.definition.value))
+  proposal = request.compute(() => revisions.propose_first(new.definition.value))
   database.write(request, lead, (state, tx) => {
     id = tx.new_id()
     state.suites.insert(id, Suite { name: new.name, revision: 0 })
-    proposal.save(edit state, edit tx, id)
+    _ = proposal.save(edit state, edit tx, id)
     Created(summary(state, id)).respond()
   })
 }
@@ -87,5 +92,22 @@ fn show_definition(_: SignedIn<Text>, request: Request, id: Str) -> Revision {
   database.read(request, state => {
     revision = state.suite(id).revision
     Revision { revision, definition: Flat(state.definition(id, revision)) }
+  })
+}
+
+data Redefined is Json { suite: Flat<Summary>, changes: Changes }
+
+// `sent.revision` is the one that the lead edited, so that two leads can't undo each other's work.
+fn redefine(lead: Lead, request: Request, id: Str, sent: Revision) -> Response {
+  planned: Proposal? = database.read(request, state => {
+    if state.suite(id).revision != sent.revision { return none }
+    revisions.propose_next(state, id, sent.definition.value)
+  })
+
+  database.write(request, lead, (state, tx) => {
+    // This is refused here and not above, so that a repeated request gets its first reply.
+    proposal = planned else fail revisions.stale_revision()
+    changes = proposal.save(edit state, edit tx, id)
+    http.json_of(200, Redefined { suite: Flat(summary(state, id)), changes })
   })
 }
