@@ -3,48 +3,75 @@ import error
 import json { Json }
 import server/http { Request, SignedIn }
 import server/verbs { Verbs }
-import ./definition { Choices, Definition }
-import ./paging { PageSize }
-import ./pairwise/ledger { Entry, Status }
-import ./state { database }
+import ./definition { Choices, Definition, Numbered }
+import ./paging { Paging }
+import ./pairwise/ledger { Entry, Status, only_in_failures }
+import ./pairwise/model { Case }
+import ./state { database, State }
 
-pub fn add_routes(edit router: http.Router<Text>) { router.read("GET /suites/:id/pairs", list) }
+pub fn add_routes(edit router: http.Router<Text>) {
+  router.read("GET /suites/:id/pairs", list)
+  router.read("GET /suites/:id/pairs-only-in-failures", list_suspects)
+}
 
-data PairView { values: Choices, status: Status }
+pub data PairView { values: Choices, status: Status }
 
 // `total` counts the pairs on all of the pages.
-data PairPage { revision: Int, total: Int, pairs: List<PairView>, next: Text? }
-PairPage is Json { writes_null = true }
+pub data PairPage { revision: Int, total: Int, pairs: List<PairView>, next: Text? }
+pub PairPage is Json { writes_null = true }
 
-data Wanted is http.Query { status: Status? = none, from: Text = "", limit: PageSize = 100 }
+data Filter is http.Query { status: Status? = none }
 
-fn list(_: SignedIn<Text>, request: Request, id: Str, wanted: Wanted) -> PairPage {
+fn list(_: SignedIn<Text>, request: Request, id: Str, filter: Filter, paging: Paging) -> PairPage {
   database.read(request, state => {
     revision = state.suite(id).revision
     entries = state.read_pairs(
       id,
-      all => all.filter(entry => wanted.status is none or wanted.status == entry.status),
+      all => all.filter(entry => filter.status is none or filter.status == entry.status),
     )
-    page_of(entries, state.definition(id, revision), revision, wanted.from, wanted.limit)
+    page_of(entries, state.definition(id, revision), revision, paging)
   })
+}
+
+fn list_suspects(_: SignedIn<Text>, request: Request, id: Str, paging: Paging) -> PairPage {
+  database.read(request, state => {
+    revision = state.suite(id).revision
+    numbered = Numbered(state.definition(id, revision))
+    entries = state.read_pairs(id, all => suspects(state, id, numbered, all))
+    page_of(entries, numbered.definition, revision, paging)
+  })
+}
+
+// Returns those of a definition's pairs that were seen only in failures. Retired cases count too,
+// since changing the definition doesn't undo what was seen.
+pub fn suspects(state: State, suite_id: Str, numbered: Numbered, entries: [Entry]) -> List<Entry> {
+  var failed = List<Case>(), passed = List<Case>()
+  for case_id, outcome in state.outcomes(suite_id) {
+    values = numbered.known_values(state.case_values((suite_id, case_id)))
+    match outcome {
+      :failed => failed.push(values)
+      :passed => passed.push(values)
+    }
+  }
+
+  only_in_failures(numbered.model, entries, failed, passed)
 }
 
 // A cursor is a revision and the pair to start from, as in "3.0.17". It's refused after that
 // revision, since going on in another list could show a pair twice or not at all.
-fn page_of(
+pub fn page_of(
   entries: [Entry],
   definition: Definition,
   revision: Int,
-  from: Str,
-  limit: PageSize,
+  paging: Paging,
 ) -> PairPage {
-  start = first_wanted(from, revision)
+  start = first_wanted(paging.from, revision)
   rest = entries[entries.partition_point(entry => (Int(entry.first), Int(entry.second)) < start)..]
-  pairs = rest.first_items(limit).map(entry => {
+  pairs = rest.first_items(paging.limit).map(entry => {
     PairView { values: definition.name_values([entry.first, entry.second]), status: entry.status }
   })
 
-  next = rest.get(limit).map(entry => "{revision}.{entry.first}.{entry.second}")
+  next = rest.get(paging.limit).map(entry => "{revision}.{entry.first}.{entry.second}")
   PairPage { revision, total: entries.size, pairs, next }
 }
 

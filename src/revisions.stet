@@ -17,7 +17,7 @@ pub type Proposal {
   definition: Definition,
   verdicts: List<Verdict>,
   added: List<Case>,
-  pairs: List<Entry>,
+  pub readonly pairs: List<Entry>,
 }
 
 // What a revision did to the table. `restored` counts retired cases that are valid again.
@@ -29,8 +29,7 @@ pub fn propose_first(definition: Definition) -> Proposal {
 }
 
 // Judges the cases that are in the table, and every retired one that was run.
-pub fn propose_next(state: State, suite_id: Str, definition: Definition) -> Proposal {
-  numbered = Numbered(definition)
+pub fn propose_next(state: State, suite_id: Str, numbered: Numbered) -> Proposal {
   outcomes = state.outcomes(suite_id)
   var case_ids = Set.of(state.current.all().under(suite_id).keys().map(key => key.1))
   case_ids.extend(outcomes.keys())
@@ -55,7 +54,13 @@ pub fn propose_next(state: State, suite_id: Str, definition: Definition) -> Prop
     })
   }
 
-  Proposal { based_on: state.suite(suite_id).revision, definition, verdicts, added, pairs }
+  Proposal {
+    based_on: state.suite(suite_id).revision,
+    definition: numbered.definition,
+    verdicts,
+    added,
+    pairs,
+  }
 }
 
 fn plan_for(numbered: Numbered, earlier: [Earlier]) -> Plan {

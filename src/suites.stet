@@ -4,8 +4,9 @@ import json { Json }
 import server/http { Created, Reply, Request, Response, SignedIn }
 import server/verbs { Verbs }
 import ./accounts { Lead }
-import ./definition { Definition, Name }
+import ./definition { Definition, Name, Numbered }
 import ./paging { Paging }
+import ./pairs { PairPage, page_of, suspects }
 import ./revisions { Changes, Proposal }
 import ./state { database, State, Suite }
 
@@ -95,19 +96,22 @@ fn show_definition(_: SignedIn<Text>, request: Request, id: Str) -> Revision {
   })
 }
 
-data Redefined is Json { suite: Flat<Summary>, changes: Changes }
+data Redefined is Json { suite: Flat<Summary>, changes: Changes, only_in_failures: PairPage }
 
 // `sent.revision` is the one that the lead edited, so that two leads can't undo each other's work.
 fn redefine(lead: Lead, request: Request, id: Str, sent: Revision) -> Response {
-  planned: Proposal? = database.read(request, state => {
+  planned: (Proposal, PairPage)? = database.read(request, state => {
     if state.suite(id).revision != sent.revision { return none }
-    revisions.propose_next(state, id, sent.definition.value)
+    numbered = Numbered(sent.definition.value)
+    proposal = revisions.propose_next(state, id, numbered)
+    entries = suspects(state, id, numbered, proposal.pairs)
+    (proposal, page_of(entries, numbered.definition, sent.revision + 1, Paging {}))
   })
 
   database.write(request, lead, (state, tx) => {
     // This is refused here and not above, so that a repeated request gets its first reply.
-    proposal = planned else fail revisions.stale_revision()
+    (proposal, only_in_failures) = planned else fail revisions.stale_revision()
     changes = proposal.save(edit state, edit tx, id)
-    http.json_of(200, Redefined { suite: Flat(summary(state, id)), changes })
+    http.json_of(200, Redefined { suite: Flat(summary(state, id)), changes, only_in_failures })
   })
 }

@@ -54,6 +54,28 @@ table status_of(is_covered: Bool, is_impossible: Bool) -> Status {
   false | false => :undecided
 }
 
+// Returns the pairs that are in some failed case and in no passed one, in the same order.
+pub fn only_in_failures(
+  model: Model,
+  entries: [Entry],
+  failed: [Case],
+  passed: [Case],
+) -> List<Entry> {
+  claim every entry: Entry {
+    result.has(entry)
+      == (entries.has(entry)
+        and covers(failed, entry.first, entry.second)
+        and not covers(passed, entry.first, entry.second))
+  }
+
+  in_failed = PairSet.of(model.value_count(), failed)
+  in_passed = PairSet.of(model.value_count(), passed)
+  entries.filter(
+    entry => in_failed.has(entry.first, entry.second)
+      and not in_passed.has(entry.first, entry.second)
+  )
+}
+
 test "each pair of values from two parameters is listed once" {
   var impossible = PairSet(4)
   impossible.add(3, 1)
