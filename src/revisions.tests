@@ -1,4 +1,7 @@
+import json
+import server/saved_state
 import server/scenarios { TestClient }
+import ./state { Run, Suite }
 import ./scenes {
   SeenCase, add_suite, cases_at, pairs_at, payments, post_result, put_definition, sign_in, spelled,
   with_server, with_status,
@@ -103,4 +106,18 @@ test "an edit or a page of an old revision is refused, but a repeat gets its fir
         .int_at("changes.added")
       == 0
   })
+}
+
+// The race in main.tests can't tell which request was saved first, so this fixes the order.
+test "a plan that would retire a case as never run isn't saved once it has been" {
+  var state = State {}, tx = saved_state.fake_tx("ann", Moment.epoch())
+  state.suites.insert("s", Suite { name: "Payments", revision: 0 })
+  _ = propose_first(json.decode<Definition>("\{{payments}}")).save(edit state, edit tx, "s")
+  wider = Numbered(json.decode<Definition>("\{{with_status()}}"))
+  proposal = propose_next(state, "s", wider)
+
+  run = Run { outcome: :passed, note: "", tester_id: "tom", tester_name: "tom", at: Moment.epoch() }
+  state.runs.insert(("s", state.current.all().keys()[0].1, "r"), run)
+  expect proposal.save(edit state, edit tx, "s") fails error.Error { status: 409, .. }
+  expect propose_next(state, "s", wider).save(edit state, edit tx, "s").kept == 1
 }

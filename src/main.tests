@@ -1,0 +1,93 @@
+// Tests of the whole service: races, failures, and who may do what.
+import tasks
+import server/access_test { Customer }
+import server/request_search
+import server/scenarios
+import ./scenes {
+  add_person, add_suite, cases_at, hire, payments, post_result, put_definition, with_server,
+  with_status,
+}
+
+with scenarios
+
+// With `only: []` there are no faults, and just the order of the server's tasks changes.
+test "when two leads edit the same revision, only one succeeds" {
+  with_server(() => {
+    leads = [scenes.sign_in("root"), hire("lea", "lead")]
+    suite = add_suite(leads[0], payments)
+    statuses = simulate(only: [], () => {
+      tasks.map_index(2, n => put_definition(leads[n], suite, 1, with_status()).status())
+    })
+
+    expect statuses.sorted() == [200, 409] and leads[0].get(suite).int_at("revision") == 2
+  })
+}
+
+test "a result that races with a change of definition stays with its case" {
+  with_server(() => {
+    (lead, tom) = (scenes.sign_in("root"), hire("tom", "tester"))
+    suite = add_suite(lead, payments)
+    case = cases_at(tom, "{suite}/cases")[0]
+    replies = simulate(only: [], () => tasks.map_index(2, n => {
+      if n == 0 {
+        put_definition(lead, suite, 1, with_status())
+      } else {
+        post_result(tom, suite, case.id, "failed")
+      }
+    }))
+
+    expect replies[1].status() == 201
+    expect replies[0].status() == 200 or replies[0].text_at("error") == "try_again"
+    all = cases_at(tom, "{suite}/cases") + cases_at(tom, "{suite}/retired-cases")
+    expect all.filter(seen => seen.outcome is not none)
+      == [scenes.SeenCase { ..case, outcome: "failed" }]
+  })
+}
+
+test "whatever fails, a change of definition is saved whole or not at all, and only once" {
+  set_time_limit(120s)
+  with_server(() => {
+    root = scenes.sign_in("root")
+    (suite, keyed) = (add_suite(root, payments), root.with_header("idempotency-key", "k"))
+    before = cases_at(root, "{suite}/cases")
+    reply = simulate(() => put_definition(keyed, suite, 1, with_status()))
+    if root.get(suite).int_at("revision") == 1 {
+      expect reply.end is not :status(200) and cases_at(root, "{suite}/cases") == before
+    }
+
+    expect put_definition(keyed, suite, 1, with_status()).int_at("revision") == 2
+    expect cases_at(root, "{suite}/retired-cases") == before
+    expect root.get(suite).int_at("pairs.covered") == 33
+  })
+}
+
+// Everyone shares every suite, so a customer here is just a lead, a tester and one who will leave.
+fn set_up_team(name: Str) -> Customer {
+  (lead, tester) = (hire("{name}-lead", "lead"), hire("{name}-tester", "tester"))
+  spare_id = add_person(lead, "{name}-spare", "tester").text_at("id")
+  suite = add_suite(lead, payments)
+  _ = post_result(tester, suite, lead.get("{suite}/cases").text_at("cases.0.id"), "failed")
+  _ = put_definition(lead, suite, 1, with_status())
+  Customer {
+    people: [lead, tester],
+    refused: [
+      (tester, "/people/*"),
+      (tester, "POST /suites"),
+      (tester, "PUT /suites/:id/definition"),
+    ],
+    leavers: [
+      (scenes.sign_in("{name}-spare"), lead.new_request("DELETE", "/people/{spare_id}", "")),
+    ],
+  }
+}
+
+test "no route lets in a stranger, or lets a tester act as a lead" {
+  set_time_limit(5m)
+  access_test.run(with_server, set_up_team, [:shared("/*")])
+}
+
+// This sends thousands of generated requests, and fails if one breaks a rule in state.stet, causes
+// a panic or gets a 500.
+test "no sequence of requests breaks a rule" (seed: request_search.Seed) {
+  request_search.run(with_server, seed, set_up_team)
+}
