@@ -1,0 +1,106 @@
+// Takes the built server through the largest table and the hardest search that its limits allow,
+// on real sockets and files. Tests of behavior are in src/.
+import error
+import exec
+import json { Json }
+import random
+import settings
+import web
+
+data Parameter { name: Text, values: List<Text> }
+
+data Definition is Json {
+  name: Text? = none,
+  revision: Int? = none,
+  parameters: List<Parameter>,
+  forbidden: List<Map<Text, Text>> = [],
+  search_budget: Int = 1_000_000,
+}
+
+data Counts { total: Int, covered: Int, impossible: Int, undecided: Int }
+data Progress { failed: Int }
+data Suite is Json { id: Text, cases: Int, pairs: Counts, results: Progress }
+data Case { id: Text }
+data Cases is Json { cases: List<Case> }
+data Pairs is Json { total: Int }
+data Session is Json { token: Text }
+
+// Starts the server, and waits until it says that it's ready.
+fn start() -> exec.Child {
+  program = settings.program("PROGRAM") else panic("PROGRAM isn't set")
+  options = exec.Start {
+    output: :pipe,
+    error: :inherit,
+    overrides: exec.any_environment(),
+    env: [
+      exec.Variable { name: "ADMIN_NAME", value: "root" },
+      exec.Variable { name: "ADMIN_PASSWORD", value: "a long password" },
+    ],
+  }
+
+  :started(server) = exec.start(program, options) else panic("the server didn't start")
+  if Exec.stream(server, :output)?.next() is none { panic("the server didn't start") }
+  server
+}
+
+fn parameters(sizes: [Int], name_size: Size) -> List<Parameter> {
+  List.filled_by(sizes.size, index => Parameter {
+    name: "p{index}".pad_end(name_size, '.'),
+    values: List.filled_by(sizes[index], value => "v{value}".pad_end(name_size, '.')),
+  })
+}
+
+fn ensure(holds: Bool, what: Literal) {
+  if not holds { fail error.other("expected that {what}") }
+}
+
+// It has 100 parameters, 1,000 values, 10,000 cases and names of 200 bytes.
+fn largest_table(api: web.Client) -> Suite {
+  widest = parameters([100, 100] + List.filled(82, 8) + List.filled(16, 9), 200)
+  made =
+    api.post_json<Suite>("/suites", json.encode(Definition { name: "large", parameters: widest }))
+  ensure(made.cases == 10_000 and made.pairs.covered == made.pairs.total, "every pair is covered")
+
+  first = api.get_json<Cases>("/suites/{made.id}/cases?limit=1000").cases[0].id
+  _ = api.post("/suites/{made.id}/cases/{first}/results", :json(`{"outcome":"failed"}`))
+  reordered = json.encode(Definition { revision: 1, parameters: widest.reversed() })
+  _ = api.request("/suites/{made.id}/definition", web.Request {
+    method: "PUT",
+    body: :json(reordered),
+  })
+
+  suspects = api.get_json<Pairs>("/suites/{made.id}/pairs-only-in-failures?limit=1000")
+  ensure(suspects.total == 100 * 99 / 2, "each pair of the failed case is listed")
+  listed = api.get_json<Pairs>("/suites/{made.id}/pairs?limit=1000")
+  ensure(listed.total == made.pairs.total, "every pair is listed")
+  Suite { ..made, results: Progress { failed: 1 } }
+}
+
+// 5,000 random combinations of seven values are too tangled to settle, so the search has to give
+// up.
+fn hardest_search(api: web.Client) {
+  switches = parameters(List.filled(100, 2), 4)
+  var rng = random.new(1)
+  forbidden = List.filled_by(5_000, _ => {
+    Map.of(rng.sample(switches, 7), switch => (switch.name, switch.values[rng.below(2)]))
+  })
+
+  hard = Definition { name: "hard", parameters: switches, forbidden }
+  pairs = api.post_json<Suite>("/suites", json.encode(hard)).pairs
+  ensure(pairs.undecided > 0, "some pairs are undecided")
+  ensure(pairs.covered + pairs.impossible + pairs.undecided == 19_800, "every pair is counted")
+}
+
+fn main() {
+  url = settings.url("URL") else panic("URL isn't set")
+  var api = web.Client { site: web.site(url), timeout: 120s }, server = start()
+  session = api.post_json<Session>("/login", `{"name":"root","password":"a long password"}`)
+  api.auth = web.bearer_from_secret(copy session.token, url)
+  suite = largest_table(api)
+  hardest_search(api)
+
+  _ = exec.stop(server, :kill, 0s)
+  server = start()
+  ensure(api.get_json<Suite>("/suites/{suite.id}") == suite, "the table outlasts a kill")
+  ensure(exec.stop(server, :term, 10s) is :exited(0), "the server stops cleanly")
+}
