@@ -84,14 +84,18 @@ pub State is saved_state.Stored {
     State { suites, definitions, cases, current, retired, pairs: _, runs } = after
 
     suites_stay = suites.all_changes(before.suites, (_, _, suite) => suite is not none)
-    tx.guard_rule("a suite is never deleted", suites_stay)
+    kept_suites_stay = tx.keeps_rule("a suite is never deleted", suites_stay)
+    proved require kept_suites_stay
 
     // A case's meaning depends on its definition, so it takes both of these to keep it the same.
     cases_are_fixed = cases.all_old_rows(before.cases, _ => false)
-    tx.guard_rule("a case is never altered or deleted", cases_are_fixed)
+    kept_cases_are_fixed = tx.keeps_rule("a case is never altered or deleted", cases_are_fixed)
+    proved require kept_cases_are_fixed
 
     definitions_are_fixed = definitions.all_old_rows(before.definitions, _ => false)
-    tx.guard_rule("a saved definition is never altered or deleted", definitions_are_fixed)
+    kept_definitions_are_fixed =
+      tx.keeps_rule("a saved definition is never altered or deleted", definitions_are_fixed)
+    proved require kept_definitions_are_fixed
 
     by_lead = definitions.all_changes(before.definitions, (_, _, _) => tx.role >= Role.lead.rank)
     tx.guard_rule("only a lead can change a definition", by_lead)
@@ -102,12 +106,16 @@ pub State is saved_state.Stored {
     tx.guard_rule("every case is either in its suite's table or retired", all_placed)
 
     runs_are_fixed = runs.all_old_rows(before.runs, _ => false)
-    tx.guard_rule("a result is never altered, moved or deleted", runs_are_fixed)
+    kept_runs_are_fixed =
+      tx.keeps_rule("a result is never altered, moved or deleted", runs_are_fixed)
+    proved require kept_runs_are_fixed
 
     runs_have_cases = runs.all_changes(
       before.runs,
       ((suite_id, case_id, _), _, _) => before.cases.has((suite_id, case_id)),
     )
-    tx.guard_rule("a result is for a case that already exists", runs_have_cases)
+    kept_runs_have_cases =
+      tx.keeps_rule("a result is for a case that already exists", runs_have_cases)
+    proved require kept_runs_have_cases
   }
 }

@@ -75,6 +75,7 @@ spec fn is_dead_end(model: Model, slots: [Value?]) -> Bool {
   every case: Case { not (model.is_allowed(case) and fits(case, slots)) }
 }
 
+// Fills the open slots. It puts them back as they were only if there's no way to fill them.
 fn Search.descend(
   edit self,
   model: Model,
@@ -111,6 +112,8 @@ fn Search.descend(
 
     mark = @guide.mark()
     @steps_left -= @guide.note_choice(model, slots, value)
+
+    // allow(may-not-terminate): each call fills another parameter's slot.
     answer = @descend(model, edit slots, score)
     @guide.undo_to(model, mark)
     if answer is not :impossible { return answer }
