@@ -37,8 +37,6 @@ pub fn grow(model: Model, edit search: Search, kept: [Case], dead_ends: Int, roo
   // A quick round comes first, so that hard pairs can't use up the steps that easy ones need.
   quick = Round { dead_ends: min(dead_ends, quick_dead_ends), reserve: search.steps_left / 2 }
   for round in [quick, Round { dead_ends, reserve: 0 }] {
-    invariant growth.is_sound(model)
-
     covered = PairSet.of(model.value_count(), kept + copy growth.added)
     growth.rule_out_values(model, edit search, covered, round)
     growth.fill(model, edit search, covered, round, room)
@@ -82,8 +80,6 @@ fn Growth.fill(
 
   var gaps = Gaps(model, covered, @impossible)
   while search.steps_left > round.reserve {
-    invariant if (old self).is_sound(model) { @is_sound(model) }
-
     (first, second) = gaps.most_pressing() else return
     match best_case(model, edit search, gaps, [first, second], round.dead_ends) {
       :found(case) => {

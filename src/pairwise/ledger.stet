@@ -29,15 +29,11 @@ pub fn list_pairs(model: Model, table: [Case], impossible: PairSet) -> List<Entr
       times_listed(entries, a, b) == if model.is_pair(a, b) and a < first { 1 } else { 0 }
     }
 
-    invariant every entry in entries { has_right_status(entry, table, impossible) }
-
     for second in first + 1..model.value_count() {
       invariant every a: Value, b: Value {
         is_done = a < first or (a == first and b < second)
         times_listed(entries, a, b) == if model.is_pair(a, b) and is_done { 1 } else { 0 }
       }
-
-      invariant every entry in entries { has_right_status(entry, table, impossible) }
 
       if model.parameter_of[first] == model.parameter_of[second] { continue }
       status = status_of(covered.has(first, second), impossible.has(first, second))

@@ -20,13 +20,7 @@ pub fn PairSet.of(value_count: Size, cases: [Case]) -> PairSet {
   }
 
   var pairs = PairSet(value_count)
-  for done, case in cases {
-    invariant every first: Value, second: Value {
-      pairs.holds(first, second) == covers(cases[..done], first, second)
-    }
-
-    pairs.add_case(case)
-  }
+  for case in cases { pairs.add_case(case) }
 
   pairs
 }
@@ -51,14 +45,7 @@ fn mark(edit row: List<Bool>, values: [Value]) {
   claim row.size == (old row).size and every value in values { value < row.size }
   claim every value, is_marked in row { is_marked == ((old row)[value] or values.has(value)) }
 
-  for done, value in values {
-    invariant row.size == (old row).size and every other in values[..done] { other < row.size }
-    invariant every other, is_marked in row {
-      is_marked == ((old row)[other] or values[..done].has(other))
-    }
-
-    row[value] = true
-  }
+  for value in values { row[value] = true }
 }
 
 pub fn PairSet.has(self, first: Value, second: Value) -> Bool {

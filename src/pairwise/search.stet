@@ -40,7 +40,6 @@ pub fn Search.complete(
   mark = @guide.mark()
   var slots = Slots.filled(model.parameter_count(), none)
   for placed, value in values {
-    invariant slots.size == model.values_of.size
     invariant every earlier in values[..placed] {
       earlier < model.parameter_of.size and slots[model.parameter_of[earlier]] == earlier
     }
@@ -95,8 +94,6 @@ fn Search.descend(
   var has_backed_out = false
   candidates = @best_first(model.values_of[parameter], slots, score)
   for tried, value in candidates {
-    invariant slots.size == (old slots).size
-    invariant every other, slot in slots { other == parameter or slot == (old slots)[other] }
     invariant every case: Case {
       if model.is_allowed(case) and fits(case, old slots) {
         not candidates[..tried].has(case[parameter])

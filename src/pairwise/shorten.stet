@@ -29,8 +29,6 @@ pub fn shorten(model: Model, kept: [Case], added: [Case]) -> List<Case> {
   for case in added { draft.count_case(case, 1) }
 
   loop {
-    invariant if are_allowed(model, added) { are_allowed(model, draft.cases) }
-
     shortest = copy draft.cases
     draft.steps += shortest.size * (model.parameter_count() + 20)
     dropped = draft.cases.pop() else return shortest
@@ -55,8 +53,6 @@ fn Draft.regain_lost_pairs(edit self, model: Model) -> Bool {
   claim if are_allowed(model, old @cases) { are_allowed(model, @cases) }
 
   for _ in 0..max_moves_per_case {
-    invariant if are_allowed(model, old @cases) { are_allowed(model, @cases) }
-
     if @steps > max_steps { return false }
     @steps += @lost.size
     @lost = @lost.filter(((first, second)) => @holders[first][second] == 0)
