@@ -18,3 +18,29 @@
 5. When the definition changes, the cases that are still valid stay in my table, and no case or
    result is ever deleted.
 6. Only a test lead can change a definition.
+
+## Other rules
+- A case that hasn't been run never changes either, since a tester may be running it. If it lacks a
+  new parameter, it's retired, and new cases get new ids.
+- A case is retired as `value_removed`, `forbidden`, `impossible` (any values for the parameters that
+  it lacks would be forbidden) or `incomplete` (it lacks a parameter, and has no result or no pair left).
+- If the search can't tell whether a run case could be completed, the case stays, and its pairs count
+  as covered.
+- A case keeps its value for a parameter that's been removed, and stays in the table.
+- A retired case still takes results. If it has one, it comes back at the next revision that it's
+  valid for. One that was never run doesn't come back.
+- Retired cases count toward the pairs seen only in failures, though not toward coverage. Only pairs
+  of the latest definition are listed.
+- Names are compared exactly, so a rename is a removal and an addition. Their order doesn't matter.
+- A forbidden combination that names an unknown parameter or value gets 400.
+- A definition that allows no case is accepted, with an empty table.
+- An edit of an older revision gets 409 `stale_revision`, as does the next page of an older
+  revision's pairs. An edit gets 409 `try_again` if a case that it would retire for having no result
+  gets one while it's being planned.
+- The limit of 10,000 cases applies before the new ones are shortened. Past it, a definition gets 422
+  `too_many_cases`.
+- A note has at most 4,000 bytes. There are no quotas, since only the bank's staff have accounts.
+- Suites can't be renamed or deleted.
+- An admin is a lead who can also remove leads. Nobody can give a role above their own. Whoever adds
+  a person chooses their first password, and so could sign in as them until they change it.
+- A result keeps its tester's name after their account is removed.
