@@ -3,30 +3,53 @@
 import json { Json }
 import random { Rng }
 import server/scenarios { TestClient }
-import ./scenes { Named, SeenCase, cases_at, holds, pairs_at, post_result, sign_in, with_server }
+import ./scenes {
+  Named, SeenCase, SeenPair, cases_at, holds, pairs_at, post_result, sign_in, with_server,
+}
 
 data Column is Json { name: Text, values: List<Text> }
+
+// A random draft has at most 81 mixes of values, so no search can meet this many dead ends.
+const ample_budget = 1_000
 
 data Draft is Json {
   name: Text? = none,
   revision: Int? = none,
   parameters: List<Column>,
   forbidden: List<Named>,
+  search_budget: Int = ample_budget,
 }
 
 // The names come from a small pool and in any order, so that edits add, remove and move them.
-fn random_draft(edit rng: Rng) -> Draft {
+fn random_columns(edit rng: Rng) -> List<Column> {
   (names, values) = (List<Text>.filled_by(4, n => "p{n}"), List<Text>.filled_by(3, n => "v{n}"))
-  parameters = rng.sample(names, Size(rng.between(2, 4))).map(name => {
+  rng.sample(names, Size(rng.between(2, 4))).map(name => {
     Column { name, values: rng.sample(values, Size(rng.between(2, 3))) }
   })
+}
 
-  forbidden = List.filled_by(rng.below(5), _ => {
-    columns = rng.sample(parameters, Size(rng.between(2, min(3, parameters.size))))
-    Map.of(columns, column => (column.name, column.values[rng.below(column.values.size)]))
+// Half of the edits leave the columns of the last draft as they were, so that more cases stay.
+fn random_draft(edit rng: Rng, last: [Column]) -> Draft {
+  var parameters = random_columns(edit rng)
+  if rng.chance(0.5) {
+    parameters = last + parameters.filter(column => not last.any(it => it.name == column.name))
+  }
+
+  var forbidden = List.filled_by(rng.below(5), _ => {
+    size = if rng.below(6) == 0 { 1 } else { rng.between(2, min(3, parameters.size)) }
+    Map.of(rng.sample(parameters, Size(size)), column => {
+      (column.name, column.values[rng.below(column.values.size)])
+    })
   })
 
-  Draft { parameters, forbidden }
+  // This rules out a value by way of two other columns, which takes a search to see.
+  if parameters.size > 2 and rng.chance(0.5) {
+    doomed = Column { ..parameters[0], values: [parameters[0].values[0]] }
+    forbidden.extend(every_mix([doomed] + parameters.last_items(2)))
+  }
+
+  search_budget = if rng.chance(0.5) { ample_budget } else { rng.below(2) }
+  Draft { parameters, forbidden, search_budget }
 }
 
 fn every_mix(columns: [Column]) -> List<Named> {
@@ -55,65 +78,170 @@ fn Draft.pairs(self) -> List<Named> {
   pairs
 }
 
-fn Draft.keeps(self, case: SeenCase) -> Bool {
-  var relevant = copy case.values
-  relevant.retain((name, _) => @parameters.any(column => column.name == name))
-  is_usable = relevant.size == @parameters.size or (case.outcome is not none and relevant.size >= 2)
-  is_usable and @allowed().any(mix => holds(mix, relevant))
+// Why a case can't be in this draft's table, or none if it can.
+fn Draft.objection(self, case: SeenCase) -> Text? {
+  var relevant = Named()
+  for column in @parameters {
+    value = case.values.get(column.name) else continue
+    if not column.values.has(value) { return "value_removed" }
+    relevant[column.name] = value
+  }
+
+  if @forbidden.any(combination => holds(relevant, combination)) { return "forbidden" }
+  if relevant.size == @parameters.size { return none }
+  if case.outcome is none or relevant.size < 2 { return "incomplete" }
+  if @allowed().any(mix => holds(mix, relevant)) { none } else { "impossible" }
 }
 
-// `known` is every case that the server has shown, with the last result that was sent for it.
-fn expect_right_pairs(lead: TestClient, suite: Str, draft: Draft, known: [SeenCase]) {
-  (table, listed) = (cases_at(lead, "{suite}/cases"), pairs_at(lead, "{suite}/pairs"))
-  suspects = pairs_at(lead, "{suite}/pairs-only-in-failures")
-  expect listed.size == draft.pairs().size
-  for pair in draft.pairs() {
-    is_possible = draft.allowed().any(mix => holds(mix, pair))
-    expect table.any(case => holds(case.values, pair)) == is_possible
-    expect listed.filter(seen => seen.values == pair).map(seen => seen.status)
-      == [if is_possible { "covered" } else { "impossible" }]
+data Retired { revision: Int, reason: Text }
+data RetiredCase { id: Text, retired: Retired }
+data RetiredCases is Json { cases: List<RetiredCase> }
+data Changes is Json { kept: Int = 0, restored: Int = 0, added: Int = 0, retired: Int = 0 }
 
-    outcomes = known.filter(case => holds(case.values, pair)).filter_map(case => case.outcome)
-    is_suspect = outcomes.has("failed") and not outcomes.has("passed")
-    expect suspects.count(seen => seen.values == pair) == if is_suspect { 1 } else { 0 }
+// What the suite at `path` should hold.
+data History {
+  path: Text,
+  draft: Draft,
+  revision: Int = 1,
+  known: List<SeenCase>,  // every case so far, with the last result that was sent for it
+  retired: Map<Text, Retired> = Map(),
+  met: Set<Text> = Set(),  // the kinds of event that have come up
+}
+
+fn History.table(self) -> List<SeenCase> { @known.filter(case => not @retired.has(case.id)) }
+
+fn History.run_some_cases(edit self, tester: TestClient, edit rng: Rng) {
+  for edit case in @known {
+    if rng.below(3) > 0 { continue }
+    outcome = if rng.chance(0.5) { "passed" } else { "failed" }
+    expect post_result(tester, @path, case.id, outcome).status() == 201
+    case.outcome = outcome
   }
+}
+
+fn History.redefine(edit self, lead: TestClient, draft: Draft) {
+  reply = lead.put("{@path}/definition", json.encode(Draft { ..draft, revision: @revision }))
+  expect reply.status() == 200
+  (@draft, @revision) = (draft, @revision + 1)
+  table = cases_at(lead, "{@path}/cases")
+  added = table.filter(case => case.revision == @revision)
+  expect added.all(case => case.outcome is none and draft.allowed().has(case.values))
+
+  var changes = Changes { added: added.size }
+  for case in @known {
+    var objection = draft.objection(case)
+
+    // This is the one verdict that takes a search, which may give up if its budget is small.
+    if objection == "impossible" and draft.search_budget < ample_budget and table.has(case) {
+      @met.add("unsettled case")
+      objection = none
+    }
+
+    if @retired.has(case.id) {
+      if objection is not none or case.outcome is none { continue }
+      _ = @retired.swap_remove(case.id)
+      changes.restored += 1
+      @met.add("restored")
+    } else if objection is some(reason) {
+      @retired[case.id] = Retired { revision: @revision, reason }
+      changes.retired += 1
+      @met.add(reason)
+    } else {
+      changes.kept += 1
+    }
+  }
+
+  @known.extend(added)
+  expect reply.json_at("changes") == json.encode(changes)
+  expect reply.int_at("only_in_failures.total") == draft.pairs().count(pair => @suspects(pair))
+}
+
+fn History.suspects(self, pair: Named) -> Bool {
+  outcomes = @known.filter(case => holds(case.values, pair)).filter_map(case => case.outcome)
+  outcomes.has("failed") and not outcomes.has("passed")
+}
+
+fn History.expect_right_cases(self, client: TestClient) {
+  expect cases_at(client, "{@path}/cases") == @table()
+  expect cases_at(client, "{@path}/retired-cases") == @known.filter(case => @retired.has(case.id))
+  listed = json.decode<RetiredCases>(client.get("{@path}/retired-cases?limit=1000").body)
+  expect Map.of(listed.cases, case => (case.id, case.retired)) == @retired
+
+  (summary, outcomes) = (client.get(@path), @table().map(case => case.outcome else "not_run"))
+  expect summary.int_at("cases") == outcomes.size and summary.int_at("revision") == @revision
+  for kind in ["passed", "failed", "not_run"] {
+    expect summary.int_at("results.{kind}") == outcomes.count(outcome => outcome == kind)
+  }
+}
+
+fn History.expect_right_pairs(edit self, client: TestClient) {
+  (table, allowed) = (@table(), @draft.allowed())
+  listed = pairs_at(client, "{@path}/pairs")
+  suspects = pairs_at(client, "{@path}/pairs-only-in-failures")
+  expect listed.size == @draft.pairs().size
+  for pair in @draft.pairs() {
+    [SeenPair { status, .. }] =
+      listed.filter(seen => seen.values == pair) else panic("a pair isn't listed exactly once")
+    expect (status == "covered") == table.any(case => holds(case.values, pair))
+    is_possible = allowed.any(mix => holds(mix, pair))
+    if @draft.search_budget == ample_budget {
+      expect status == if is_possible { "covered" } else { "impossible" }
+    } else {
+      expect not (is_possible and status == "impossible")
+    }
+
+    if status == "undecided" { @met.add("undecided") }
+  }
+
+  expect suspects == listed.filter(seen => @suspects(seen.values))
+  summary = client.get(@path)
+  expect summary.int_at("pairs.total") == listed.size
+  for status in ["covered", "impossible", "undecided"] {
+    expect summary.int_at("pairs.{status}") == listed.count(seen => seen.status == status)
+  }
+}
+
+// Returns the kinds of event that came up.
+fn check_history(lead: TestClient, seed: u32) -> Set<Text> {
+  var rng = random.new(seed)
+  first = random_draft(edit rng, random_columns(edit rng))
+  path = "/suites/{lead.post("/suites", json.encode(Draft { ..first, name: "s" })).text_at("id")}"
+  var history = History { path, draft: first, known: cases_at(lead, "{path}/cases") }
+  expect history.known.all(case => first.allowed().has(case.values))
+
+  for revision in 1..=5 {
+    if revision > 1 {
+      history.redefine(lead, random_draft(edit rng, history.draft.parameters))
+    }
+
+    history.run_some_cases(lead, edit rng)
+    history.expect_right_cases(lead)
+    history.expect_right_pairs(lead)
+    if history.draft.forbidden.any(combination => combination.size == 1) {
+      history.met.add("forbidden value")
+    }
+  }
+
+  history.met
 }
 
 test "the service agrees with a slow model through any history" (seed: u32) with scenarios {
   set_time_limit(120s)
+  with_server(() => _ = check_history(sign_in("root"), seed))
+}
+
+// Some events are rare, so these seeds were picked to have them all. The suites share a server,
+// so this also shows that one's cases and results don't turn up in another.
+test "some fixed histories have every kind of event" with scenarios {
+  set_time_limit(120s)
   with_server(() => {
     lead = sign_in("root")
-    var rng = random.new(seed), draft = random_draft(edit rng)
-    id = lead.post("/suites", json.encode(Draft { ..draft, name: "s" })).text_at("id")
-    suite = "/suites/{id}"
-    var known = cases_at(lead, "{suite}/cases"), table = copy known
-    expect table.all(case => draft.allowed().has(case.values))
-
-    for revision in 1..=4 {
-      for edit case in known {
-        if rng.below(3) > 0 { continue }
-        outcome = if rng.chance(0.5) { "passed" } else { "failed" }
-        expect post_result(lead, suite, case.id, outcome).status() == 201
-        case.outcome = outcome
-      }
-
-      expect_right_pairs(lead, suite, draft, known)
-      draft = random_draft(edit rng)
-      expect lead.put("{suite}/definition", json.encode(Draft { ..draft, revision })).status()
-        == 200
-
-      eligible = known.filter(case => case.outcome is not none or table.any(it => it.id == case.id))
-      table = cases_at(lead, "{suite}/cases")
-      added = table.filter(case => case.revision == revision + 1)
-      expect table == eligible.filter(case => draft.keeps(case)) + added
-      expect added.all(case => case.outcome is none and draft.allowed().has(case.values))
-
-      known.extend(added)
-      expect (table + cases_at(lead, "{suite}/retired-cases")).sorted_by(case => case.id[..])
-        == known
-    }
-
-    expect_right_pairs(lead, suite, draft, known)
+    var met = Set<Text>()
+    for seed in [u32(12), 14, 19, 33, 39] { met.add_all(check_history(lead, seed)) }
+    expect met.keys().sorted() == [
+      "forbidden", "forbidden value", "impossible", "incomplete", "restored", "undecided",
+      "unsettled case", "value_removed",
+    ]
   })
 }
 
