@@ -1,5 +1,5 @@
 import random
-import ./samples { all_pairs, allowed_cases, has_all, pigeonholes, small_model }
+import ./samples { Patchwork, all_pairs, allowed_cases, has_all, pigeonholes, small_model }
 
 const roomy = Limits { dead_ends: 10_000 }
 
@@ -43,6 +43,42 @@ test "a plan agrees with a list of every allowed case" (seed: u32, history: u32)
     expect status == if is_possible { :covered } else { :impossible }
     expect table.any(case => has_all(case, [first, second])) == is_possible
   }
+}
+
+fn expect_exact_plan(patchwork: Patchwork, seed: u32) {
+  model = patchwork.model
+
+  // Nearly every long random case is forbidden, so most of these have only a few values.
+  var rng = random.new(seed), earlier = earlier_cases(model, seed)
+  for _ in 0..30 {
+    values = rng.sample(model.values_of, 6).map(choices => choices[rng.below(choices.size)])
+    earlier.push(ran(values.sorted()))
+  }
+
+  plan = make_plan(model, earlier, roomy)
+  for index, case in earlier {
+    is_usable = case.values.size == model.values_of.size or (case.was_run and case.values.size >= 2)
+    expect (plan.unfit[index] is none) == (is_usable and patchwork.can_hold(case.values))
+  }
+
+  expect plan.added.all(case => case.size == model.values_of.size and patchwork.can_hold(case))
+  expect plan.pairs.map(entry => (entry.first, entry.second)) == all_pairs(model)
+  table = table_of(plan, earlier).map(case => Set.of(case))
+  for Entry { first, second, status } in plan.pairs {
+    is_possible = patchwork.can_hold([first, second])
+    expect status == if is_possible { :covered } else { :impossible }
+    expect table.any(case => case.has(first) and case.has(second)) == is_possible
+  }
+}
+
+test "a plan for some 30 parameters settles every pair and every case" (seed: u32) {
+  set_time_limit(120s)
+  expect_exact_plan(Patchwork(seed, 30), seed)
+}
+
+test "so does a plan for nearly 100, which is the most that a definition may have" {
+  set_time_limit(120s)
+  expect_exact_plan(Patchwork(1, 100), 1)
 }
 
 test "a starved search says less, but nothing false" (seed: u32, history: u32, steps: u16) {

@@ -32,6 +32,42 @@ pub fn pigeonholes(free: Size, holes: Size) -> Model {
   Model(sizes, forbidden)
 }
 
+// Small models side by side, as one that's far too large to list the cases of. No forbidden
+// combination spans two of them, so `can_hold` only has to list each one's cases.
+pub type Patchwork { pub model: Model, patches: List<Patch> }
+
+// `allowed` is numbered as in the whole model, where the patch's values are `first..end`.
+data Patch { first: Value, end: Value, allowed: List<Case> }
+
+// It has nearly `size` parameters, and allows some case.
+pub fn Patchwork.new(seed: u32, size: Size) -> Patchwork {
+  var rng = random.new(seed), sizes = List<Size>(), forbidden = List<List<Value>>()
+  var patches = List<Patch>()
+  loop {
+    small = small_model(u32(rng.below(1 << 32)))
+    if sizes.size + small.values_of.size > size { break }
+    if allowed_cases(small).is_empty() { continue }
+    first = Value(sizes.sum())
+    sizes.extend(small.values_of.map(values => values.size))
+    forbidden.extend(moved_up(small.forbidden, first))
+    patches.push(Patch { first, end: sizes.sum(), allowed: moved_up(allowed_cases(small), first) })
+  }
+
+  Patchwork { model: Model(sizes, forbidden), patches }
+}
+
+fn moved_up(lists: [List<Value>], by: Size) -> List<List<Value>> {
+  lists.map(values => values.map(value => Value(value + by)))
+}
+
+// Returns true if some allowed case holds all of these values.
+pub fn Patchwork.can_hold(self, values: [Value]) -> Bool {
+  @patches.all(patch => {
+    own = values.filter(value => patch.first <= value < patch.end)
+    patch.allowed.any(case => has_all(case, own))
+  })
+}
+
 pub fn has_all(case: [Value], values: [Value]) -> Bool { values.all(value => case.has(value)) }
 
 pub fn allowed_cases(model: Model) -> List<Case> {
