@@ -1,7 +1,13 @@
 // A definition as a lead writes it, and the translation between its names and a Model's numbers.
+part proofs/definition
+
 import error
 import json { Json }
-import ./pairwise/model { Model, Value }
+import ./meaning {
+  Label, allows, can_complete, forbids, has_value_for, holds_choices, labels, lists, loses_value,
+  named, spells, width,
+}
+import ./pairwise/model { Case, Model, Value, holds_all }
 
 const max_values = 1_000
 
@@ -31,38 +37,146 @@ pub Definition is Json
 // Names some values, which have to be in rising order. Values are numbered in the order that the
 // definition lists them. Saved cases rely on that, so it mustn't change.
 pub fn Definition.name_values(self, values: [Value]) -> Choices {
+  claim spells(result, named(@parameters, values))
+
   var choices = Choices(), parameter = 0, first = 0
-  for value in values {
+  for done, value in values {
+    invariant 0 <= parameter < @parameters.size and first == labels(@parameters[..parameter]).size
+    invariant spells(choices, named(@parameters, values[..done]))
+
     while value >= first + @parameters[parameter].values.size {
+      invariant 0 <= parameter <= @parameters.size
+        and first == labels(@parameters[..parameter]).size
+
       first += @parameters[parameter].values.size
       parameter += 1
     }
 
-    choices[@parameters[parameter].name] = @parameters[parameter].values[value - first]
+    Parameter { name, values: names } = @parameters[parameter]
+    if choices.put(name, names[value - first]) is not none { panic("a parameter has two values") }
+    proof label_at(@parameters, parameter, value - first)
+    prove named(@parameters, values[..done + 1])
+      == named(@parameters, values[..done]) + [labels(@parameters)[value]]
   }
 
   choices
+}
+
+// The number of each value, by its parameter's name and then its own.
+type Numbers = Map<Text, Map<Text, Value>>
+
+spec fn number_in(numbers: Numbers, parameter: Text, name: Text) -> Value? {
+  (try numbers.get(parameter)).get(name)
+}
+
+spec fn numbers_each(numbers: Numbers, all: [Label]) -> Bool {
+  (every value, label in all {
+    number_in(numbers, label.0, label.1) is some(number) and number == value
+  })
+    and every parameter: Text, name: Text {
+      if number_in(numbers, parameter, name) is some(value) { all.get(value) == (parameter, name) }
+    }
+}
+
+spec fn has_each(numbers: Numbers, parameters: [Parameter]) -> Bool {
+  (every name: Text {
+    numbers.has(name) == parameters.any(parameter => parameter.name == name)
+  })
+    and (every later, parameter in parameters {
+      every earlier in 0..later { parameters[earlier].name != parameter.name }
+    })
+    and every parameter in parameters {
+      every name: Text {
+        (number_in(numbers, parameter.name, name) is not none)
+          == parameter.values.any(it => it == name)
+      }
+    }
 }
 
 // A definition that has been checked, with the number of each value.
 pub type Numbered {
   pub readonly definition: Definition,
   pub readonly model: Model,
-  numbers: Map<Text, Map<Text, Value>>,
+  numbers: Numbers,
+}
+  // The model has the definition's parameters and values.
+  claim @model.values_of.size == @definition.parameters.size
+    and @model.parameter_of.size == labels(@definition.parameters).size
+    and every value, label in labels(@definition.parameters) {
+      @definition.parameters[@model.parameter_of[value]].name == label.0
+    }
+  // It has each forbidden combination, and no other.
+  claim are_numbered(@definition.parameters, @definition.forbidden, @model.forbidden)
+  claim numbers_each(@numbers, labels(@definition.parameters))
+  claim has_each(@numbers, @definition.parameters)
+
+spec fn are_numbered(
+  parameters: [Parameter],
+  combinations: [Choices],
+  lists: [List<Value>],
+) -> Bool {
+  lists.size == combinations.size and every index, values in lists {
+    spells(combinations[index], named(parameters, values))
+      and every value in values { value < labels(parameters).size }
+  }
 }
 
 // Fails with 400 if a name is repeated or unknown, or there are too many values.
 pub fn Numbered.new(definition: Definition) -> Numbered {
+  claim if succeeds { identical(result.definition, definition) }
+
   sizes: List<Size> = definition.parameters.map(parameter => parameter.values.size)
   if sizes.sum() > max_values {
     fail invalid("parameters", "must have at most {max_values} values in all")
   }
 
-  var numbers = Map<Text, Map<Text, Value>>(), next: Value = 0
-  for index, parameter in definition.parameters {
+  numbers = number_values(definition.parameters)
+  var forbidden = List<List<Value>>()
+  for index, choices in definition.forbidden {
+    invariant are_numbered(definition.parameters, definition.forbidden[..index], forbidden)
+
+    forbidden.push(number_combination(numbers, choices, "forbidden[{index}]"))
+    proof numbers_spell(definition.parameters, numbers, choices, forbidden[index])
+  }
+
+  model = Model(sizes, forbidden)
+  prove every value, label in labels(definition.parameters) {
+    definition.parameters[model.parameter_of[value]].name == label.0
+  } by {
+    index = model.parameter_of[value]
+    prove sizes[..index]
+      == definition.parameters[..index].map(parameter => Size(parameter.values.size))
+    prove sizes[..index].sum() == labels(definition.parameters[..index]).size
+    label_at(definition.parameters, index, value - sizes[..index].sum())
+  }
+
+  Numbered { definition, model, numbers }
+}
+
+fn number_values(parameters: [Parameter]) -> Numbers {
+  claim if succeeds {
+    numbers_each(result, labels(parameters)) and has_each(result, parameters)
+  }
+
+  var numbers = Numbers(), next: Value = 0
+  for index, parameter in parameters {
+    invariant next == labels(parameters[..index]).size
+    invariant numbers_each(numbers, labels(parameters[..index]))
+    invariant has_each(numbers, parameters[..index])
+
     if numbers.has(parameter.name) { fail invalid("parameters[{index}].name", "is used twice") }
-    edit values = numbers.get_or_insert(parameter.name, Map())
-    for name in parameter.values {
+    var values = Map<Text, Value>()
+    spec first = next
+    for position, name in parameter.values {
+      invariant next == first + position
+      invariant every earlier in 0..position {
+        values.get(parameter.values[earlier]) is some(value) and value == first + earlier
+      }
+
+      invariant every other, value in values {
+        first <= value < next and parameter.values[value - first] == other
+      }
+
       if values.has(name) {
         fail invalid("parameters[{index}].values", "has a value twice")
       }
@@ -70,28 +184,98 @@ pub fn Numbered.new(definition: Definition) -> Numbered {
       values[name] = next
       next += 1
     }
+
+    numbers[parameter.name] = values
   }
 
-  var forbidden = List<List<Value>>()
-  for index, choices in definition.forbidden {
-    field = "forbidden[{index}]"
-    if choices.is_empty() { fail invalid(field, "needs a parameter and its value") }
-    forbidden.push(choices.map((parameter, value) => {
-      values = numbers.get(parameter) else fail invalid(field, "has an unknown parameter")
-      values.get(value) else fail invalid(field, "has an unknown value")
-    }))
-  }
-
-  Numbered { definition, model: Model(sizes, forbidden), numbers }
+  numbers
 }
 
-// Returns the numbers of the choices that this definition has, in rising order.
+spec fn are_numbers_of(numbers: Numbers, choices: Choices, values: [Value]) -> Bool {
+  values.size == choices.size and every index, entry in choices.entry_list() {
+    number_in(numbers, entry.key, entry.value) == values[index]
+  }
+}
+
+fn number_combination(numbers: Numbers, choices: Choices, field: Str) -> List<Value> {
+  claim if succeeds { are_numbers_of(numbers, choices, result) }
+
+  if choices.is_empty() { fail invalid(field, "needs a parameter and its value") }
+  choices.map((parameter, value) => {
+    values = numbers.get(parameter) else fail invalid(field, "has an unknown parameter")
+    values.get(value) else fail invalid(field, "has an unknown value")
+  })
+}
+
+// These are the numbers of just those of a case's labels that the definition has.
+pub spec fn Numbered.stands_for(self, values: [Value], case: [Label]) -> Bool {
+  (every value in values { value < labels(@definition.parameters).size })
+    and every value, label in labels(@definition.parameters) {
+      values.has(value) == case.has(label)
+    }
+}
+
+// Returns the numbers of the choices that this definition has, in the order of its parameters.
 pub fn Numbered.known_values(self, choices: Choices) -> List<Value> {
-  choices.filter_map((parameter, value) => (try @numbers.get(parameter)).get(value)).sorted()
+  claim every case: List<Label> {
+    if spells(choices, case) {
+      @stands_for(result, case) and result.size == width(@definition.parameters, case)
+    }
+  }
+
+  claim (result.size == @definition.parameters.size) == @model.is_whole(result)
+
+  spec all = labels(@definition.parameters)
+  var known = List<Value>()
+  for done, parameter in @definition.parameters {
+    invariant known.size <= done and every value in known { value < all.size }
+    invariant every value, label in all {
+      known.has(value) == (@model.parameter_of[value] < done and choices.get(label.0) == label.1)
+    }
+
+    invariant every case: List<Label> {
+      if spells(choices, case) { known.size == width(@definition.parameters[..done], case) }
+    }
+
+    invariant if known.size == done {
+      every index, value in known { @model.parameter_of[value] == index }
+    }
+
+    prove every case: List<Label> {
+      if spells(choices, case) {
+        has_value_for(parameter, case)
+          == (choices.get(parameter.name) is some(name)
+            and number_in(@numbers, parameter.name, name) is not none)
+      }
+    }
+
+    name = choices.get(parameter.name) else continue
+    if @numbers[parameter.name].get(name) is some(value) { known.push(value) }
+  }
+
+  known
 }
 
 // Returns true if one of the choices is for a parameter that's still here, but without that value.
 pub fn Numbered.has_lost_value(self, choices: Choices) -> Bool {
+  claim every case: List<Label> {
+    if spells(choices, case) { result == loses_value(@definition.parameters, case) }
+  }
+
+  prove every case: List<Label> {
+    if spells(choices, case) {
+      every label in case {
+        choices.get(label.0) == label.1
+          and choices.entry_list().any(entry => entry.key == label.0 and entry.value == label.1)
+      }
+    }
+  }
+
+  prove every parameter in @definition.parameters {
+    @numbers.get(parameter.name) is some(values)
+      and every name: Text { values.has(name) == lists(parameter, (parameter.name, name)) }
+  }
+
   choices.any(
     (parameter, value) => @numbers.get(parameter) is some(values) and not values.has(value)
   )

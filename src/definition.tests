@@ -24,6 +24,14 @@ test "values are numbered in order, and can be named again" {
   expect json.encode(numbered.definition.name_values([4])) == `{"channel":"debit"}`
 }
 
+test "an older case is numbered by the values that are still listed" {
+  numbered = read(two)
+  older = json.decode<Choices>(`{"status":"vip","channel":"debit","card":"credit"}`)
+  expect numbered.known_values(older) == [1, 4] and not numbered.has_lost_value(older)
+  lost = json.decode<Choices>(`{"card":"web","channel":"web"}`)
+  expect numbered.known_values(lost) == [3] and numbered.has_lost_value(lost)
+}
+
 test "a forbidden combination has to name values that exist" {
   expect refusal(two, `{"card":"atm"}`) == "forbidden[0]: has an unknown value"
   expect refusal(two, `{"card":"debit"},{"Card":"debit"}`)

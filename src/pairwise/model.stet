@@ -22,10 +22,24 @@ pub type Model {
     }
   }
 
+// A parameter's values are the numbers that come next after those of the earlier parameters.
+pub spec fn are_next(values: [Value], sizes: [Size], parameter: Int) -> Bool {
+  0 <= parameter < sizes.size
+    and values.size == sizes[parameter]
+    and every position, value in values { value == sizes[..parameter].sum() + position }
+}
+
 // `sizes` has each parameter's number of values.
 pub fn Model.new(sizes: [Size], take forbidden: List<List<Value>>) -> Model {
+  claim result.forbidden == forbidden
+  claim result.values_of.size == sizes.size and result.parameter_of.size == sizes.sum()
+  claim every parameter, values in result.values_of { are_next(values, sizes, parameter) }
+
   var parameter_of = List<Size>(), values_of = List<List<Value>>()
   for parameter, size in sizes {
+    invariant values_of.size == parameter and parameter_of.size == sizes[..parameter].sum()
+    invariant every earlier, values in values_of { are_next(values, sizes, earlier) }
+
     values_of.push(List.filled_by(size, position => parameter_of.size + position))
     parameter_of.grow_by(size, parameter)
   }
@@ -55,8 +69,12 @@ pub spec fn Model.is_whole(self, case: [Value]) -> Bool {
   }
 }
 
+pub spec fn Model.is_forbidden(self, values: [Value]) -> Bool {
+  any combination in @forbidden { holds_all(values, combination) }
+}
+
 pub spec fn Model.is_allowed(self, case: [Value]) -> Bool {
-  @is_whole(case) and every combination in @forbidden { not holds_all(case, combination) }
+  @is_whole(case) and not @is_forbidden(case)
 }
 
 // No allowed case holds all of these values.
@@ -77,7 +95,7 @@ pub fn Model.allows(self, case: [Value]) -> Bool {
 
 // Returns true if these values, which needn't be a whole case, hold a forbidden combination.
 pub fn Model.forbids(self, values: [Value]) -> Bool {
-  claim result == any combination in @forbidden { holds_all(values, combination) }
+  claim result == @is_forbidden(values)
 
   var is_held = List.filled(@value_count(), false)
   for done, value in values {

@@ -1,0 +1,118 @@
+// Proofs that a model's numbers mean what its definition's names do.
+part of definition
+
+// A parameter's labels come right after those of the earlier ones.
+proof fn label_at(parameters: [Parameter], index: Int, position: Int) {
+  require 0 <= index < parameters.size and 0 <= position < parameters[index].values.size
+  claim labels(parameters).get(labels(parameters[..index]).size + position)
+      is some((parameter, name))
+    and parameter == parameters[index].name
+    and name == parameters[index].values[position]
+
+  if index < parameters.size - 1 { label_at(parameters[..parameters.size - 1], index, position) }
+}
+
+proof fn numbers_spell(
+  parameters: [Parameter],
+  numbers: Numbers,
+  choices: Choices,
+  values: [Value],
+) {
+  require numbers_each(numbers, labels(parameters)), are_numbers_of(numbers, choices, values)
+  claim spells(choices, named(parameters, values))
+    and every value in values { value < labels(parameters).size }
+
+  prove every index, entry in choices.entry_list() {
+    named(parameters, values)[index] == (entry.key, entry.value)
+  }
+}
+
+pub proof fn Numbered.names_stand(self, values: [Value]) {
+  require every value in values { value < @model.parameter_of.size }
+  claim @stands_for(values, named(@definition.parameters, values))
+
+  prove every index, value in values {
+    named(@definition.parameters, values)[index] == labels(@definition.parameters)[value]
+  }
+}
+
+// The model forbids some numbers just if the definition forbids their names.
+pub proof fn Numbered.forbids_alike(self, values: [Value], case: [Label]) {
+  require @stands_for(values, case)
+  claim @model.is_forbidden(values) == forbids(@definition, case)
+
+  prove every index, combination in @model.forbidden {
+    holds_all(values, combination) == holds_choices(case, @definition.forbidden[index])
+  } by {
+    spec wanted = named(@definition.parameters, combination)
+    labels_alike(labels(@definition.parameters), values, case, combination, wanted)
+    spelled_alike(@definition.forbidden[index], wanted, case)
+  }
+}
+
+proof fn labels_alike(
+  all: [Label],
+  values: [Value],
+  case: [Label],
+  part: [Value],
+  wanted: [Label],
+) {
+  require every value, label in all { values.has(value) == case.has(label) }
+  require wanted.size == part.size, every index, value in part { all.get(value) == wanted[index] }
+  claim holds_all(values, part) == every label in wanted { case.has(label) }
+}
+
+proof fn spelled_alike(choices: Choices, wanted: [Label], case: [Label]) {
+  require spells(choices, wanted)
+  claim holds_choices(case, choices) == every label in wanted { case.has(label) }
+
+  prove every label in wanted { choices.get(label.0) == label.1 }
+  prove every parameter, name in choices { wanted.has((parameter, name)) }
+}
+
+// The model allows a case just if the definition allows its names.
+pub proof fn Numbered.allows_alike(self, values: [Value]) {
+  claim @model.is_allowed(values) == allows(@definition, named(@definition.parameters, values))
+
+  spec case = named(@definition.parameters, values)
+  if values.size == @definition.parameters.size {
+    prove every index, value in values {
+      lists(@definition.parameters[index], case[index]) == (@model.parameter_of.get(value) == index)
+    }
+
+    if @model.is_whole(values) {
+      @names_stand(values)
+      @forbids_alike(values, case)
+    }
+  }
+}
+
+// What's impossible in the model is just what no case that the definition allows could hold.
+pub proof fn Numbered.completes_alike(self, values: [Value], case: [Label]) {
+  require @stands_for(values, case)
+  claim @model.is_impossible(values) == not can_complete(@definition, case)
+
+  spec all = labels(@definition.parameters)
+  prove every whole: Case {
+    if @model.is_allowed(whole) and holds_all(whole, values) { can_complete(@definition, case) }
+  } by {
+    @allows_alike(whole)
+    @names_stand(whole)
+    spec names = named(@definition.parameters, whole)
+    prove every label in case { names.has(label) or not all.has(label) }
+  }
+
+  prove every names: List<Label> {
+    if allows(@definition, names)
+        and every label in case { names.has(label) or not all.has(label) } {
+      not @model.is_impossible(values)
+    }
+  } by {
+    spec whole = names.map(label => number_in(@numbers, label.0, label.1) else 0)
+    prove every index, label in names { all.get(whole[index]) == label }
+    prove named(@definition.parameters, whole) == names
+    @allows_alike(whole)
+    @names_stand(whole)
+    prove holds_all(whole, values)
+  }
+}
