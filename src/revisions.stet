@@ -45,7 +45,7 @@ pub fn propose_next(state: State, suite_id: Str, numbered: Numbered) -> Proposal
     }
   }
 
-  Plan { unfit, added, pairs } = plan_for(numbered, earlier)
+  Plan { unfit, added, pairs, .. } = plan_for(numbered, earlier)
   for index, case_id in earlier_ids {
     verdicts.push(Verdict {
       case_id,

@@ -2,7 +2,7 @@
 // status.
 import ./grow { TooManyCases, grow }
 import ./ledger { Entry, list_pairs, times_listed }
-import ./model { Case, Model, Value, covers, holds_all }
+import ./model { Case, Model, Value, covers }
 import ./search { Search }
 
 // A case from before, with only its values for the parameters that the model has.
@@ -21,7 +21,12 @@ pub data Limits {
 }
 
 // `unfit` has an item for each earlier case, which is none if that stays.
-pub data Plan { unfit: List<Unfit?>, added: List<Case>, pairs: List<Entry> }
+pub data Plan {
+  unfit: List<Unfit?>,
+  added: List<Case>,
+  pairs: List<Entry>,
+  judge: ProofOnly<Search>,  // the search that tried to complete earlier cases, as it ended
+}
 
 // The table is the earlier cases that stay, and the added ones.
 spec fn Plan.holds_pair(self, earlier: [Earlier], first: Value, second: Value) -> Bool {
@@ -34,14 +39,26 @@ spec fn keeps_pair(earlier: [Earlier], unfit: [Unfit?], first: Value, second: Va
   }
 }
 
-spec fn is_judged_fairly(model: Model, case: Earlier, reason: Unfit?) -> Bool {
-  if reason is none {
-    return (case.was_run or model.is_allowed(case.values))
-      and every combination in model.forbidden { not holds_all(case.values, combination) }
-  }
+// The first reason that applies, or none if the case is valid.
+pub spec fn objection(model: Model, case: Earlier) -> Unfit? {
+  if model.is_forbidden(case.values) { return :forbidden }
+  if model.is_whole(case.values) { return none }
+  if not case.was_run or case.values.size < 2 { return :incomplete }
+  if model.is_impossible(case.values) { :impossible } else { none }
+}
 
-  not model.is_allowed(case.values)
-    and (not case.was_run or case.values.size < 2 or model.is_impossible(case.values))
+// The only invalid case that may stay is one whose search gave up.
+pub spec fn is_judged_fairly(
+  model: Model,
+  case: Earlier,
+  reason: Unfit?,
+  judge: Search,
+  dead_ends: Int,
+) -> Bool {
+  reason == objection(model, case)
+    or (reason is none
+      and objection(model, case) is some(:impossible)
+      and judge.gave_up_on(case.values, dead_ends))
 }
 
 pub fn make_plan(model: Model, earlier: [Earlier], limits: Limits) -> Plan {
@@ -65,16 +82,34 @@ pub fn make_plan(model: Model, earlier: [Earlier], limits: Limits) -> Plan {
     }
   }
 
-  // Whatever the limits, a valid case stays, and one with a forbidden combination doesn't.
+  // Each earlier case stays, or leaves for the right reason.
   claim if succeeds {
     result.unfit.size == earlier.size
-      and every index, case in earlier { is_judged_fairly(model, case, result.unfit[index]) }
+      and result.judge.steps_given == limits.steps / 4
+      and every index, case in earlier {
+        is_judged_fairly(model, case, result.unfit[index], result.judge, limits.dead_ends)
+      }
+  }
+
+  // Whatever the limits, no result that's still of use is thrown away, and nothing forbidden stays.
+  claim if succeeds {
+    every index, case in earlier {
+      is_valid = model.is_allowed(case.values)
+        or (case.was_run and case.values.size >= 2 and not model.is_impossible(case.values))
+      if result.unfit[index] is none {
+        not model.is_forbidden(case.values) and (case.was_run or is_valid)
+      } else {
+        not is_valid
+      }
+    }
   }
 
   var judge = Search(model, limits.steps / 4), unfit = List<Unfit?>(), kept = List<Case>()
   for done, case in earlier {
-    invariant unfit.size == done
-      and every index, reason in unfit { is_judged_fairly(model, earlier[index], reason) }
+    invariant unfit.size == done and every index, reason in unfit {
+      is_judged_fairly(model, earlier[index], reason, judge, limits.dead_ends)
+    }
+
     invariant every a: Value, b: Value { covers(kept, a, b) == keeps_pair(earlier, unfit, a, b) }
 
     reason = unfitness(model, edit judge, case, limits.dead_ends)
@@ -86,11 +121,11 @@ pub fn make_plan(model: Model, earlier: [Earlier], limits: Limits) -> Plan {
   var search = Search(model, limits.steps)
   growth = grow(model, edit search, kept, limits.dead_ends, limits.cases - kept.size)
   pairs = list_pairs(model, kept + growth.added, growth.impossible)
-  Plan { unfit, added: growth.added, pairs }
+  Plan { unfit, added: growth.added, pairs, judge: proof_only(judge) }
 }
 
 fn unfitness(model: Model, edit search: Search, case: Earlier, dead_ends: Int) -> Unfit? {
-  claim is_judged_fairly(model, case, result)
+  claim is_judged_fairly(model, case, result, search, dead_ends) and search.follows(old search)
 
   if model.allows(case.values) { return none }
   if model.forbids(case.values) { return :forbidden }

@@ -12,14 +12,41 @@ pub type Search {
   guide: Guide,
   order: List<Size>,
   rng: random.Rng,
-  dead_ends_left: Int = 0,       // for the current question
+  dead_ends_met: Int = 0,        // in the current question
   pub readonly steps_left: Int,  // for all questions together
+  pub readonly steps_given: ProofOnly<Int>,
+  abandoned: ProofOnly<List<Question>> = proof_only([]),
+}
+
+// A question that was left undecided, and how far the search had got by then.
+spec data Question { values: List<Value>, dead_ends_met: Int, steps_left: Int }
+
+// It was asked about these values, and either backed out of that many dead ends or used its last
+// step. No other module can make this true without asking.
+pub spec fn Search.gave_up_on(self, values: [Value], dead_ends: Int) -> Bool {
+  any question in @abandoned {
+    question.values == values and (question.dead_ends_met >= dead_ends or question.steps_left <= 0)
+  }
+}
+
+// It has forgotten nothing that it had given up on.
+pub spec fn Search.follows(self, earlier: Search) -> Bool {
+  @steps_given == earlier.steps_given
+    and every question in earlier.abandoned { @abandoned.has(question) }
 }
 
 // The seed is fixed, so that the same questions always get the same answers.
 pub fn Search.new(model: Model, steps: Int) -> Search {
+  claim result.steps_given == steps and result.steps_left == steps and result.abandoned.is_empty()
+
   order = List.filled_by(model.parameter_count(), parameter => Size(parameter))
-  Search { guide: Guide(model), order, rng: random.new(1), steps_left: steps }
+  Search {
+    guide: Guide(model),
+    order,
+    rng: random.new(1),
+    steps_left: steps,
+    steps_given: proof_only(steps),
+  }
 }
 
 // Gives up if it has to back out of more than `dead_ends` dead ends, or runs out of steps. Values
@@ -33,8 +60,10 @@ pub fn Search.complete(
 ) -> Answer {
   claim if result is :found(case) { model.is_allowed(case) and holds_all(case, values) }
   claim if result is :impossible { model.is_impossible(values) }
+  claim if result is :undecided { @gave_up_on(values, dead_ends) }
+  claim @follows(old self)
 
-  @dead_ends_left = dead_ends
+  @dead_ends_met = 0
   @steps_left -= model.value_count()
   @rng.shuffle(edit @order)
   mark = @guide.mark()
@@ -59,8 +88,13 @@ pub fn Search.complete(
     @steps_left -= @guide.note_choice(model, slots, value)
   }
 
-  answer = @descend(model, edit slots, score)
+  answer = @descend(model, edit slots, dead_ends, score)
   @guide.undo_to(model, mark)
+  if answer is :undecided {
+    spec question = Question { values, dead_ends_met: @dead_ends_met, steps_left: @steps_left }
+    @abandoned = proof_only(@abandoned + [question])
+  }
+
   answer
 }
 
@@ -79,10 +113,12 @@ fn Search.descend(
   edit self,
   model: Model,
   edit slots: Slots,
+  dead_ends: Int,
   score: fn(Slots, Value) -> Int,
 ) -> Answer {
   claim if result is :found(case) { model.is_allowed(case) and fits(case, old slots) }
   claim if result is :impossible { slots == old slots and is_dead_end(model, slots) }
+  claim if result is :undecided { @dead_ends_met >= dead_ends or @steps_left <= 0 }
 
   if @steps_left <= 0 { return :undecided }
   parameter = @guide.next_parameter(slots, @order) else {
@@ -103,15 +139,15 @@ fn Search.descend(
     slots[parameter] = value
     if @is_refuted(model, slots, value) { continue }
     if has_backed_out {
-      if @dead_ends_left <= 0 { return :undecided }
-      @dead_ends_left -= 1
+      if @dead_ends_met >= dead_ends { return :undecided }
+      @dead_ends_met += 1
     }
 
     mark = @guide.mark()
     @steps_left -= @guide.note_choice(model, slots, value)
 
     // allow(may-not-terminate): each call fills another parameter's slot.
-    answer = @descend(model, edit slots, score)
+    answer = @descend(model, edit slots, dead_ends, score)
     @guide.undo_to(model, mark)
     if answer is not :impossible { return answer }
     has_backed_out = true

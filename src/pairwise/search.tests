@@ -30,6 +30,15 @@ test "a search that runs out of dead ends or of steps is undecided" {
   expect ask(model, [], 10_000) == :impossible
 }
 
+// Four pigeons have three holes. The first has 3 choices and the second 2, and the rest are forced.
+// Those six tries fail, so five are made after backing out of another.
+test "a search may back out of exactly as many dead ends as it's allowed, for each question" {
+  model = pigeonholes(0, 3)
+  var search = Search(model, 1_000_000_000)
+  answers = [4, 5, 5, 4].map(dead_ends => search.complete(model, [], dead_ends, (_, _) => 0))
+  expect answers == [:undecided, :impossible, :impossible, :undecided]
+}
+
 test "unconstrained parameters don't make a conflict harder to find" {
   expect ask(pigeonholes(60, 3), [], 20) == :impossible
 }
