@@ -1,4 +1,4 @@
-// The pairs that a table still lacks. They steer which cases are made, and decide no pair's status.
+// The pairs that a table still lacks. They decide which pairs are searched for.
 import ./guide { Slots }
 import ./model { Model, Value }
 import ./pair_set { PairSet }
@@ -7,8 +7,20 @@ pub type Gaps {
   is_open: List<List<Bool>>,
   counts: List<Int>,  // For each value, how many open pairs it's in.
 }
+  claim @counts.size == @is_open.size
+    and every value, row in @is_open { @counts[value] == row.count(open => open) }
+
+pub spec fn Gaps.has(self, first: Value, second: Value) -> Bool {
+  first < @is_open.size and second < @is_open[first].size and @is_open[first][second]
+}
 
 pub fn Gaps.new(model: Model, covered: PairSet, impossible: PairSet) -> Gaps {
+  claim every a: Value, b: Value {
+    if model.is_pair(a, b) {
+      result.has(a, b) or covered.holds(a, b) or impossible.holds(a, b)
+    }
+  }
+
   is_open = List.filled_by(model.value_count(), first => {
     List.filled_by(model.value_count(), second => {
       model.parameter_of[first] != model.parameter_of[second]
@@ -25,10 +37,27 @@ pub fn Gaps.size(self) -> Int { @counts.sum() / 2 }
 
 // Returns the open pair whose values are in the most others, since those need the most cases.
 pub fn Gaps.most_pressing(self) -> (Value, Value)? {
+  claim if result is none {
+    every a: Value, b: Value { not @has(a, b) }
+  }
+
   first = try @counts.find_max_by(count => count)
-  var second: Value? = none, most = 0
+  var second: Value? = none, most = -1
   for value, open in @is_open[first] {
+    invariant if second is none {
+      most == -1 and every other in 0..value { not @is_open[first][other] }
+    }
+
     if open and @counts[value] > most { (second, most) = (value, @counts[value]) }
+  }
+
+  prove if second is none { @counts[first] == 0 } by { count_range(@is_open[first], open => open) }
+  prove every row in @is_open {
+    if second is none {
+      every open in row { not open }
+    }
+  } by {
+    count_range(row, open => open)
   }
 
   (first, try second)
@@ -53,6 +82,10 @@ pub fn Gaps.count_in(self, values: [Value]) -> Int {
 
 // Closes every pair among these values.
 pub fn Gaps.close(edit self, values: [Value]) {
+  claim every a: Value, b: Value {
+    if (old self).has(a, b) { @has(a, b) or (values.has(a) and values.has(b)) }
+  }
+
   for first in values {
     for second in values {
       if @is_open[first][second] {

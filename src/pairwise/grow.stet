@@ -1,6 +1,6 @@
 // Adds cases to a table, one at a time and greedily, until it holds every pair that it can.
 import ./gaps { Gaps }
-import ./model { Case, Model, Value }
+import ./model { Case, Model, Value, covers, holds_all }
 import ./pair_set { PairSet }
 import ./search { Answer, Search }
 import ./shorten { shorten }
@@ -11,6 +11,26 @@ pub spec fn Growth.is_sound(self, model: Model) -> Bool {
   (every case in @added { model.is_allowed(case) }) and every first: Value, second: Value {
     if @impossible.holds(first, second) { model.is_impossible([first, second]) }
   }
+}
+
+// Each pair is in a case, is impossible, or had a search that gave up.
+pub spec fn Growth.is_thorough(
+  self,
+  model: Model,
+  kept: [Case],
+  search: Search,
+  dead_ends: Int,
+) -> Bool {
+  every a: Value, b: Value {
+    if model.is_pair(a, b) { covers(kept, a, b) or @has_tried(a, b, search, dead_ends) }
+  }
+}
+
+pub spec fn Growth.has_tried(self, a: Value, b: Value, search: Search, dead_ends: Int) -> Bool {
+  covers(@added, a, b)
+    or @impossible.holds(a, b)
+    or search.gave_up_on([a, b], dead_ends)
+    or search.gave_up_on([b, a], dead_ends)
 }
 
 pub data TooManyCases {}
@@ -26,6 +46,9 @@ const max_rivals = 49
 // Each pair's search may back out of `dead_ends` dead ends. Fails if that takes over `room` cases.
 pub fn grow(model: Model, edit search: Search, kept: [Case], dead_ends: Int, room: Int) -> Growth {
   claim if succeeds { result.is_sound(model) }
+  claim if succeeds {
+    search.steps_left <= 0 or result.is_thorough(model, kept, search, dead_ends)
+  }
 
   var growth = Growth { added: [], impossible: PairSet(model.value_count()) }
   for combination in model.forbidden {
@@ -36,7 +59,12 @@ pub fn grow(model: Model, edit search: Search, kept: [Case], dead_ends: Int, roo
 
   // A quick round comes first, so that hard pairs can't use up the steps that easy ones need.
   quick = Round { dead_ends: min(dead_ends, quick_dead_ends), reserve: search.steps_left / 2 }
-  for round in [quick, Round { dead_ends, reserve: 0 }] {
+  for done, round in [quick, Round { dead_ends, reserve: 0 }] {
+    invariant growth.is_sound(model)
+    invariant done < 2
+      or search.steps_left <= 0
+      or growth.is_thorough(model, kept, search, dead_ends)
+
     covered = PairSet.of(model.value_count(), kept + copy growth.added)
     growth.rule_out_values(model, edit search, covered, round)
     growth.fill(model, edit search, covered, round, room)
@@ -77,9 +105,25 @@ fn Growth.fill(
   room: Int,
 ) {
   claim if (old self).is_sound(model) { @is_sound(model) }
+  claim (old @added).is_prefix_of(@added)
+  claim if succeeds and search.steps_left > round.reserve {
+    every a: Value, b: Value {
+      if model.is_pair(a, b) {
+        covered.holds(a, b) or @has_tried(a, b, search, round.dead_ends)
+      }
+    }
+  }
 
   var gaps = Gaps(model, covered, @impossible)
   while search.steps_left > round.reserve {
+    invariant if (old self).is_sound(model) { @is_sound(model) }
+    invariant (old @added).is_prefix_of(@added)
+    invariant every a: Value, b: Value {
+      if model.is_pair(a, b) {
+        gaps.has(a, b) or covered.holds(a, b) or @has_tried(a, b, search, round.dead_ends)
+      }
+    }
+
     (first, second) = gaps.most_pressing() else return
     match best_case(model, edit search, gaps, [first, second], round.dead_ends) {
       :found(case) => {
@@ -103,8 +147,10 @@ fn best_case(
   pair: [Value],
   dead_ends: Int,
 ) -> Answer {
-  claim if result is :found(case) { model.is_allowed(case) }
+  claim if result is :found(case) { model.is_allowed(case) and holds_all(case, pair) }
   claim if result is :impossible { model.is_impossible(pair) }
+  claim if result is :undecided { search.gave_up_on(pair, dead_ends) }
+  claim search.follows(old search)
 
   steps_before = search.steps_left
   answer = search.complete(model, pair, dead_ends, (slots, value) => gaps.score(slots, value))
@@ -114,6 +160,8 @@ fn best_case(
   var best = case, most = gaps.count_in(case)
   steps_to_finish = (steps_before - search.steps_left) * (gaps.size() / most)
   for _ in 0..min(max_rivals, search.steps_left / 50 / steps_to_finish) {
+    invariant model.is_allowed(best) and holds_all(best, pair) and search.follows(old search)
+
     patience = min(dead_ends, quick_dead_ends)
     other = search.complete(model, pair, patience, (slots, value) => gaps.score(slots, value))
     if other is :found(rival) and gaps.count_in(rival) > most {

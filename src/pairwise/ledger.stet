@@ -13,6 +13,7 @@ pub spec fn times_listed(entries: [Entry], first: Value, second: Value) -> Int {
 spec fn has_right_status(entry: Entry, table: [Case], impossible: PairSet) -> Bool {
   (entry.status is :covered) == covers(table, entry.first, entry.second)
     and (entry.status is not :impossible or impossible.holds(entry.first, entry.second))
+    and (entry.status is not :undecided or not impossible.holds(entry.first, entry.second))
 }
 
 pub fn list_pairs(model: Model, table: [Case], impossible: PairSet) -> List<Entry> {
@@ -20,7 +21,9 @@ pub fn list_pairs(model: Model, table: [Case], impossible: PairSet) -> List<Entr
     times_listed(result, a, b) == if model.is_pair(a, b) { 1 } else { 0 }
   }
 
-  claim every entry in result { has_right_status(entry, table, impossible) }
+  claim every entry in result {
+    model.is_pair(entry.first, entry.second) and has_right_status(entry, table, impossible)
+  }
 
   covered = PairSet.of(model.value_count(), table)
   var entries = List<Entry>()

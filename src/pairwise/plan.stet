@@ -25,7 +25,8 @@ pub data Plan {
   unfit: List<Unfit?>,
   added: List<Case>,
   pairs: List<Entry>,
-  judge: ProofOnly<Search>,  // the search that tried to complete earlier cases, as it ended
+  judge: ProofOnly<Search>,   // the search that tried to complete earlier cases, as it ended
+  search: ProofOnly<Search>,  // the one for new cases
 }
 
 // The table is the earlier cases that stay, and the added ones.
@@ -37,6 +38,12 @@ spec fn keeps_pair(earlier: [Earlier], unfit: [Unfit?], first: Value, second: Va
   any index in 0..min(earlier.size, unfit.size) {
     unfit[index] is none and earlier[index].values.has(first) and earlier[index].values.has(second)
   }
+}
+
+pub spec fn is_excused(entry: Entry, search: Search, dead_ends: Int) -> Bool {
+  search.steps_left <= 0
+    or search.gave_up_on([entry.first, entry.second], dead_ends)
+    or search.gave_up_on([entry.second, entry.first], dead_ends)
 }
 
 // The first reason that applies, or none if the case is valid.
@@ -82,6 +89,13 @@ pub fn make_plan(model: Model, earlier: [Earlier], limits: Limits) -> Plan {
     }
   }
 
+  // A pair is undecided only if a search for it gave up, or all of the steps were used.
+  claim if succeeds {
+    result.search.steps_given == limits.steps and every entry in result.pairs {
+      if entry.status is :undecided { is_excused(entry, result.search, limits.dead_ends) }
+    }
+  }
+
   // Each earlier case stays, or leaves for the right reason.
   claim if succeeds {
     result.unfit.size == earlier.size
@@ -121,7 +135,7 @@ pub fn make_plan(model: Model, earlier: [Earlier], limits: Limits) -> Plan {
   var search = Search(model, limits.steps)
   growth = grow(model, edit search, kept, limits.dead_ends, limits.cases - kept.size)
   pairs = list_pairs(model, kept + growth.added, growth.impossible)
-  Plan { unfit, added: growth.added, pairs, judge: proof_only(judge) }
+  Plan { unfit, added: growth.added, pairs, judge: proof_only(judge), search: proof_only(search) }
 }
 
 fn unfitness(model: Model, edit search: Search, case: Earlier, dead_ends: Int) -> Unfit? {
