@@ -35,8 +35,8 @@
 - A forbidden combination that names an unknown parameter or value gets 400.
 - A definition that allows no case is accepted, with an empty table.
 - An edit of an older revision gets 409 `stale_revision`, as does the next page of an older
-  revision's pairs. An edit gets 409 `try_again` if a case that it would retire for having no result
-  gets one while it's being planned.
+  revision's pairs. An edit gets 409 `try_again` if a case gets its first result while the edit is
+  being planned, and that case is retired, or would have been for having no result.
 - The limit of 10,000 cases applies before the new ones are shortened. Past it, a definition gets 422
   `too_many_cases`.
 - A note has at most 4,000 bytes. There are no quotas, since only the bank's staff have accounts.

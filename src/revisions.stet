@@ -84,7 +84,9 @@ pub fn stale_revision() -> error.Error {
 pub fn Proposal.save(self, edit state: State, edit tx: Tx, suite_id: Str) -> Changes {
   var suite = state.suite(suite_id)
   if suite.revision != @based_on { fail stale_revision() }
-  if @verdicts.any(verdict => verdict.is_overtaken(state, suite_id)) {
+  judged = Set.of(@verdicts.map(verdict => verdict.case_id))
+  if @verdicts.any(verdict => verdict.is_overtaken(state, suite_id))
+      or state.runs.all().under(suite_id).keys().any(key => not judged.has(key.1)) {
     fail error.conflict("a result arrived during planning, so send this again", code: "try_again")
   }
 

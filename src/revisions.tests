@@ -108,16 +108,37 @@ test "an edit or a page of an old revision is refused, but a repeat gets its fir
   })
 }
 
-// The race in main.tests can't tell which request was saved first, so this fixes the order.
+fn numbered(definition: Str) -> Numbered { Numbered(json.decode<Definition>("\{{definition}}")) }
+
+fn add_payments(edit state: State, edit tx: Tx, suite_id: Str) {
+  state.suites.insert(suite_id, Suite { name: "Payments", revision: 0 })
+  _ = propose_first(numbered(payments).definition).save(edit state, edit tx, suite_id)
+}
+
+fn passed() -> Run {
+  Run { outcome: :passed, note: "", tester_id: "tom", tester_name: "tom", at: Moment.epoch() }
+}
+
+// The race in main.tests can't tell which request was saved first, so these fix the order.
 test "a plan that would retire a case as never run isn't saved once it has been" {
   var state = State {}, tx = saved_state.fake_tx("ann", Moment.epoch())
-  state.suites.insert("s", Suite { name: "Payments", revision: 0 })
-  _ = propose_first(json.decode<Definition>("\{{payments}}")).save(edit state, edit tx, "s")
-  wider = Numbered(json.decode<Definition>("\{{with_status()}}"))
+  add_payments(edit state, edit tx, "s")
+  wider = numbered(with_status())
   proposal = propose_next(state, "s", wider)
 
-  run = Run { outcome: :passed, note: "", tester_id: "tom", tester_name: "tom", at: Moment.epoch() }
-  state.runs.insert(("s", state.current.all().keys()[0].1, "r"), run)
+  state.runs.insert(("s", state.current.all().keys()[0].1, "r"), passed())
   expect proposal.save(edit state, edit tx, "s") fails error.Error { status: 409, .. }
   expect propose_next(state, "s", wider).save(edit state, edit tx, "s").kept == 1
+}
+
+test "a plan that passed over a retired case as never run isn't saved once it has been" {
+  var state = State {}, tx = saved_state.fake_tx("ann", Moment.epoch())
+  add_payments(edit state, edit tx, "s")
+  first = state.current.all().keys()[0]
+  _ = propose_next(state, "s", numbered(with_status())).save(edit state, edit tx, "s")
+  proposal = propose_next(state, "s", numbered(payments))
+
+  state.runs.insert(("s", first.1, "r"), passed())
+  expect proposal.save(edit state, edit tx, "s") fails error.Error { status: 409, .. }
+  expect propose_next(state, "s", numbered(payments)).save(edit state, edit tx, "s").restored == 1
 }
