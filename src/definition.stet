@@ -36,27 +36,26 @@ pub Definition is Json
 
 // Names some values, which have to be in rising order. Values are numbered in the order that the
 // definition lists them. Saved cases rely on that, so it mustn't change.
-pub fn Definition.name_values(self, values: [Value]) -> Choices {
-  claim spells(result, named(@parameters, values))
+pub fn name_values(parameters: Parameters, values: [Value]) -> Choices {
+  claim spells(result, named(parameters, values))
 
   var choices = Choices(), parameter = 0, first = 0
   for done, value in values {
-    invariant 0 <= parameter < @parameters.size and first == labels(@parameters[..parameter]).size
-    invariant spells(choices, named(@parameters, values[..done]))
+    invariant 0 <= parameter < parameters.size and first == labels(parameters[..parameter]).size
+    invariant spells(choices, named(parameters, values[..done]))
 
-    while value >= first + @parameters[parameter].values.size {
-      invariant 0 <= parameter <= @parameters.size
-        and first == labels(@parameters[..parameter]).size
+    while value >= first + parameters[parameter].values.size {
+      invariant 0 <= parameter <= parameters.size and first == labels(parameters[..parameter]).size
 
-      first += @parameters[parameter].values.size
+      first += parameters[parameter].values.size
       parameter += 1
     }
 
-    Parameter { name, values: names } = @parameters[parameter]
+    Parameter { name, values: names } = parameters[parameter]
     if choices.put(name, names[value - first]) is not none { panic("a parameter has two values") }
-    proof label_at(@parameters, parameter, value - first)
-    prove named(@parameters, values[..done + 1])
-      == named(@parameters, values[..done]) + [labels(@parameters)[value]]
+    proof label_at(parameters, parameter, value - first)
+    prove named(parameters, values[..done + 1])
+      == named(parameters, values[..done]) + [labels(parameters)[value]]
   }
 
   choices

@@ -20,8 +20,9 @@ test "values are numbered in order, and can be named again" {
   numbered = read(two, `{"channel":"debit","card":"credit"},{"card":"debit"}`)
   expect numbered.model.values_of == [[0, 1], [2, 3, 4]]
   expect numbered.model.forbidden == [[4, 1], [0]]
-  expect json.encode(numbered.definition.name_values([1, 2])) == `{"card":"credit","channel":"atm"}`
-  expect json.encode(numbered.definition.name_values([4])) == `{"channel":"debit"}`
+  expect json.encode(name_values(numbered.definition.parameters, [1, 2]))
+    == `{"card":"credit","channel":"atm"}`
+  expect json.encode(name_values(numbered.definition.parameters, [4])) == `{"channel":"debit"}`
 }
 
 test "an older case is numbered by the values that are still listed" {

@@ -3,7 +3,7 @@ import error
 import json { Json }
 import server/http { Request, SignedIn }
 import server/verbs { Verbs }
-import ./definition { Choices, Definition, Numbered }
+import ./definition { Choices, Definition, Numbered, name_values }
 import ./paging { Paging }
 import ./pairwise/ledger { Entry, Status, only_in_failures }
 import ./pairwise/model { Case }
@@ -68,7 +68,10 @@ pub fn page_of(
   start = first_wanted(paging.from, revision)
   rest = entries[entries.partition_point(entry => (Int(entry.first), Int(entry.second)) < start)..]
   pairs = rest.first_items(paging.limit).map(entry => {
-    PairView { values: definition.name_values([entry.first, entry.second]), status: entry.status }
+    PairView {
+      values: name_values(definition.parameters, [entry.first, entry.second]),
+      status: entry.status,
+    }
   })
 
   next = rest.get(paging.limit).map(entry => "{revision}.{entry.first}.{entry.second}")

@@ -142,3 +142,10 @@ test "a plan that passed over a retired case as never run isn't saved once it ha
   expect proposal.save(edit state, edit tx, "s") fails error.Error { status: 409, .. }
   expect propose_next(state, "s", numbered(payments)).save(edit state, edit tx, "s").restored == 1
 }
+
+test "a plan can't be saved to another suite" {
+  var state = State {}, tx = saved_state.fake_tx("ann", Moment.epoch())
+  for suite_id in ["s", "t"] { add_payments(edit state, edit tx, suite_id) }
+  proposal = propose_next(state, "s", numbered(payments))
+  expect proposal.save(edit state, edit tx, "t") fails error.Error { status: 500, .. }
+}

@@ -3,7 +3,8 @@ import error
 import server/saved_state { Tx }
 import server/store
 import ./accounts { Role }
-import ./definition { Choices, Definition, Name }
+import ./definition { Choices, Definition, Name, name_values }
+import ./meaning { Label, named, spells }
 import ./pairwise/ledger { Entry }
 import ./pairwise/model { Value }
 
@@ -49,10 +50,36 @@ pub fn State.definition(self, suite_id: Str, revision: Int) -> Definition {
   @definitions.get((suite_id, revision)) else panic("a revision has no definition")
 }
 
+// A saved case's values, by the names that its own revision gave them.
+pub spec fn State.labels_of(self, key: CaseKey) -> [Label] {
+  case = @cases.row(key) else return []
+  definition = @definitions.row((key.0, case.revision)) else return []
+  named(definition.parameters, case.values)
+}
+
+pub spec fn State.has_result(self, key: CaseKey) -> Bool {
+  any run_id: Text { @runs.row((key.0, key.1, run_id)) is not none }
+}
+
+// The next revision has to judge each case that's in the table or has been run.
+pub spec fn State.is_candidate(self, key: CaseKey) -> Bool {
+  @current.row(key) is not none or @has_result(key)
+}
+
+pub fn State.was_run(self, key: CaseKey) -> Bool {
+  claim result == @has_result(key)
+
+  @runs.count_under(key) > 0
+}
+
 pub fn State.case_values(self, key: CaseKey) -> Choices {
+  claim spells(result, @labels_of(key))
+
   case = @cases.get(key) else panic("a case is missing")
-  @definitions.read((key.0, case.revision), definition => definition.name_values(case.values))
-    else panic("a revision has no definition")
+  @definitions.read(
+    (key.0, case.revision),
+    definition => name_values(definition.parameters, case.values),
+  ) else panic("a revision has no definition")
 }
 
 // A case counts by its latest result. Returns none if it hasn't been run.

@@ -4,6 +4,7 @@ import json { Json }
 import server/http { Created, Reply, Request, Response, SignedIn }
 import server/verbs { Verbs }
 import ./accounts { Lead }
+import ./basis { stale_revision }
 import ./definition { Definition, Name, Numbered }
 import ./paging { Paging }
 import ./pairs { PairPage, page_of, suspects }
@@ -110,7 +111,7 @@ fn redefine(lead: Lead, request: Request, id: Str, sent: Revision) -> Response {
 
   database.write(request, lead, (state, tx) => {
     // This is refused here and not above, so that a repeated request gets its first reply.
-    (proposal, only_in_failures) = planned else fail revisions.stale_revision()
+    (proposal, only_in_failures) = planned else fail stale_revision()
     changes = proposal.save(edit state, edit tx, id)
     http.json_of(200, Redefined { suite: Flat(summary(state, id)), changes, only_in_failures })
   })
