@@ -1,7 +1,9 @@
 // What a definition means, in the names that people see. This is only for claims, and it uses none
 // of the code that they're about.
 import ./definition { Choices, Definition, Parameter }
+import ./pairwise/ledger { Entry, times_listed }
 import ./pairwise/model { Value }
+import ./state { Reason }
 
 // A parameter's name, and the name of one of its values.
 pub type Label = (Text, Text)
@@ -71,4 +73,33 @@ pub spec fn has_value_for(parameter: Parameter, case: [Label]) -> Bool {
 // How many of the parameters it has a listed value for.
 pub spec fn width(parameters: [Parameter], case: [Label]) -> Int {
   parameters.count(parameter => has_value_for(parameter, case))
+}
+
+// The first reason why it can't be in the definition's table, or none if it's valid.
+pub spec fn objection(definition: Definition, case: [Label], was_run: Bool) -> Reason? {
+  if loses_value(definition.parameters, case) { return :value_removed }
+  if forbids(definition, case) { return :forbidden }
+  if width(definition.parameters, case) == definition.parameters.size { return none }
+  if not was_run or width(definition.parameters, case) < 2 { return :incomplete }
+  if can_complete(definition, case) { none } else { :impossible }
+}
+
+// Each pair of values from two parameters is listed once, and nothing else is. None that an allowed
+// case could hold is called impossible.
+pub spec fn accounts_for_pairs(definition: Definition, entries: [Entry]) -> Bool {
+  all = labels(definition.parameters)
+  (every a: Value, b: Value {
+    times_listed(entries, a, b) == if a < b < all.size and all[a].0 != all[b].0 { 1 } else { 0 }
+  })
+    and every entry in entries {
+      entry.status is not :impossible or not can_complete(definition, pair_of(definition, entry))
+    }
+}
+
+pub spec fn pair_of(definition: Definition, entry: Entry) -> [Label] {
+  named(definition.parameters, [entry.first, entry.second])
+}
+
+pub spec fn holds_pair(case: [Label], pair: [Label]) -> Bool {
+  pair.size == 2 and case.has(pair[0]) and case.has(pair[1])
 }

@@ -1,21 +1,81 @@
 // Turns a definition into a suite's next revision. Planning can take seconds, so it works from a
 // snapshot, and the change that saves it checks that what it relied on still holds.
+part proofs/revisions
+
 import error
 import server/saved_state { Tx }
-import ./basis { Basis, try_again }
+import ./basis { Basis, Candidate, try_again }
 import ./definition { Definition, Numbered }
+import ./meaning {
+  Label, accounts_for_pairs, allows, can_complete, holds_pair, labels, loses_value, named,
+  objection, pair_of, width,
+}
 import ./pairwise/grow { TooManyCases }
-import ./pairwise/ledger { Entry }
-import ./pairwise/model { Case }
-import ./pairwise/plan { Earlier, Limits, Plan, Unfit, make_plan }
+import ./pairwise/ledger { Entry, times_listed }
+import ./pairwise/model { Case, Value, covers }
+import ./pairwise/plan { Earlier, Limits, Plan, Unfit, is_excused, is_judged_fairly, make_plan }
+import ./pairwise/search { Search }
 import ./state { Reason, Retirement, State, StoredCase }
 
+// Its claims are the planner's, in the definition's own names.
 pub type Proposal {
   basis: Basis,
-  definition: Definition,
+  numbered: Numbered,
   reasons: Map<Text, Reason>,  // for the candidates that can't be in the new table, by id
   added: List<Case>,
   pub readonly pairs: List<Entry>,
+  judge: ProofOnly<Search>,
+  search: ProofOnly<Search>,
+}
+  claim every case in @added {
+    allows(@numbered.definition, named(@numbered.definition.parameters, case))
+  }
+  claim every case_id, candidate in @basis.candidates {
+    is_fair(
+      @numbered,
+      @basis.labels_of(candidate),
+      candidate.was_run,
+      @reasons.get(case_id),
+      @judge,
+    )
+  }
+  claim accounts_for_pairs(@numbered.definition, @pairs)
+  claim every entry in @pairs {
+    pair = pair_of(@numbered.definition, entry)
+    (entry.status is :covered)
+      == (adds_pair(@numbered.definition, @added, pair) or keeps_pair(@basis, @reasons, pair))
+  }
+  // A pair is undecided only if its search used the lead's budget, or the revision's steps ran out.
+  claim every entry in @pairs {
+    entry.status is not :undecided or is_excused(entry, @search, @numbered.definition.search_budget)
+  }
+  claim @search.steps_given == 4_000_000_000 and @judge.steps_given == 1_000_000_000
+
+// A case leaves for the first reason that applies. The only invalid one that may stay is one whose
+// search gave up.
+spec fn is_fair(
+  numbered: Numbered,
+  case: [Label],
+  was_run: Bool,
+  reason: Reason?,
+  judge: Search,
+) -> Bool {
+  due = objection(numbered.definition, case, was_run)
+  reason == due
+    or (reason is none and due is some(:impossible) and any values: Case {
+      numbered.stands_for(values, case)
+        and judge.gave_up_on(values, numbered.definition.search_budget)
+    })
+}
+
+spec fn adds_pair(definition: Definition, added: [Case], pair: [Label]) -> Bool {
+  any case in added { holds_pair(named(definition.parameters, case), pair) }
+}
+
+spec fn keeps_pair(basis: Basis, reasons: Map<Text, Reason>, pair: [Label]) -> Bool {
+  any case_id, candidate in basis.candidates {
+    not reasons.has(case_id) and holds_pair(basis.labels_of(candidate), pair)
+  }
 }
 
 // What a revision did to the table. `restored` counts retired cases that are valid again.
@@ -28,32 +88,89 @@ pub fn propose_next(state: State, suite_id: Str, numbered: Numbered) -> Proposal
 }
 
 fn propose(take basis: Basis, numbered: Numbered) -> Proposal {
-  var reasons = Map<Text, Reason>(), earlier = Map<Text, Earlier>()
+  claim if succeeds { identical(result.numbered.definition, numbered.definition) }
+
+  earlier = renumber(basis, numbered)
+  limits = Limits { dead_ends: numbered.definition.search_budget }
+  plan = make_plan(numbered.model, earlier.values(), limits) catch TooManyCases(_) {
+    fail error.new(422, "the table would need over {limits.cases} cases", code: "too_many_cases")
+  }
+
+  reasons = reasons_by_id(basis, earlier, plan.unfit)
+  prove every case in plan.added {
+    allows(numbered.definition, named(numbered.definition.parameters, case))
+  } by {
+    numbered.allows_alike(case)
+  }
+
+  proof verdicts_carry_over(basis, numbered, earlier, plan.unfit, reasons, plan.judge)
+  proof pairs_carry_over(numbered, plan.pairs)
+  prove every entry in plan.pairs {
+    pair = pair_of(numbered.definition, entry)
+    (entry.status is :covered)
+      == (adds_pair(numbered.definition, plan.added, pair) or keeps_pair(basis, reasons, pair))
+  } by {
+    added_pair_carries_over(numbered, plan.added, entry)
+    kept_pair_carries_over(basis, numbered, earlier, plan.unfit, reasons, entry)
+  }
+
+  Plan { added, pairs, judge, search, unfit: _ } = take plan
+  Proposal { basis, numbered, reasons, added, pairs, judge, search }
+}
+
+// Returns the candidates as the planner takes them, without those that have lost a value.
+fn renumber(basis: Basis, numbered: Numbered) -> Map<Text, Earlier> {
+  claim are_renumbered(basis, numbered, result)
+
+  var earlier = Map<Text, Earlier>()
   for case_id, candidate in basis.candidates {
+    invariant every id, _ in earlier { basis.candidates.has(id) and not _rest.has(id) }
+    invariant every id, done in basis.candidates {
+      _rest.has(id) or is_renumbered(numbered, basis.labels_of(done), done.was_run, earlier.get(id))
+    }
+
     choices = basis.case_values(candidate)
-    if numbered.has_lost_value(choices) {
-      reasons[case_id] = :value_removed
-    } else {
-      earlier[case_id] = Earlier {
-        values: numbered.known_values(choices),
-        was_run: candidate.was_run,
-      }
+    if numbered.has_lost_value(choices) { continue }
+    earlier[case_id] = Earlier {
+      values: numbered.known_values(choices),
+      was_run: candidate.was_run,
     }
   }
 
-  Plan { unfit, added, pairs, .. } = plan_for(numbered, earlier.values())
+  earlier
+}
+
+// `unfit` has the planner's answer for each of `earlier`, in order.
+fn reasons_by_id(basis: Basis, earlier: Map<Text, Earlier>, unfit: [Unfit?]) -> Map<Text, Reason> {
+  claim are_reasons(basis, earlier, unfit, result)
+
+  var reasons = Map<Text, Reason>()
+  for case_id, _ in basis.candidates {
+    invariant every id, _ in reasons { not earlier.has(id) }
+    invariant every id, _ in basis.candidates {
+      _rest.has(id) or earlier.has(id) or reasons.get(id) is some(:value_removed)
+    }
+
+    if not earlier.has(case_id) { reasons[case_id] = :value_removed }
+  }
+
   for index, case_id in earlier.keys() {
+    invariant every id, _ in basis.candidates {
+      earlier.has(id) or reasons.get(id) is some(:value_removed)
+    }
+
+    invariant index <= unfit.size and every at, entry in earlier.entry_list() {
+      if at < index {
+        is_same_reason(unfit[at], reasons.get(entry.key))
+      } else {
+        not reasons.has(entry.key)
+      }
+    }
+
     if unfit[index] is some(why) { reasons[case_id] = reason_for(why) }
   }
 
-  Proposal { basis, definition: numbered.definition, reasons, added, pairs }
-}
-
-fn plan_for(numbered: Numbered, earlier: [Earlier]) -> Plan {
-  limits = Limits { dead_ends: numbered.definition.search_budget }
-  make_plan(numbered.model, earlier, limits) catch TooManyCases(_) {
-    fail error.new(422, "the table would need over {limits.cases} cases", code: "too_many_cases")
-  }
+  reasons
 }
 
 table reason_for(unfit: Unfit) -> Reason {
@@ -71,7 +188,7 @@ pub fn Proposal.save(self, edit state: State, edit tx: Tx, suite_id: Str) -> Cha
   revision = @basis.revision + 1
   suite.revision = revision
   state.suites.put(suite_id, suite)
-  state.definitions.insert((suite_id, revision), @definition)
+  state.definitions.insert((suite_id, revision), @numbered.definition)
   state.pairs.put(suite_id, @pairs)
 
   var changes = Changes { added: @added.size }

@@ -30,7 +30,7 @@ pub data Plan {
 }
 
 // The table is the earlier cases that stay, and the added ones.
-spec fn Plan.holds_pair(self, earlier: [Earlier], first: Value, second: Value) -> Bool {
+pub spec fn Plan.holds_pair(self, earlier: [Earlier], first: Value, second: Value) -> Bool {
   covers(@added, first, second) or keeps_pair(earlier, @unfit, first, second)
 }
 
@@ -85,6 +85,7 @@ pub fn make_plan(model: Model, earlier: [Earlier], limits: Limits) -> Plan {
   claim if succeeds {
     every entry in result.pairs {
       (entry.status is :covered) == result.holds_pair(earlier, entry.first, entry.second)
+        and model.is_pair(entry.first, entry.second)
         and (entry.status is not :impossible or model.is_impossible([entry.first, entry.second]))
     }
   }

@@ -1,0 +1,168 @@
+// Proofs that what the planner says of numbers is true of the names that they stand for.
+part of revisions
+
+spec fn is_renumbered(numbered: Numbered, case: [Label], was_run: Bool, earlier: Earlier?) -> Bool {
+  parameters = numbered.definition.parameters
+  found = earlier else return loses_value(parameters, case)
+  not loses_value(parameters, case)
+    and found.was_run == was_run
+    and numbered.stands_for(found.values, case)
+    and found.values.size == width(parameters, case)
+    and (found.values.size == parameters.size) == numbered.model.is_whole(found.values)
+}
+
+spec fn are_renumbered(basis: Basis, numbered: Numbered, earlier: Map<Text, Earlier>) -> Bool {
+  (every case_id, _ in earlier { basis.candidates.has(case_id) })
+    and every case_id, candidate in basis.candidates {
+      is_renumbered(numbered, basis.labels_of(candidate), candidate.was_run, earlier.get(case_id))
+    }
+}
+
+spec fn is_same_reason(unfit: Unfit?, reason: Reason?) -> Bool {
+  (unfit, reason) is (none, none)
+    | (some(:forbidden), some(:forbidden))
+    | (some(:impossible), some(:impossible))
+    | (some(:incomplete), some(:incomplete))
+}
+
+spec fn are_reasons(
+  basis: Basis,
+  earlier: Map<Text, Earlier>,
+  unfit: [Unfit?],
+  reasons: Map<Text, Reason>,
+) -> Bool {
+  earlier.size <= unfit.size
+    and (every at, entry in earlier.entry_list() {
+      is_same_reason(unfit[at], reasons.get(entry.key))
+    })
+    and every case_id, _ in basis.candidates {
+      earlier.has(case_id) or reasons.get(case_id) is some(:value_removed)
+    }
+}
+
+proof fn verdict_carries_over(
+  numbered: Numbered,
+  case: [Label],
+  earlier: Earlier,
+  unfit: Unfit?,
+  reason: Reason?,
+  judge: Search,
+) {
+  require is_renumbered(numbered, case, earlier.was_run, earlier), is_same_reason(unfit, reason)
+  require is_judged_fairly(numbered.model, earlier, unfit, judge, numbered.definition.search_budget)
+  claim is_fair(numbered, case, earlier.was_run, reason, judge)
+
+  numbered.forbids_alike(earlier.values, case)
+  numbered.completes_alike(earlier.values, case)
+}
+
+proof fn verdicts_carry_over(
+  basis: Basis,
+  numbered: Numbered,
+  earlier: Map<Text, Earlier>,
+  unfit: [Unfit?],
+  reasons: Map<Text, Reason>,
+  judge: Search,
+) {
+  require are_renumbered(basis, numbered, earlier), are_reasons(basis, earlier, unfit, reasons)
+  require every at, entry in earlier.entry_list() {
+    is_judged_fairly(
+      numbered.model,
+      entry.value,
+      unfit[at],
+      judge,
+      numbered.definition.search_budget,
+    )
+  }
+
+  claim every case_id, candidate in basis.candidates {
+    is_fair(numbered, basis.labels_of(candidate), candidate.was_run, reasons.get(case_id), judge)
+  } by {
+    if earlier.entry_list().find_where(entry => entry.key == case_id) is some(at) {
+      verdict_carries_over(
+        numbered,
+        basis.labels_of(candidate),
+        earlier.entry_list()[at].value,
+        unfit[at],
+        reasons.get(case_id),
+        judge,
+      )
+    }
+  }
+}
+
+proof fn pairs_carry_over(numbered: Numbered, entries: [Entry]) {
+  require every a: Value, b: Value {
+    times_listed(entries, a, b) == if numbered.model.is_pair(a, b) { 1 } else { 0 }
+  }
+
+  require every entry in entries {
+    numbered.model.is_pair(entry.first, entry.second)
+      and (entry.status is not :impossible
+        or numbered.model.is_impossible([entry.first, entry.second]))
+  }
+
+  claim accounts_for_pairs(numbered.definition, entries)
+
+  spec all = labels(numbered.definition.parameters)
+  prove every a: Value, b: Value {
+    numbered.model.is_pair(a, b) == (a < b < all.size and all[a].0 != all[b].0)
+  }
+
+  prove every entry in entries {
+    entry.status is not :impossible
+      or not can_complete(numbered.definition, pair_of(numbered.definition, entry))
+  } by {
+    numbered.names_stand([entry.first, entry.second])
+    numbered.completes_alike([entry.first, entry.second], pair_of(numbered.definition, entry))
+  }
+}
+
+proof fn holds_alike(numbered: Numbered, values: [Value], case: [Label], entry: Entry) {
+  require numbered.stands_for(values, case), numbered.model.is_pair(entry.first, entry.second)
+  claim holds_pair(case, pair_of(numbered.definition, entry))
+    == (values.has(entry.first) and values.has(entry.second))
+}
+
+proof fn added_pair_carries_over(numbered: Numbered, added: [Case], entry: Entry) {
+  require numbered.model.is_pair(entry.first, entry.second),
+    every case in added { numbered.model.is_allowed(case) }
+  claim adds_pair(numbered.definition, added, pair_of(numbered.definition, entry))
+    == covers(added, entry.first, entry.second)
+
+  prove every case in added {
+    holds_pair(named(numbered.definition.parameters, case), pair_of(numbered.definition, entry))
+      == (case.has(entry.first) and case.has(entry.second))
+  } by {
+    numbered.names_stand(case)
+    holds_alike(numbered, case, named(numbered.definition.parameters, case), entry)
+  }
+}
+
+proof fn kept_pair_carries_over(
+  basis: Basis,
+  numbered: Numbered,
+  earlier: Map<Text, Earlier>,
+  unfit: [Unfit?],
+  reasons: Map<Text, Reason>,
+  entry: Entry,
+) {
+  require are_renumbered(basis, numbered, earlier), are_reasons(basis, earlier, unfit, reasons)
+  require numbered.model.is_pair(entry.first, entry.second)
+  claim keeps_pair(basis, reasons, pair_of(numbered.definition, entry))
+    == any at, kept in earlier.entry_list() {
+      unfit[at] is none
+        and kept.value.values.has(entry.first)
+        and kept.value.values.has(entry.second)
+    }
+
+  prove every case_id, kept in earlier {
+    basis.candidates.get(case_id) is some(candidate)
+      and holds_pair(basis.labels_of(candidate), pair_of(numbered.definition, entry))
+        == (kept.values.has(entry.first) and kept.values.has(entry.second))
+  } by {
+    if basis.candidates.get(case_id) is some(candidate) {
+      holds_alike(numbered, kept.values, basis.labels_of(candidate), entry)
+    }
+  }
+}
