@@ -1,6 +1,6 @@
 // Turns a definition into a suite's next revision. Planning can take seconds, so it works from a
 // snapshot, and the change that saves it checks that what it relied on still holds.
-part proofs/revisions
+part proofs/revisions, proofs/saving
 
 import error
 import server/saved_state { Tx }
@@ -15,7 +15,10 @@ import ./pairwise/ledger { Entry, times_listed }
 import ./pairwise/model { Case, Value, covers }
 import ./pairwise/plan { Earlier, Limits, Plan, Unfit, is_excused, is_judged_fairly, make_plan }
 import ./pairwise/search { Search }
-import ./state { Reason, Retirement, State, StoredCase }
+import ./revision_rules {
+  has_right_pairs, is_rightly_placed, is_untouched, is_well_revised, table_holds,
+}
+import ./state { CaseKey, Reason, Retirement, State, StoredCase }
 
 // Its claims are the planner's, in the definition's own names.
 pub type Proposal {
@@ -181,6 +184,21 @@ table reason_for(unfit: Unfit) -> Reason {
 
 // Fails with 409 if the suite has since changed in a way that could alter the plan.
 pub fn Proposal.save(self, edit state: State, edit tx: Tx, suite_id: Str) -> Changes {
+  claim if succeeds { is_well_revised(old state, state, suite_id) }
+  claim if succeeds {
+    every other: Text { other == suite_id or is_untouched(old state, state, other) }
+  }
+
+  // What's saved is what was proposed.
+  claim if succeeds {
+    identical(state.definitions.row((suite_id, @basis.revision + 1)), some(@numbered.definition))
+      and state.suites.row(suite_id)?.revision == @basis.revision + 1
+      and state.pairs.row(suite_id) == @pairs
+      and every case_id, _ in @basis.candidates {
+        (state.current.row((suite_id, case_id)) is none) == @reasons.has(case_id)
+      }
+  }
+
   @basis.check(state, suite_id)
   if @is_overtaken(state, suite_id) { fail try_again() }
 
@@ -191,8 +209,33 @@ pub fn Proposal.save(self, edit state: State, edit tx: Tx, suite_id: Str) -> Cha
   state.definitions.insert((suite_id, revision), @numbered.definition)
   state.pairs.put(suite_id, @pairs)
 
-  var changes = Changes { added: @added.size }
+  changes = @move_cases(edit state, suite_id, revision)
+  spec moved = state
+  ids = add_cases(edit state, edit tx, suite_id, revision, @added)
+  proof @saved_well(old state, moved, state, suite_id, ids, revision)
+  Changes { ..changes, added: ids.size }
+}
+
+// Retires or restores each candidate that isn't where it belongs.
+fn Proposal.move_cases(self, edit state: State, suite_id: Str, revision: Int) -> Changes {
+  claim every key: CaseKey {
+    if key.0 == suite_id and @basis.candidates.has(key.1) {
+      is_moved(old state, state, key, @reasons.get(key.1), revision)
+    } else {
+      is_left(old state, state, key)
+    }
+  }
+
+  var changes = Changes {}
   for case_id, _ in @basis.candidates {
+    invariant every key: CaseKey {
+      if key.0 == suite_id and @basis.candidates.has(key.1) and not _rest.has(key.1) {
+        is_moved(old state, state, key, @reasons.get(key.1), revision)
+      } else {
+        is_left(old state, state, key)
+      }
+    }
+
     key = (suite_id, case_id)
     match (state.current.has(key), @reasons.get(case_id)) {
       (true, none) => changes.kept += 1
@@ -210,17 +253,36 @@ pub fn Proposal.save(self, edit state: State, edit tx: Tx, suite_id: Str) -> Cha
     }
   }
 
-  for values in @added {
+  changes
+}
+
+// Puts new cases in the table, and returns their ids.
+fn add_cases(
+  edit state: State,
+  edit tx: Tx,
+  suite_id: Str,
+  revision: Int,
+  added: [Case],
+) -> List<Text> {
+  claim are_added(old state, state, suite_id, revision, added, result)
+
+  var ids = List<Text>()
+  for done, values in added {
+    invariant are_added(old state, state, suite_id, revision, added[..done], ids)
+
     case_id = tx.new_id()
     state.cases.insert((suite_id, case_id), StoredCase { revision, values })
     state.current.insert((suite_id, case_id), revision)
+    ids.push(case_id)
   }
 
-  changes
+  ids
 }
 
 // Returns true if a case is to leave for lack of a result, and now has one.
 fn Proposal.is_overtaken(self, state: State, suite_id: Str) -> Bool {
+  claim result or @has_same_results(state, suite_id)
+
   @basis.candidates.any((case_id, candidate) => {
     @reasons.get(case_id) is some(:incomplete)
       and not candidate.was_run

@@ -1,0 +1,152 @@
+// The proof that saving a proposal leaves a suite as revision_rules.stet says.
+part of revisions
+
+// No result has arrived that would alter a verdict.
+spec fn Proposal.has_same_results(self, state: State, suite_id: Text) -> Bool {
+  every case_id, candidate in @basis.candidates {
+    candidate.was_run
+      or @reasons.get(case_id) is not some(:incomplete)
+      or not state.has_result((suite_id, case_id))
+  }
+}
+
+spec fn is_left(before: State, after: State, key: CaseKey) -> Bool {
+  after.current.row(key) == before.current.row(key)
+    and after.retired.row(key) == before.retired.row(key)
+}
+
+spec fn is_moved(
+  before: State,
+  after: State,
+  key: CaseKey,
+  verdict: Reason?,
+  revision: Int,
+) -> Bool {
+  reason = verdict else return after.current.row(key) is not none
+  after.current.row(key) is none
+    and (before.current.row(key) is none
+      or (after.retired.row(key) is some(retirement)
+        and retirement.revision == revision
+        and retirement.reason == reason))
+}
+
+spec fn are_added(
+  before: State,
+  after: State,
+  suite_id: Text,
+  revision: Int,
+  added: [Case],
+  ids: [Text],
+) -> Bool {
+  ids.size == added.size
+    and (every index, case_id in ids {
+      key = (suite_id, case_id)
+      before.cases.row(key) is none
+        and after.current.row(key) is not none
+        and after.cases.row(key) is some(case)
+        and case.revision == revision
+        and case.values == added[index]
+    })
+    and every key: CaseKey {
+      (key.0 == suite_id and ids.has(key.1))
+        or (after.cases.row(key) == before.cases.row(key)
+          and after.current.row(key) == before.current.row(key))
+    }
+}
+
+// `moved` is the state after the candidates were moved, and before the new cases were added.
+proof fn Proposal.saved_well(
+  self,
+  before: State,
+  moved: State,
+  after: State,
+  suite_id: Text,
+  ids: [Text],
+  revision: Int,
+) {
+  require @basis.is_true_of(before, suite_id), @has_same_results(before, suite_id)
+  require after.suites.row(suite_id)?.revision == revision, after.pairs.row(suite_id) == @pairs
+  require before.definitions.row((suite_id, revision)) is none
+  require after.definitions.row((suite_id, revision)) is some(saved)
+    and identical(saved, @numbered.definition)
+  require every other: Int {
+    other == revision
+      or identical(
+        after.definitions.row((suite_id, other)),
+        before.definitions.row((suite_id, other)),
+      )
+  }
+
+  require identical(moved.cases, before.cases),
+    identical(after.retired, moved.retired),
+    identical(after.runs, before.runs)
+  require every case_id: Text {
+    key = (suite_id, case_id)
+    if @basis.candidates.has(case_id) {
+      is_moved(before, moved, key, @reasons.get(case_id), revision)
+    } else {
+      is_left(before, moved, key)
+    }
+  }
+
+  require are_added(moved, after, suite_id, revision, @added, ids)
+  claim is_well_revised(before, after, suite_id)
+
+  spec definition = @numbered.definition
+  prove every case_id, candidate in @basis.candidates {
+    not ids.has(case_id)
+      and after.labels_of((suite_id, case_id)) == @basis.labels_of(candidate)
+      and (after.current.row((suite_id, case_id)) is none) == @reasons.has(case_id)
+  }
+
+  prove every index, case_id in ids {
+    after.labels_of((suite_id, case_id)) == named(definition.parameters, @added[index])
+  }
+
+  prove every case_id: Text {
+    if after.current.row((suite_id, case_id)) is not none {
+      ids.has(case_id) or @basis.candidates.has(case_id)
+    }
+  }
+
+  prove every case_id: Text {
+    is_rightly_placed(before, after, (suite_id, case_id), definition, revision)
+  } by {
+    if @basis.candidates.get(case_id) is some(candidate) {
+      prove is_fair(
+        @numbered,
+        before.labels_of((suite_id, case_id)),
+        candidate.was_run,
+        @reasons.get(case_id),
+        @judge,
+      )
+      prove is_fair(
+        @numbered,
+        before.labels_of((suite_id, case_id)),
+        before.has_result((suite_id, case_id)),
+        @reasons.get(case_id),
+        @judge,
+      )
+    } else if ids.find(case_id) is some(index) {
+      prove allows(definition, named(definition.parameters, @added[index]))
+    }
+  }
+
+  prove every entry in @pairs {
+    (entry.status is :covered) == table_holds(after, suite_id, pair_of(definition, entry))
+  } by {
+    spec pair = pair_of(definition, entry)
+    prove every index, case in @added {
+      if holds_pair(named(definition.parameters, case), pair) { table_holds(after, suite_id, pair) }
+    } by {
+      prove after.current.row((suite_id, ids[index])) is not none
+    }
+
+    prove if keeps_pair(@basis, @reasons, pair) { table_holds(after, suite_id, pair) }
+    prove if table_holds(after, suite_id, pair) {
+      adds_pair(definition, @added, pair) or keeps_pair(@basis, @reasons, pair)
+    }
+  }
+
+  prove has_right_pairs(after, suite_id, definition)
+}

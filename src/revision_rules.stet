@@ -1,0 +1,78 @@
+// What's proved of a change that gives a suite a new revision. Testing these would take as long as
+// planning does, so unlike the other rules in state.stet, they never run.
+import ./definition { Definition }
+import ./meaning { Label, accounts_for_pairs, allows, holds_pair, objection, pair_of }
+import ./state { CaseKey, State }
+
+// The suite has the same definitions, cases, table and pairs as before.
+pub spec fn is_untouched(before: State, after: State, suite_id: Text) -> Bool {
+  after.suites.row(suite_id)?.revision == before.suites.row(suite_id)?.revision
+    and after.pairs.row(suite_id) == before.pairs.row(suite_id)
+    and (every revision: Int {
+      identical(
+        after.definitions.row((suite_id, revision)),
+        before.definitions.row((suite_id, revision)),
+      )
+    })
+    and every case_id: Text {
+      key = (suite_id, case_id)
+      after.cases.row(key) == before.cases.row(key)
+        and after.current.row(key) == before.current.row(key)
+        and after.retired.row(key) == before.retired.row(key)
+    }
+}
+
+// Its cases and pairs are right for what's now its latest definition.
+pub spec fn is_well_revised(before: State, after: State, suite_id: Text) -> Bool {
+  suite = after.suites.row(suite_id) else return false
+  definition = after.definitions.row((suite_id, suite.revision)) else return false
+  has_right_pairs(after, suite_id, definition) and every case_id: Text {
+    is_rightly_placed(before, after, (suite_id, case_id), definition, suite.revision)
+  }
+}
+
+pub spec fn has_right_pairs(state: State, suite_id: Text, definition: Definition) -> Bool {
+  entries = state.pairs.row(suite_id) else return false
+  accounts_for_pairs(definition, entries) and every entry in entries {
+    (entry.status is :covered) == table_holds(state, suite_id, pair_of(definition, entry))
+  }
+}
+
+pub spec fn table_holds(state: State, suite_id: Text, pair: [Label]) -> Bool {
+  any case_id: Text {
+    state.current.row((suite_id, case_id)) is not none
+      and holds_pair(state.labels_of((suite_id, case_id)), pair)
+  }
+}
+
+pub spec fn is_rightly_placed(
+  before: State,
+  after: State,
+  key: CaseKey,
+  definition: Definition,
+  revision: Int,
+) -> Bool {
+  is_in_table = after.current.row(key) is not none
+  case = after.cases.row(key) else return not is_in_table
+
+  // A new case is one that the definition allows, and starts with no result.
+  if before.cases.row(key) is none {
+    return is_in_table
+      and case.revision == revision
+      and allows(definition, after.labels_of(key))
+      and not after.has_result(key)
+  }
+
+  // One that was retired and has never been run doesn't come back.
+  if not before.is_candidate(key) { return not is_in_table }
+
+  // A valid one is in the table. An invalid one is only there if it took a search to tell, and a
+  // Proposal's claims say that the search gave up. One that leaves is given the reason.
+  reason =
+    objection(definition, before.labels_of(key), before.has_result(key)) else return is_in_table
+  if is_in_table { return reason is :impossible }
+  before.current.row(key) is none
+    or (after.retired.row(key) is some(retirement)
+      and retirement.revision == revision
+      and retirement.reason == reason)
+}
