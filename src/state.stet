@@ -7,6 +7,7 @@ import ./definition { Choices, Definition, Name, name_values }
 import ./meaning { Label, named, spells }
 import ./pairwise/ledger { Entry }
 import ./pairwise/model { Value }
+import ./revision_rules { is_untouched, is_well_revised }
 
 // A suite's id and a case's.
 pub type CaseKey = (Text, Text)
@@ -144,5 +145,12 @@ pub State is saved_state.Stored {
     kept_runs_have_cases =
       tx.keeps_rule("a result is for a case that already exists", runs_have_cases)
     proved require kept_runs_have_cases
+
+    // This one is only proved. The `if` lets tests break the other rules on purpose.
+    if not tx.skips_proof {
+      proved require every suite_id: Text {
+        is_untouched(before, after, suite_id) or is_well_revised(before, after, suite_id)
+      }
+    }
   }
 }
