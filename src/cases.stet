@@ -4,6 +4,7 @@ import json { Json }
 import server/http { Request, SignedIn }
 import server/verbs { Verbs }
 import ./definition { Choices }
+import ./meaning { spells }
 import ./paging { Paging }
 import ./state { CaseKey, database, Outcome, Reason, State }
 
@@ -20,6 +21,13 @@ data CaseView { id: Text, revision: Int, values: Choices, outcome: Outcome?, ret
 CaseView is Json { writes_null = true }
 
 fn view(state: State, key: CaseKey) -> CaseView {
+  // A case is shown with its own values, and no other case's result.
+  claim if succeeds {
+    result.id == key.1
+      and spells(result.values, state.labels_of(key))
+      and state.is_own_outcome(key, result.outcome)
+  }
+
   case = error.found(state.cases.get(key))
   CaseView {
     id: key.1,

@@ -12,8 +12,11 @@ import ./accounts { Role }
 import ./cases
 import ./pairs
 import ./results
-import ./state { database }
+import ./state { database, State }
 import ./suites
+
+// A result is only ever saved by the route that records one, so none is copied to another case.
+claim never uses State.add_run except [results.record]
 
 fn add_routes(edit router: http.Router<Text>) {
   accounts.add_routes(edit router)

@@ -121,30 +121,30 @@ fn passed() -> Run {
 
 // The race in main.tests can't tell which request was saved first, so these fix the order.
 test "a plan that would retire a case as never run isn't saved once it has been" {
-  var state = State {}, tx = saved_state.fake_tx("ann", Moment.epoch())
+  var state = State.empty(), tx = saved_state.fake_tx("ann", Moment.epoch())
   add_payments(edit state, edit tx, "s")
   wider = numbered(with_status())
   proposal = propose_next(state, "s", wider)
 
-  state.runs.insert(("s", state.current.all().keys()[0].1, "r"), passed())
+  state.add_run(state.current.all().keys()[0], "r", passed())
   expect proposal.save(edit state, edit tx, "s") fails error.Error { status: 409, .. }
   expect propose_next(state, "s", wider).save(edit state, edit tx, "s").kept == 1
 }
 
 test "a plan that passed over a retired case as never run isn't saved once it has been" {
-  var state = State {}, tx = saved_state.fake_tx("ann", Moment.epoch())
+  var state = State.empty(), tx = saved_state.fake_tx("ann", Moment.epoch())
   add_payments(edit state, edit tx, "s")
   first = state.current.all().keys()[0]
   _ = propose_next(state, "s", numbered(with_status())).save(edit state, edit tx, "s")
   proposal = propose_next(state, "s", numbered(payments))
 
-  state.runs.insert(("s", first.1, "r"), passed())
+  state.add_run(first, "r", passed())
   expect proposal.save(edit state, edit tx, "s") fails error.Error { status: 409, .. }
   expect propose_next(state, "s", numbered(payments)).save(edit state, edit tx, "s").restored == 1
 }
 
 test "a plan can't be saved to another suite" {
-  var state = State {}, tx = saved_state.fake_tx("ann", Moment.epoch())
+  var state = State.empty(), tx = saved_state.fake_tx("ann", Moment.epoch())
   for suite_id in ["s", "t"] { add_payments(edit state, edit tx, suite_id) }
   proposal = propose_next(state, "s", numbered(payments))
   expect proposal.save(edit state, edit tx, "t") fails error.Error { status: 500, .. }

@@ -37,10 +37,13 @@ pub type State {
   pub current: store.Table<CaseKey, Int> = store.Table(),
   pub retired: store.Table<CaseKey, Retirement> = store.Table(),  // all of the others
   pub pairs: store.Table<Text, List<Entry>> = store.Table(),  // for each suite's latest revision
-  pub runs: store.Table<(Text, Text, Text), Run> = store.Table(),  // by case, oldest first
+  // by case, oldest first
+  pub readonly runs: store.Table<(Text, Text, Text), Run> = store.Table(),
 }
 
 pub State is store.Tables
+
+pub fn State.empty() -> State { State {} }
 
 pub const database = saved_state.Database<State>.new()
 
@@ -83,15 +86,45 @@ pub fn State.case_values(self, key: CaseKey) -> Choices {
   ) else panic("a revision has no definition")
 }
 
+// This is the only way for another module to change `runs`.
+pub fn State.add_run(edit self, key: CaseKey, run_id: Str, run: Run) {
+  claim @runs.row((key.0, key.1, run_id)) == run
+  claim @runs.differs_only_at(old @runs, (key.0, key.1, run_id))
+
+  @runs.insert((key.0, key.1, run_id), run)
+}
+
+// `outcome` is that of one of the case's own results, or none if it has none. That it's the latest
+// is only tested, since a proof doesn't know the order of a narrowed walk.
+pub spec fn State.is_own_outcome(self, key: CaseKey, outcome: Outcome?) -> Bool {
+  if outcome is none { return not @has_result(key) }
+  any run_id: Text { @runs.row((key.0, key.1, run_id))?.outcome == outcome }
+}
+
 // A case counts by its latest result. Returns none if it hasn't been run.
 pub fn State.outcome(self, key: CaseKey) -> Outcome? {
-  @runs.all().under(key).reversed().limit(1).values().first()?.outcome
+  claim @is_own_outcome(key, result)
+
+  (run_key, run) = try @runs.all().under(key).reversed().limit(1).to_list().first()
+  prove @runs.row((key.0, key.1, run_key.2)) == run
+  run.outcome
 }
 
 // The latest result of each case that has been run, by its id. That includes retired cases.
 pub fn State.outcomes(self, suite_id: Str) -> Map<Text, Outcome> {
+  claim every case_id: Text { @is_own_outcome((suite_id, case_id), result.get(case_id)) }
+
   var latest = Map<Text, Outcome>()
-  for row in @runs.all().under(suite_id) { latest[row.key().1] = row.value().outcome }
+  for row in @runs.all().under(suite_id) {
+    invariant every case_id, outcome in latest { @is_own_outcome((suite_id, case_id), outcome) }
+    invariant every case_id: Text, run_id: Text {
+      key = (Text(suite_id), case_id, run_id)
+      @runs.row(key) is none or latest.has(case_id) or _rest.rows_left().has(key)
+    }
+
+    latest[row.key().1] = row.value().outcome
+  }
+
   latest
 }
 
