@@ -4,10 +4,11 @@ import json { Json }
 import server/http { Request, SignedIn }
 import server/verbs { Verbs }
 import ./definition { Choices, Definition, Numbered, name_values }
+import ./meaning { Label, holds_pair, named, pair_of, spells }
 import ./paging { Paging }
 import ./pairwise/ledger { Entry, Status, only_in_failures }
-import ./pairwise/model { Case }
-import ./state { database, State }
+import ./pairwise/model { Case, Value, covers }
+import ./state { database, Outcome, State }
 
 pub fn add_routes(edit router: http.Router<Text>) {
   router.read("GET /suites/:id/pairs", list)
@@ -45,16 +46,75 @@ fn list_suspects(_: SignedIn<Text>, request: Request, id: Str, paging: Paging) -
 // Returns those of a definition's pairs that were seen only in failures. Retired cases count too,
 // since changing the definition doesn't undo what was seen.
 pub fn suspects(state: State, suite_id: Str, numbered: Numbered, entries: [Entry]) -> List<Entry> {
-  var failed = List<Case>(), passed = List<Case>()
-  for case_id, outcome in state.outcomes(suite_id) {
-    values = numbered.known_values(state.case_values((suite_id, case_id)))
-    match outcome {
-      :failed => failed.push(values)
-      :passed => passed.push(values)
+  claim every entry in entries {
+    outcomes = state.outcomes(suite_id)
+    pair = pair_of(numbered.definition, entry)
+    if numbered.model.is_pair(entry.first, entry.second) {
+      result.has(entry)
+        == (was_seen(state, suite_id, outcomes, :failed, pair)
+          and not was_seen(state, suite_id, outcomes, :passed, pair))
     }
   }
 
+  claim every entry in result { entries.has(entry) }
+
+  outcomes = state.outcomes(suite_id)
+  failed = cases_with(state, suite_id, numbered, outcomes, :failed)
+  passed = cases_with(state, suite_id, numbered, outcomes, :passed)
   only_in_failures(numbered.model, entries, failed, passed)
+}
+
+spec fn was_seen(
+  state: State,
+  suite_id: Text,
+  outcomes: Map<Text, Outcome>,
+  wanted: Outcome,
+  pair: [Label],
+) -> Bool {
+  any case_id, outcome in outcomes {
+    outcome == wanted and holds_pair(state.labels_of((suite_id, case_id)), pair)
+  }
+}
+
+fn cases_with(
+  state: State,
+  suite_id: Str,
+  numbered: Numbered,
+  outcomes: Map<Text, Outcome>,
+  wanted: Outcome,
+) -> List<Case> {
+  claim every a: Value, b: Value {
+    if numbered.model.is_pair(a, b) {
+      covers(result, a, b)
+        == was_seen(state, suite_id, outcomes, wanted, named(numbered.definition.parameters, [
+          a,
+          b,
+        ]))
+    }
+  }
+
+  var cases = List<Case>()
+  for case_id, outcome in outcomes {
+    invariant every a: Value, b: Value {
+      if numbered.model.is_pair(a, b) {
+        covers(cases, a, b) == any id, seen in outcomes {
+          not _rest.has(id)
+            and seen == wanted
+            and holds_pair(
+              state.labels_of((suite_id, id)),
+              named(numbered.definition.parameters, [a, b]),
+            )
+        }
+      }
+    }
+
+    if outcome != wanted { continue }
+    values = numbered.known_values(state.case_values((suite_id, case_id)))
+    prove numbered.stands_for(values, state.labels_of((suite_id, case_id)))
+    cases.push(values)
+  }
+
+  cases
 }
 
 // A cursor is a revision and the pair to start from, as in "3.0.17". It's refused after that
@@ -65,6 +125,15 @@ pub fn page_of(
   revision: Int,
   paging: Paging,
 ) -> PairPage {
+  // Each pair is shown by its own names, and with its own status.
+  claim if succeeds {
+    result.total == entries.size and every shown in result.pairs {
+      any entry in entries {
+        shown.status == entry.status and spells(shown.values, pair_of(definition, entry))
+      }
+    }
+  }
+
   start = first_wanted(paging.from, revision)
   rest = entries[entries.partition_point(entry => (Int(entry.first), Int(entry.second)) < start)..]
   pairs = rest.first_items(paging.limit).map(entry => {

@@ -8,6 +8,7 @@ import ./basis { stale_revision }
 import ./definition { Definition, Name, Numbered }
 import ./paging { Paging }
 import ./pairs { PairPage, page_of, suspects }
+import ./pairwise/ledger { Entry }
 import ./revisions { Changes, Proposal }
 import ./state { database, State, Suite }
 
@@ -39,15 +40,22 @@ data Summary is Json {
   results: Progress,
 }
 
-fn summary(state: State, id: Str) -> Summary {
-  suite = state.suite(id)
-  pairs = state.read_pairs(id, entries => PairCounts {
+fn count_pairs(entries: [Entry]) -> PairCounts {
+  // Each pair is in exactly one of the counts.
+  claim result.total == entries.size
+    and result.covered + result.impossible + result.undecided == result.total
+
+  PairCounts {
     total: entries.size,
     covered: entries.count(entry => entry.status is :covered),
     impossible: entries.count(entry => entry.status is :impossible),
     undecided: entries.count(entry => entry.status is :undecided),
-  })
+  }
+}
 
+fn summary(state: State, id: Str) -> Summary {
+  suite = state.suite(id)
+  pairs = state.read_pairs(id, count_pairs)
   outcomes = state.current.all().under(id).keys().map(key => state.outcome(key))
   results = Progress {
     passed: outcomes.count(outcome => outcome is some(:passed)),
