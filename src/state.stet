@@ -159,7 +159,8 @@ pub State is saved_state.Stored {
     proved require kept_definitions_are_fixed
 
     by_lead = definitions.all_changes(before.definitions, (_, _, _) => tx.role >= Role.lead.rank)
-    tx.guard_rule("only a lead can change a definition", by_lead)
+    kept_by_lead = tx.keeps_rule("only a lead can change a definition", by_lead)
+    proved require kept_by_lead
 
     all_placed = cases.all_changes(before.cases, (key, _, _) => after.is_placed(key))
       and current.all_changes(before.current, (key, _, _) => after.is_placed(key))
