@@ -64,10 +64,11 @@ test "whatever fails, a change of definition is saved whole or not at all, and o
 // Everyone shares every suite, so a customer here is just a lead, a tester and one who will leave.
 fn set_up_team(name: Str) -> Customer {
   (lead, tester) = (hire("{name}-lead", "lead"), hire("{name}-tester", "tester"))
+  _ = add_person(scenes.sign_in("root"), "{name}-admin", "admin")
   spare_id = add_person(lead, "{name}-spare", "tester").text_at("id")
-  suite = add_suite(lead, payments)
+  suite = add_suite(lead, payments + `, "search_budget": 5`)
   _ = post_result(tester, suite, lead.get("{suite}/cases").text_at("cases.0.id"), "failed")
-  _ = put_definition(lead, suite, 1, with_status())
+  _ = put_definition(lead, suite, 1, with_status() + `, "search_budget": 50`)
   Customer {
     people: [lead, tester],
     refused: [
