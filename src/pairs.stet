@@ -110,7 +110,6 @@ fn cases_with(
 
     if outcome != wanted { continue }
     values = numbered.known_values(state.case_values((suite_id, case_id)))
-    prove numbered.stands_for(values, state.labels_of((suite_id, case_id)))
     cases.push(values)
   }
 

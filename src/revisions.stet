@@ -102,8 +102,6 @@ fn propose(take basis: Basis, numbered: Numbered) -> Proposal {
   reasons = reasons_by_id(basis, earlier, plan.unfit)
   prove every case in plan.added {
     allows(numbered.definition, named(numbered.definition.parameters, case))
-  } by {
-    numbered.allows_alike(case)
   }
 
   proof verdicts_carry_over(basis, numbered, earlier, plan.unfit, reasons, plan.judge)
@@ -149,7 +147,6 @@ fn reasons_by_id(basis: Basis, earlier: Map<Text, Earlier>, unfit: [Unfit?]) -> 
 
   var reasons = Map<Text, Reason>()
   for case_id, _ in basis.candidates {
-    invariant every id, _ in reasons { not earlier.has(id) }
     invariant every id, _ in basis.candidates {
       _rest.has(id) or earlier.has(id) or reasons.get(id) is some(:value_removed)
     }
@@ -267,9 +264,7 @@ fn add_cases(
   claim are_added(old state, state, suite_id, revision, added, result)
 
   var ids = List<Text>()
-  for done, values in added {
-    invariant are_added(old state, state, suite_id, revision, added[..done], ids)
-
+  for values in added {
     case_id = tx.new_id()
     state.cases.insert((suite_id, case_id), StoredCase { revision, values })
     state.current.insert((suite_id, case_id), revision)

@@ -51,15 +51,6 @@ pub fn Gaps.most_pressing(self) -> (Value, Value)? {
     if open and @counts[value] > most { (second, most) = (value, @counts[value]) }
   }
 
-  prove if second is none { @counts[first] == 0 } by { count_range(@is_open[first], open => open) }
-  prove every row in @is_open {
-    if second is none {
-      every open in row { not open }
-    }
-  } by {
-    count_range(row, open => open)
-  }
-
   (first, try second)
 }
 

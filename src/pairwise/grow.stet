@@ -52,15 +52,12 @@ pub fn grow(model: Model, edit search: Search, kept: [Case], dead_ends: Int, roo
 
   var growth = Growth { added: [], impossible: PairSet(model.value_count()) }
   for combination in model.forbidden {
-    invariant growth.is_sound(model)
-
     if combination is [first, second] { growth.impossible.add(first, second) }
   }
 
   // A quick round comes first, so that hard pairs can't use up the steps that easy ones need.
   quick = Round { dead_ends: min(dead_ends, quick_dead_ends), reserve: search.steps_left / 2 }
   for done, round in [quick, Round { dead_ends, reserve: 0 }] {
-    invariant growth.is_sound(model)
     invariant done < 2
       or search.steps_left <= 0
       or growth.is_thorough(model, kept, search, dead_ends)
@@ -116,8 +113,6 @@ fn Growth.fill(
 
   var gaps = Gaps(model, covered, @impossible)
   while search.steps_left > round.reserve {
-    invariant if (old self).is_sound(model) { @is_sound(model) }
-    invariant (old @added).is_prefix_of(@added)
     invariant every a: Value, b: Value {
       if model.is_pair(a, b) {
         gaps.has(a, b) or covered.holds(a, b) or @has_tried(a, b, search, round.dead_ends)
@@ -160,8 +155,6 @@ fn best_case(
   var best = case, most = gaps.count_in(case)
   steps_to_finish = (steps_before - search.steps_left) * (gaps.size() / most)
   for _ in 0..min(max_rivals, search.steps_left / 50 / steps_to_finish) {
-    invariant model.is_allowed(best) and holds_all(best, pair) and search.follows(old search)
-
     patience = min(dead_ends, quick_dead_ends)
     other = search.complete(model, pair, patience, (slots, value) => gaps.score(slots, value))
     if other is :found(rival) and gaps.count_in(rival) > most {

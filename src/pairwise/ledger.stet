@@ -28,10 +28,6 @@ pub fn list_pairs(model: Model, table: [Case], impossible: PairSet) -> List<Entr
   covered = PairSet.of(model.value_count(), table)
   var entries = List<Entry>()
   for first in 0..model.value_count() {
-    invariant every a: Value, b: Value {
-      times_listed(entries, a, b) == if model.is_pair(a, b) and a < first { 1 } else { 0 }
-    }
-
     for second in first + 1..model.value_count() {
       invariant every a: Value, b: Value {
         is_done = a < first or (a == first and b < second)

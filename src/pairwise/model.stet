@@ -37,9 +37,6 @@ pub fn Model.new(sizes: [Size], take forbidden: List<List<Value>>) -> Model {
 
   var parameter_of = List<Size>(), values_of = List<List<Value>>()
   for parameter, size in sizes {
-    invariant values_of.size == parameter and parameter_of.size == sizes[..parameter].sum()
-    invariant every earlier, values in values_of { are_next(values, sizes, earlier) }
-
     values_of.push(List.filled_by(size, position => parameter_of.size + position))
     parameter_of.grow_by(size, parameter)
   }

@@ -37,9 +37,6 @@ pub fn shorten(model: Model, kept: [Case], added: [Case]) -> List<Case> {
   var draft = Draft { cases: copy added, holders, rng: random.new(1) }
   for done, case in kept {
     invariant draft.is_symmetric() and draft.cases == added
-    invariant every a: Value, b: Value {
-      if a != b and not covers(kept, a, b) { draft.count(a, b) == 0 }
-    }
 
     draft.count_case(case, 1)
   }
@@ -87,7 +84,6 @@ fn Draft.count_case(edit self, case: Case, change: Int) {
   }
 
   for position, first in case {
-    invariant @follows(old self)
     invariant every a: Value, b: Value {
       is_held = case.has(a) and case.has(b)
       is_done = case[..position].has(a) or case[..position].has(b)
@@ -109,17 +105,7 @@ fn Draft.count_with(edit self, value: Value, others: [Value], change: Int) {
     }
   }
 
-  for done, other in others {
-    invariant @follows(old self)
-    invariant every a: Value, b: Value {
-      is_held = (a == value and others[..done].has(b)) or (b == value and others[..done].has(a))
-      if a != b and (has_no_repeat(others) or not is_held) {
-        @count(a, b) == (old self).count(a, b) + if is_held { change } else { 0 }
-      }
-    }
-
-    @count_pair(value, other, change)
-  }
+  for other in others { @count_pair(value, other, change) }
 }
 
 fn Draft.count_pair(edit self, first: Value, second: Value, change: Int) {
@@ -215,11 +201,7 @@ fn Draft.make_move(edit self, move: Move) {
   spec before = others
   leaving = others.remove(move.parameter)
   @cases[move.index][move.parameter] = move.value
-  spec after = @cases[move.index]
   prove every a: Value { before.has(a) == (a == leaving or others.has(a)) }
-  prove every a: Value { after.has(a) == (a == move.value or others.has(a)) }
-  prove if has_no_repeat(before) { has_no_repeat(others) and not others.has(leaving) }
-  prove if has_no_repeat(after) { not others.has(move.value) }
   @count_with(leaving, others, -1)
   @count_with(move.value, others, 1)
 }

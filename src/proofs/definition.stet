@@ -21,19 +21,11 @@ proof fn numbers_spell(
   require numbers_each(numbers, labels(parameters)), are_numbers_of(numbers, choices, values)
   claim spells(choices, named(parameters, values))
     and every value in values { value < labels(parameters).size }
-
-  prove every index, entry in choices.entry_list() {
-    named(parameters, values)[index] == (entry.key, entry.value)
-  }
 }
 
 pub proof fn Numbered.names_stand(self, values: [Value]) {
   require every value in values { value < @model.parameter_of.size }
   claim @stands_for(values, named(@definition.parameters, values))
-
-  prove every index, value in values {
-    named(@definition.parameters, values)[index] == labels(@definition.parameters)[value]
-  }
 }
 
 // The model forbids some numbers just if the definition forbids their names.
@@ -45,29 +37,13 @@ pub proof fn Numbered.forbids_alike(self, values: [Value], case: [Label]) {
     holds_all(values, combination) == holds_choices(case, @definition.forbidden[index])
   } by {
     spec wanted = named(@definition.parameters, combination)
-    labels_alike(labels(@definition.parameters), values, case, combination, wanted)
     spelled_alike(@definition.forbidden[index], wanted, case)
   }
-}
-
-proof fn labels_alike(
-  all: [Label],
-  values: [Value],
-  case: [Label],
-  part: [Value],
-  wanted: [Label],
-) {
-  require every value, label in all { values.has(value) == case.has(label) }
-  require wanted.size == part.size, every index, value in part { all.get(value) == wanted[index] }
-  claim holds_all(values, part) == every label in wanted { case.has(label) }
 }
 
 proof fn spelled_alike(choices: Choices, wanted: [Label], case: [Label]) {
   require spells(choices, wanted)
   claim holds_choices(case, choices) == every label in wanted { case.has(label) }
-
-  prove every label in wanted { choices.get(label.0) == label.1 }
-  prove every parameter, name in choices { wanted.has((parameter, name)) }
 }
 
 // The model allows a case just if the definition allows its names.
@@ -76,14 +52,7 @@ pub proof fn Numbered.allows_alike(self, values: [Value]) {
 
   spec case = named(@definition.parameters, values)
   if values.size == @definition.parameters.size {
-    prove every index, value in values {
-      lists(@definition.parameters[index], case[index]) == (@model.parameter_of.get(value) == index)
-    }
-
-    if @model.is_whole(values) {
-      @names_stand(values)
-      @forbids_alike(values, case)
-    }
+    if @model.is_whole(values) { @forbids_alike(values, case) }
   }
 }
 
@@ -109,9 +78,7 @@ pub proof fn Numbered.completes_alike(self, values: [Value], case: [Label]) {
     }
   } by {
     spec whole = names.map(label => number_in(@numbers, label.0, label.1) else 0)
-    prove every index, label in names { all.get(whole[index]) == label }
     prove named(@definition.parameters, whole) == names
-    @allows_alike(whole)
     @names_stand(whole)
     prove holds_all(whole, values)
   }

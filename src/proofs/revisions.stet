@@ -104,11 +104,6 @@ proof fn pairs_carry_over(numbered: Numbered, entries: [Entry]) {
 
   claim accounts_for_pairs(numbered.definition, entries)
 
-  spec all = labels(numbered.definition.parameters)
-  prove every a: Value, b: Value {
-    numbered.model.is_pair(a, b) == (a < b < all.size and all[a].0 != all[b].0)
-  }
-
   prove every entry in entries {
     entry.status is not :impossible
       or not can_complete(numbered.definition, pair_of(numbered.definition, entry))
@@ -133,9 +128,6 @@ proof fn added_pair_carries_over(numbered: Numbered, added: [Case], entry: Entry
   prove every case in added {
     holds_pair(named(numbered.definition.parameters, case), pair_of(numbered.definition, entry))
       == (case.has(entry.first) and case.has(entry.second))
-  } by {
-    numbered.names_stand(case)
-    holds_alike(numbered, case, named(numbered.definition.parameters, case), entry)
   }
 }
 

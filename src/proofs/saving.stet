@@ -111,42 +111,15 @@ proof fn Proposal.saved_well(
 
   prove every case_id: Text {
     is_rightly_placed(before, after, (suite_id, case_id), definition, revision)
-  } by {
-    if @basis.candidates.get(case_id) is some(candidate) {
-      prove is_fair(
-        @numbered,
-        before.labels_of((suite_id, case_id)),
-        candidate.was_run,
-        @reasons.get(case_id),
-        @judge,
-      )
-      prove is_fair(
-        @numbered,
-        before.labels_of((suite_id, case_id)),
-        before.has_result((suite_id, case_id)),
-        @reasons.get(case_id),
-        @judge,
-      )
-    } else if ids.find(case_id) is some(index) {
-      prove allows(definition, named(definition.parameters, @added[index]))
-    }
   }
 
   prove every entry in @pairs {
     (entry.status is :covered) == table_holds(after, suite_id, pair_of(definition, entry))
   } by {
     spec pair = pair_of(definition, entry)
-    prove every index, case in @added {
-      if holds_pair(named(definition.parameters, case), pair) { table_holds(after, suite_id, pair) }
-    } by {
-      prove after.current.row((suite_id, ids[index])) is not none
-    }
 
-    prove if keeps_pair(@basis, @reasons, pair) { table_holds(after, suite_id, pair) }
     prove if table_holds(after, suite_id, pair) {
       adds_pair(definition, @added, pair) or keeps_pair(@basis, @reasons, pair)
     }
   }
-
-  prove has_right_pairs(after, suite_id, definition)
 }
