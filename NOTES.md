@@ -7,13 +7,16 @@
 - **Is a pair "seen only in failures" after its failed case passes a rerun?** We say no. Every result
   is kept, but a case counts by its latest one.
 - **Does "covered" mean run?** We say no. A pair is covered once a case in the table holds it.
+- **Does a run case stay if the search can't tell whether it could be completed?** We say yes, and its
+  pairs count as covered, even one that a larger budget would show to be impossible. No reply says
+  that this happened, so a lead who sees no undecided pairs has no cue to raise the budget.
 - **Who may see a suite?** We take the service to belong to one bank, so everyone with an account.
 
 ## Rules that must always hold
 1. I'm never given a case that contains a forbidden combination.
 2. Every pair is counted exactly once, as covered, impossible or undecided.
 3. A pair is called covered only if a case in my table holds it, and impossible only if no allowed
-   case could. If the search gave up, it's called undecided.
+   case could. It's called undecided only if the search gave up.
 4. A case never changes, and a result stays with the case that I recorded it for.
 5. When the definition changes, the cases that are still valid stay in my table, and no case or
    result is ever deleted.
@@ -22,15 +25,15 @@
 ## Other rules
 - A case that hasn't been run never changes either, since a tester may be running it. If it lacks a
   new parameter, it's retired, and new cases get new ids.
-- A case is retired as `value_removed`, `forbidden`, `impossible` (any values for the parameters that
-  it lacks would be forbidden) or `incomplete` (it lacks a parameter, and has no result or no pair left).
-- If the search can't tell whether a run case could be completed, the case stays, and its pairs count
-  as covered.
+- A case is retired for the first of these that applies: `value_removed`, `forbidden`, `incomplete` (it
+  lacks a parameter, and has no result or no pair left) or `impossible` (any values for the parameters
+  that it lacks would be forbidden). It keeps that reason for as long as it's retired.
 - A case keeps its value for a parameter that's been removed, and stays in the table.
 - A retired case still takes results. If it has one, it comes back at the next revision that it's
   valid for. One that was never run doesn't come back.
 - Retired cases count toward the pairs seen only in failures, though not toward coverage. Only pairs
   of the latest definition are listed.
+- An edit's reply lists the pairs seen only in failures as of when its planning began.
 - Names are compared exactly, so a rename is a removal and an addition. Their order doesn't matter.
 - A forbidden combination that names an unknown parameter or value gets 400.
 - A definition that allows no case is accepted, with an empty table.

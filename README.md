@@ -69,33 +69,59 @@ seconds to build.
 
 ## What's proved
 
-These are proved of the planner in src/pairwise, for every table that it returns:
-- Every new case has one value for each parameter, and contains no forbidden combination. (The
-  search tests each case before it offers it, and goes on looking if that fails.)
-- Every pair is listed exactly once. It's called covered just if a case in the table holds it, and
-  impossible only if no allowed case could.
-- A whole case that's still allowed stays in the table. So does one that was run and lacks a newer
-  parameter, unless it has no pair left or no allowed case could hold its values. A case that holds
-  a forbidden combination never stays.
-- The pairs seen only in failures are exactly those in a failed case and in no passed one.
+The proofs take the store's library on trust. src/meaning.stet says what a definition allows, in its
+own names, and src/revision_rules.stet says what a revision has to leave in the store.
 
-The planner works on numbered values. Turning names into numbers and back, gathering the earlier
-cases and their latest results, saving its answer, and counting and paging it are only tested.
-
-These are proved of every route, taking the store's library on trust, and are also checked on every
-change:
-- A saved case, definition or result is never altered or deleted.
-- A result is saved only under a case that already existed. That it's the case which the tester
-  named is only tested.
-
-## What's checked on every change, and not proved
+**Of every route,** including any that's added later:
+- A change either leaves a suite's definition, table and pairs alone, or leaves all of this true of
+  its latest definition:
+  - Each new case has one listed value for each parameter, holds no forbidden combination, and has
+    no result. (The search tests each case before it offers it, and goes on looking if that fails.)
+  - Every pair is listed exactly once. It's called covered just if a case in the saved table holds
+    it, and impossible only if no allowed case could.
+  - Each valid case that was in the table, or has been run, is in the table. That's a whole case
+    that's allowed, or one that was run, still has a pair, and could be completed to an allowed case.
+  - No other earlier case is, except one that was run, still has a pair, and has no value that was
+    removed and no forbidden combination, but can't be completed. The next list says when that stays.
+  - A case that leaves the table is saved with the first reason that applies (NOTES.md has them).
+- A saved suite is never deleted, and a case, definition or result is never altered or deleted.
 - Only a lead or an admin saves a definition.
-- Every case is either in its suite's table or retired.
+- A result is saved only by the route that records one, for a case that already existed. It has the
+  outcome and the note that were sent, and goes under the case in the request's path.
+
+**Of planning and saving a revision,** as the two routes that take a definition do:
+- A pair is undecided only if a search for that pair backed out of `search_budget` dead ends, or the
+  revision's work limit was reached. Shortening the table loses no pair.
+- A case that can't be completed stays only if the search for its completion gave up in the same way.
+- That the search counts its dead ends and its work fairly is only tested.
+
+**Of the functions that build replies:**
+- A case is shown with the names that it was made with. Its outcome is that of one of its own
+  results, or none if it has none. That it's the latest is only tested.
+- A case's list of results has only its own.
+- A pair is shown with its own names and status, and the three counts of pairs add up to the total.
+- The pairs seen only in failures are exactly those in a case that counts as failed, and in none that
+  counts as passed.
+
+A server that refused every definition would keep all of these rules, so accepting one is only
+tested. So are reading and writing JSON, paging and filtering, that a route passes these functions
+the definition, suite and case that were asked for, and the other counts in a reply.
+
+## What's checked as it runs
+- Every case is either in its suite's table or retired. That's checked on every change, and isn't
+  proved.
+- A plan is made from a snapshot. The change that saves it checks that the suite still has the cases
+  that were judged, and that none has gained a result that would alter the plan. The proofs rely on
+  that check.
+- The rules above on altering, deleting, who saves a definition and a result's case existing are
+  checked on every change too.
 
 ## What's only tested
-- The search settles every pair of a small definition, and doesn't just call them undecided or refuse
-  the table as too long. The planner and the whole service are compared with slow models, over random
-  definitions and histories.
+- The search settles every pair within the default budget, and the table isn't refused as too long.
+  Plans are compared with slow models, for small random definitions and for ones of up to 100
+  parameters that are made of independent small ones. Large, tangled ones have no slow model.
+- The whole service is compared with a slow model over random histories of edits and results, with
+  large and small budgets. That includes retirement reasons, `changes` and a suite's counts.
 - Tables are short. Five standard examples get the fewest cases possible, but that isn't promised.
 - Who may call each route, and that races, crashes and retries don't lose or repeat a write.
 - The built server handles the largest table and gives up on the hardest search (test/largest.stet).
