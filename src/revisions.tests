@@ -73,6 +73,37 @@ test "a run case that's no longer valid is retired with its result, and comes ba
   })
 }
 
+// `payments` with two more parameters. A prepaid card can't go with any mix of them, which takes a
+// search to see.
+fn without_prepaid() -> Text {
+  mixes = `
+    {"card": "prepaid", "status": "new", "region": "eu"},
+    {"card": "prepaid", "status": "new", "region": "us"},
+    {"card": "prepaid", "status": "vip", "region": "eu"},
+    {"card": "prepaid", "status": "vip", "region": "us"},
+    `
+  with_status()
+    .replace(`"parameters": [`, `"parameters": [{"name": "region", "values": ["eu", "us"]},`)
+    .replace(`"forbidden": [`, `"forbidden": [` + mixes)
+}
+
+test "a run case that the search couldn't judge is marked, until a larger budget settles it" {
+  with_suite((lead, suite, before) => {
+    run = prepaid(before)
+    expect post_result(lead, suite, run.id, "passed").status() == 201
+
+    // The case stays, is retired, and then comes back.
+    for done, budget in [0, 10, 0] {
+      reply =
+        put_definition(lead, suite, done + 1, "{without_prepaid()}, \"search_budget\": {budget}")
+      expect reply.int_at("pairs.undecided") == 0
+      expect cases_at(lead, "{suite}/cases").any(case => case.id == run.id) == (budget == 0)
+      expect reply.int_at("unsettled_cases") == if budget == 0 { 1 } else { 0 }
+      expect lead.get("{suite}/cases/{run.id}").json_at("unsettled") == "{budget == 0}"
+    }
+  })
+}
+
 test "a late result goes to the retired case, and not to its replacement" {
   with_suite((lead, suite, before) => {
     expect put_definition(lead, suite, 1, with_status()).status() == 200
