@@ -96,6 +96,8 @@ fn Draft.objection(self, case: SeenCase) -> Text? {
 data Retired { revision: Int, reason: Text }
 data RetiredCase { id: Text, retired: Retired }
 data RetiredCases is Json { cases: List<RetiredCase> }
+data Mark { id: Text, unsettled: Bool = false }
+data Marks is Json { cases: List<Mark> }
 data Changes is Json { kept: Int = 0, restored: Int = 0, added: Int = 0, retired: Int = 0 }
 
 // What the suite at `path` should hold.
@@ -201,6 +203,29 @@ fn History.expect_right_pairs(edit self, client: TestClient) {
   }
 }
 
+// The table and its coverage can be taken at their word, apart from the cases marked as unsettled.
+fn History.expect_no_hidden_doubt(self, client: TestClient) {
+  marked = ["cases", "retired-cases"]
+    .flat_map(list => json.decode<Marks>(client.get("{@path}/{list}?limit=1000").body).cases)
+    .filter(mark => mark.unsettled)
+    .map(mark => mark.id)
+  settled = @table().filter(case => not marked.has(case.id))
+  expect settled.all(case => @draft.objection(case) is none)
+
+  allowed = @draft.allowed()
+  for pair in @draft.pairs() {
+    if settled.any(case => holds(case.values, pair)) { expect allowed.any(mix => holds(mix, pair)) }
+  }
+
+  // Only a small budget leaves any, and then only run cases of the table that lack a parameter.
+  unsettled = @table().filter(case => marked.has(case.id))
+  expect unsettled.size == marked.size == client.get(@path).int_at("unsettled_cases")
+  for case in unsettled {
+    expect @draft.search_budget < ample_budget and case.outcome is not none
+    expect @draft.parameters.any(column => not case.values.has(column.name))
+  }
+}
+
 // Returns the kinds of event that came up.
 fn check_history(lead: TestClient, seed: u32) -> Set<Text> {
   var rng = random.new(seed)
@@ -217,6 +242,7 @@ fn check_history(lead: TestClient, seed: u32) -> Set<Text> {
     history.run_some_cases(lead, edit rng)
     history.expect_right_cases(lead)
     history.expect_right_pairs(lead)
+    history.expect_no_hidden_doubt(lead)
     if history.draft.forbidden.any(combination => combination.size == 1) {
       history.met.add("forbidden value")
     }
