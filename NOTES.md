@@ -7,9 +7,10 @@
 - **Is a pair "seen only in failures" after its failed case passes a rerun?** We say no. Every result
   is kept, but a case counts by its latest one.
 - **Does "covered" mean run?** We say no. A pair is covered once a case in the table holds it.
-- **Does a run case stay if the search can't tell whether it could be completed?** We say yes, and its
-  pairs count as covered, even one that a larger budget would show to be impossible. No reply says
-  that this happened, so a lead who sees no undecided pairs has no cue to raise the budget.
+- **Does a run case stay if the search can't tell whether it could be completed?** We say yes, marked
+  as unsettled, and one that was retired comes back in the same way. Its pairs count as covered, even
+  one that a larger budget would show to be impossible. The alternative is to leave it out of coverage,
+  and add new cases for pairs that have already been run.
 - **Who may see a suite?** We take the service to belong to one bank, so everyone with an account.
 
 ## Rules that must always hold
@@ -21,6 +22,7 @@
 5. When the definition changes, the cases that are still valid stay in my table, and no case or
    result is ever deleted.
 6. Only a test lead can change a definition.
+7. Every case in my table is valid, unless it's marked as unsettled.
 
 ## Other rules
 - A case that hasn't been run never changes either, since a tester may be running it. If it lacks a
@@ -30,7 +32,7 @@
   that it lacks would be forbidden). It keeps that reason for as long as it's retired.
 - A case keeps its value for a parameter that's been removed, and stays in the table.
 - A retired case still takes results. If it has one, it comes back at the next revision that it's
-  valid for. One that was never run doesn't come back.
+  valid or unsettled for, and counts as `restored`. One that was never run doesn't come back.
 - Retired cases count toward the pairs seen only in failures, though not toward coverage. Only pairs
   of the latest definition are listed.
 - An edit's reply lists the pairs seen only in failures as of when its planning began.

@@ -63,6 +63,11 @@ page's `next`. A write that repeats an `Idempotency-Key` header isn't done twice
 (10,000 by default). A whole revision also has a fixed limit on its work, of about ten seconds. If
 pairs are left undecided, send the definition again with a larger budget.
 
+A case that was run before a parameter was added has no value for it, so it takes a search to tell
+whether it's still valid. If that search gives up, the case is put or kept in the table with
+`"unsettled": true`, and the suite counts it in `unsettled_cases`. Its pairs count as covered, though
+some may be impossible, so raise the budget for these too.
+
 A definition may have 2 to 100 parameters, 1,000 values in all, 5,000 forbidden combinations of any
 size, names of 200 bytes, and 2 MB of JSON. A table may have 10,000 cases, which take about three
 seconds to build.
@@ -82,7 +87,7 @@ own names, and src/revision_rules.stet says what a revision has to leave in the 
   - Each valid case that was in the table, or has been run, is in the table. That's a whole case
     that's allowed, or one that was run, still has a pair, and could be completed to an allowed case.
   - No other earlier case is, except one that was run, still has a pair, and has no value that was
-    removed and no forbidden combination, but can't be completed. The next list says when that stays.
+    removed and no forbidden combination, but can't be completed. That one is marked as unsettled.
   - A case that leaves the table is saved with the first reason that applies (NOTES.md has them).
 - A saved suite is never deleted, and a case, definition or result is never altered or deleted.
 - Only a lead or an admin saves a definition.
@@ -92,12 +97,13 @@ own names, and src/revision_rules.stet says what a revision has to leave in the 
 **Of planning and saving a revision,** as the two routes that take a definition do:
 - A pair is undecided only if a search for that pair backed out of `search_budget` dead ends, or the
   revision's work limit was reached. Shortening the table loses no pair.
-- A case that can't be completed stays only if the search for its completion gave up in the same way.
+- A case is marked as unsettled only if the search for its completion gave up in the same way.
 - That the search counts its dead ends and its work fairly is only tested.
 
 **Of the functions that build replies:**
-- A case is shown with the names that it was made with. Its outcome is that of one of its own
-  results, or none if it has none. That it's the latest is only tested.
+- A case is shown with the names that it was made with, and with its mark if it's unsettled. Its
+  outcome is that of one of its own results, or none if it has none. That it's the latest is only
+  tested.
 - A case's list of results has only its own.
 - A pair is shown with its own names and status, and the three counts of pairs add up to the total.
 - The pairs seen only in failures are exactly those in a case that counts as failed, and in none that

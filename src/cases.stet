@@ -17,15 +17,24 @@ pub fn add_routes(edit router: http.Router<Text>) {
 data Retired { revision: Int, reason: Reason }
 
 // `revision` is the one that the case was made for.
-data CaseView { id: Text, revision: Int, values: Choices, outcome: Outcome?, retired: Retired? }
+data CaseView {
+  id: Text,
+  revision: Int,
+  values: Choices,
+  outcome: Outcome?,
+  unsettled: Bool,
+  retired: Retired?,
+}
+
 CaseView is Json { writes_null = true }
 
 fn view(state: State, key: CaseKey) -> CaseView {
-  // A case is shown with its own values, and no other case's result.
+  // A case is shown with its own values and mark, and no other case's result.
   claim if succeeds {
     result.id == key.1
       and spells(result.values, state.labels_of(key))
       and state.is_own_outcome(key, result.outcome)
+      and result.unsettled == state.is_unsettled(key)
   }
 
   case = error.found(state.cases.get(key))
@@ -34,6 +43,7 @@ fn view(state: State, key: CaseKey) -> CaseView {
     revision: case.revision,
     values: state.case_values(key),
     outcome: state.outcome(key),
+    unsettled: state.is_unsettled(key),
     retired: state.retired.get(key)
       .map(row => Retired { revision: row.revision, reason: row.reason }),
   }

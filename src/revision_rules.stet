@@ -4,9 +4,10 @@ import ./definition { Definition }
 import ./meaning { Label, accounts_for_pairs, allows, holds_pair, objection, pair_of }
 import ./state { CaseKey, State }
 
-// The suite has the same definitions, cases, table and pairs as before.
+// The suite has the same definitions, cases, table, marks and pairs as before.
 pub spec fn is_untouched(before: State, after: State, suite_id: Text) -> Bool {
   after.suites.row(suite_id)?.revision == before.suites.row(suite_id)?.revision
+    and after.suites.row(suite_id)?.unsettled == before.suites.row(suite_id)?.unsettled
     and after.pairs.row(suite_id) == before.pairs.row(suite_id)
     and (every revision: Int {
       identical(
@@ -66,11 +67,11 @@ pub spec fn is_rightly_placed(
   // One that was retired and has never been run doesn't come back.
   if not before.is_candidate(key) { return not is_in_table }
 
-  // A valid one is in the table. An invalid one is only there if it took a search to tell, and a
-  // Proposal's claims say that the search gave up. One that leaves is given the reason.
+  // A valid one is in the table. An invalid one is only there if it took a search to tell, and
+  // then it's marked as unsettled. One that leaves is given the reason.
   reason =
     objection(definition, before.labels_of(key), before.has_result(key)) else return is_in_table
-  if is_in_table { return reason is :impossible }
+  if is_in_table { return reason is :impossible and after.is_unsettled(key) }
   before.current.row(key) is none
     or (after.retired.row(key) is some(retirement)
       and retirement.revision == revision

@@ -13,7 +13,9 @@ import ./meaning {
 import ./pairwise/grow { TooManyCases }
 import ./pairwise/ledger { Entry, times_listed }
 import ./pairwise/model { Case, Value, covers }
-import ./pairwise/plan { Earlier, Limits, Plan, Unfit, is_excused, is_judged_fairly, make_plan }
+import ./pairwise/plan {
+  Earlier, Limits, Plan, Unfit, Verdict, is_excused, is_judged_fairly, make_plan,
+}
 import ./pairwise/search { Search }
 import ./revision_rules {
   has_right_pairs, is_rightly_placed, is_untouched, is_well_revised, table_holds,
@@ -25,6 +27,7 @@ pub type Proposal {
   basis: Basis,
   numbered: Numbered,
   reasons: Map<Text, Reason>,  // for the candidates that can't be in the new table, by id
+  unsettled: Set<Text>,        // the ids of those that stay because their search gave up
   added: List<Case>,
   pub readonly pairs: List<Entry>,
   judge: ProofOnly<Search>,
@@ -39,6 +42,7 @@ pub type Proposal {
       @basis.labels_of(candidate),
       candidate.was_run,
       @reasons.get(case_id),
+      @unsettled.has(case_id),
       @judge,
     )
   }
@@ -54,21 +58,22 @@ pub type Proposal {
   }
   claim @search.steps_given == 4_000_000_000 and @judge.steps_given == 1_000_000_000
 
-// A case leaves for the first reason that applies. The only invalid one that may stay is one whose
-// search gave up.
+// A case leaves for the first reason that applies, unless its search gave up. Then it's unsettled,
+// and stays.
 spec fn is_fair(
   numbered: Numbered,
   case: [Label],
   was_run: Bool,
   reason: Reason?,
+  is_unsettled: Bool,
   judge: Search,
 ) -> Bool {
   due = objection(numbered.definition, case, was_run)
-  reason == due
-    or (reason is none and due is some(:impossible) and any values: Case {
-      numbered.stands_for(values, case)
-        and judge.gave_up_on(values, numbered.definition.search_budget)
-    })
+  if not is_unsettled { return reason == due }
+  reason is none and due is none | some(:impossible) and any values: Case {
+    numbered.stands_for(values, case)
+      and judge.gave_up_on(values, numbered.definition.search_budget)
+  }
 }
 
 spec fn adds_pair(definition: Definition, added: [Case], pair: [Label]) -> Bool {
@@ -99,12 +104,13 @@ fn propose(take basis: Basis, numbered: Numbered) -> Proposal {
     fail error.new(422, "the table would need over {limits.cases} cases", code: "too_many_cases")
   }
 
-  reasons = reasons_by_id(basis, earlier, plan.unfit)
+  reasons = reasons_by_id(basis, earlier, plan.verdicts)
+  unsettled = unsettled_ids(earlier, plan.verdicts)
   prove every case in plan.added {
     allows(numbered.definition, named(numbered.definition.parameters, case))
   }
 
-  proof verdicts_carry_over(basis, numbered, earlier, plan.unfit, reasons, plan.judge)
+  proof verdicts_carry_over(basis, numbered, earlier, plan.verdicts, reasons, unsettled, plan.judge)
   proof pairs_carry_over(numbered, plan.pairs)
   prove every entry in plan.pairs {
     pair = pair_of(numbered.definition, entry)
@@ -112,11 +118,11 @@ fn propose(take basis: Basis, numbered: Numbered) -> Proposal {
       == (adds_pair(numbered.definition, plan.added, pair) or keeps_pair(basis, reasons, pair))
   } by {
     added_pair_carries_over(numbered, plan.added, entry)
-    kept_pair_carries_over(basis, numbered, earlier, plan.unfit, reasons, entry)
+    kept_pair_carries_over(basis, numbered, earlier, plan.verdicts, reasons, entry)
   }
 
-  Plan { added, pairs, judge, search, unfit: _ } = take plan
-  Proposal { basis, numbered, reasons, added, pairs, judge, search }
+  Plan { added, pairs, judge, search, verdicts: _ } = take plan
+  Proposal { basis, numbered, reasons, unsettled, added, pairs, judge, search }
 }
 
 // Returns the candidates as the planner takes them, without those that have lost a value.
@@ -141,9 +147,13 @@ fn renumber(basis: Basis, numbered: Numbered) -> Map<Text, Earlier> {
   earlier
 }
 
-// `unfit` has the planner's answer for each of `earlier`, in order.
-fn reasons_by_id(basis: Basis, earlier: Map<Text, Earlier>, unfit: [Unfit?]) -> Map<Text, Reason> {
-  claim are_reasons(basis, earlier, unfit, result)
+// `verdicts` has the planner's answer for each of `earlier`, in order.
+fn reasons_by_id(
+  basis: Basis,
+  earlier: Map<Text, Earlier>,
+  verdicts: [Verdict],
+) -> Map<Text, Reason> {
+  claim are_reasons(basis, earlier, verdicts, result)
 
   var reasons = Map<Text, Reason>()
   for case_id, _ in basis.candidates {
@@ -159,18 +169,34 @@ fn reasons_by_id(basis: Basis, earlier: Map<Text, Earlier>, unfit: [Unfit?]) -> 
       earlier.has(id) or reasons.get(id) is some(:value_removed)
     }
 
-    invariant index <= unfit.size and every at, entry in earlier.entry_list() {
+    invariant index <= verdicts.size and every at, entry in earlier.entry_list() {
       if at < index {
-        is_same_reason(unfit[at], reasons.get(entry.key))
+        is_same_reason(verdicts[at], reasons.get(entry.key))
       } else {
         not reasons.has(entry.key)
       }
     }
 
-    if unfit[index] is some(why) { reasons[case_id] = reason_for(why) }
+    if verdicts[index] is :unfit(why) { reasons[case_id] = reason_for(why) }
   }
 
   reasons
+}
+
+fn unsettled_ids(earlier: Map<Text, Earlier>, verdicts: [Verdict]) -> Set<Text> {
+  claim are_unsettled(earlier, verdicts, result)
+
+  var ids = Set<Text>()
+  for index, case_id in earlier.keys() {
+    invariant every id in ids { earlier.has(id) }
+    invariant index <= verdicts.size and every at, entry in earlier.entry_list() {
+      ids.has(entry.key) == (at < index and verdicts[at] is :unsettled)
+    }
+
+    if verdicts[index] is :unsettled { ids.add(case_id) }
+  }
+
+  ids
 }
 
 table reason_for(unfit: Unfit) -> Reason {
@@ -190,6 +216,7 @@ pub fn Proposal.save(self, edit state: State, edit tx: Tx, suite_id: Str) -> Cha
   claim if succeeds {
     identical(state.definitions.row((suite_id, @basis.revision + 1)), some(@numbered.definition))
       and state.suites.row(suite_id)?.revision == @basis.revision + 1
+      and state.suites.row(suite_id)?.unsettled == @unsettled
       and state.pairs.row(suite_id) == @pairs
       and every case_id, _ in @basis.candidates {
         (state.current.row((suite_id, case_id)) is none) == @reasons.has(case_id)
@@ -202,6 +229,7 @@ pub fn Proposal.save(self, edit state: State, edit tx: Tx, suite_id: Str) -> Cha
   var suite = state.suite(suite_id)
   revision = @basis.revision + 1
   suite.revision = revision
+  suite.unsettled = @unsettled
   state.suites.put(suite_id, suite)
   state.definitions.insert((suite_id, revision), @numbered.definition)
   state.pairs.put(suite_id, @pairs)

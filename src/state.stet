@@ -12,8 +12,12 @@ import ./revision_rules { is_untouched, is_well_revised }
 // A suite's id and a case's.
 pub type CaseKey = (Text, Text)
 
-// `revision` is the number of its latest definition. They count from 1.
-pub data Suite { name: Name, revision: Int }
+pub data Suite {
+  name: Name,
+  revision: Int,  // the number of its latest definition, counting from 1
+  // The ids of the cases that are in its table only because the search couldn't judge them.
+  unsettled: Set<Text> = Set(),
+}
 
 // The values are numbered by the definition that the case was made for, and not by the latest one.
 pub data StoredCase { revision: Int, values: List<Value> }
@@ -74,6 +78,12 @@ pub fn State.was_run(self, key: CaseKey) -> Bool {
   claim result == @has_result(key)
 
   @runs.count_under(key) > 0
+}
+
+pub fn State.is_unsettled(self, key: CaseKey) -> Bool {
+  claim result == (@suites.row(key.0) is some(suite) and suite.unsettled.has(key.1))
+
+  @suites.read(key.0, suite => suite.unsettled.has(key.1)) else panic("a suite is missing")
 }
 
 pub fn State.case_values(self, key: CaseKey) -> Choices {

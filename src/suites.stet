@@ -36,6 +36,7 @@ data Summary is Json {
   name: Text,
   revision: Int,
   cases: Int,
+  unsettled_cases: Int,
   pairs: PairCounts,
   results: Progress,
 }
@@ -63,7 +64,15 @@ fn summary(state: State, id: Str) -> Summary {
     not_run: outcomes.count(outcome => outcome is none),
   }
 
-  Summary { id, name: suite.name, revision: suite.revision, cases: outcomes.size, pairs, results }
+  Summary {
+    id,
+    name: suite.name,
+    revision: suite.revision,
+    cases: outcomes.size,
+    unsettled_cases: suite.unsettled.size,
+    pairs,
+    results,
+  }
 }
 
 data NewSuite is Json { name: Name, definition: Flat<Definition> }

@@ -14,15 +14,19 @@ pub type Unfit =
   | impossible  // It lacks some parameters, and any values for them would be forbidden.
   | incomplete  // It lacks some parameters, and has no result or no pair to keep it for.
 
+pub type Verdict =
+  | valid
+  | unsettled  // It lacks some parameters, and the search for values for them gave up. It stays.
+  | unfit(Unfit)
+
 pub data Limits {
   dead_ends: Int,  // for each search
   cases: Int = 10_000,
   steps: Int = 4_000_000_000,  // for all of the searches for new cases
 }
 
-// `unfit` has an item for each earlier case, which is none if that stays.
 pub data Plan {
-  unfit: List<Unfit?>,
+  verdicts: List<Verdict>,  // for each earlier case
   added: List<Case>,
   pairs: List<Entry>,
   judge: ProofOnly<Search>,   // the search that tried to complete earlier cases, as it ended
@@ -31,12 +35,14 @@ pub data Plan {
 
 // The table is the earlier cases that stay, and the added ones.
 pub spec fn Plan.holds_pair(self, earlier: [Earlier], first: Value, second: Value) -> Bool {
-  covers(@added, first, second) or keeps_pair(earlier, @unfit, first, second)
+  covers(@added, first, second) or keeps_pair(earlier, @verdicts, first, second)
 }
 
-spec fn keeps_pair(earlier: [Earlier], unfit: [Unfit?], first: Value, second: Value) -> Bool {
-  any index in 0..min(earlier.size, unfit.size) {
-    unfit[index] is none and earlier[index].values.has(first) and earlier[index].values.has(second)
+spec fn keeps_pair(earlier: [Earlier], verdicts: [Verdict], first: Value, second: Value) -> Bool {
+  any index in 0..min(earlier.size, verdicts.size) {
+    verdicts[index] is not :unfit(_)
+      and earlier[index].values.has(first)
+      and earlier[index].values.has(second)
   }
 }
 
@@ -54,18 +60,20 @@ pub spec fn objection(model: Model, case: Earlier) -> Unfit? {
   if model.is_impossible(case.values) { :impossible } else { none }
 }
 
-// The only invalid case that may stay is one whose search gave up.
+// A verdict is right, or else says that the search gave up.
 pub spec fn is_judged_fairly(
   model: Model,
   case: Earlier,
-  reason: Unfit?,
+  verdict: Verdict,
   judge: Search,
   dead_ends: Int,
 ) -> Bool {
-  reason == objection(model, case)
-    or (reason is none
-      and objection(model, case) is some(:impossible)
-      and judge.gave_up_on(case.values, dead_ends))
+  due = objection(model, case)
+  match verdict {
+    :valid => due is none
+    :unfit(why) => due == why
+    :unsettled => due is none | some(:impossible) and judge.gave_up_on(case.values, dead_ends)
+  }
 }
 
 pub fn make_plan(model: Model, earlier: [Earlier], limits: Limits) -> Plan {
@@ -99,10 +107,10 @@ pub fn make_plan(model: Model, earlier: [Earlier], limits: Limits) -> Plan {
 
   // Each earlier case stays, or leaves for the right reason.
   claim if succeeds {
-    result.unfit.size == earlier.size
+    result.verdicts.size == earlier.size
       and result.judge.steps_given == limits.steps / 4
       and every index, case in earlier {
-        is_judged_fairly(model, case, result.unfit[index], result.judge, limits.dead_ends)
+        is_judged_fairly(model, case, result.verdicts[index], result.judge, limits.dead_ends)
       }
   }
 
@@ -111,7 +119,7 @@ pub fn make_plan(model: Model, earlier: [Earlier], limits: Limits) -> Plan {
     every index, case in earlier {
       is_valid = model.is_allowed(case.values)
         or (case.was_run and case.values.size >= 2 and not model.is_impossible(case.values))
-      if result.unfit[index] is none {
+      if result.verdicts[index] is not :unfit(_) {
         not model.is_forbidden(case.values) and (case.was_run or is_valid)
       } else {
         not is_valid
@@ -119,36 +127,43 @@ pub fn make_plan(model: Model, earlier: [Earlier], limits: Limits) -> Plan {
     }
   }
 
-  var judge = Search(model, limits.steps / 4), unfit = List<Unfit?>(), kept = List<Case>()
+  var judge = Search(model, limits.steps / 4), verdicts = List<Verdict>(), kept = List<Case>()
   for done, case in earlier {
-    invariant unfit.size == done and every index, reason in unfit {
-      is_judged_fairly(model, earlier[index], reason, judge, limits.dead_ends)
+    invariant verdicts.size == done and every index, verdict in verdicts {
+      is_judged_fairly(model, earlier[index], verdict, judge, limits.dead_ends)
     }
 
-    invariant every a: Value, b: Value { covers(kept, a, b) == keeps_pair(earlier, unfit, a, b) }
+    invariant every a: Value, b: Value { covers(kept, a, b) == keeps_pair(earlier, verdicts, a, b) }
 
-    reason = unfitness(model, edit judge, case, limits.dead_ends)
-    if reason is none { kept.push(case.values) }
-    unfit.push(reason)
+    verdict = verdict_on(model, edit judge, case, limits.dead_ends)
+    if verdict is not :unfit(_) { kept.push(case.values) }
+    verdicts.push(verdict)
   }
 
   if kept.size > limits.cases { fail TooManyCases {} }
   var search = Search(model, limits.steps)
   growth = grow(model, edit search, kept, limits.dead_ends, limits.cases - kept.size)
   pairs = list_pairs(model, kept + growth.added, growth.impossible)
-  Plan { unfit, added: growth.added, pairs, judge: proof_only(judge), search: proof_only(search) }
+  Plan {
+    verdicts,
+    added: growth.added,
+    pairs,
+    judge: proof_only(judge),
+    search: proof_only(search),
+  }
 }
 
-fn unfitness(model: Model, edit search: Search, case: Earlier, dead_ends: Int) -> Unfit? {
+fn verdict_on(model: Model, edit search: Search, case: Earlier, dead_ends: Int) -> Verdict {
   claim is_judged_fairly(model, case, result, search, dead_ends) and search.follows(old search)
 
-  if model.allows(case.values) { return none }
-  if model.forbids(case.values) { return :forbidden }
-  if not case.was_run or case.values.size < 2 { return :incomplete }
+  if model.allows(case.values) { return :valid }
+  if model.forbids(case.values) { return :unfit(:forbidden) }
+  if not case.was_run or case.values.size < 2 { return :unfit(:incomplete) }
 
   // If the search gives up, the case stays, since only a proof that it's invalid may cost a run.
   match search.complete(model, case.values, dead_ends, (_, _) => 0) {
-    :impossible => :impossible
-    :found(_) | :undecided => none
+    :found(_) => :valid
+    :undecided => :unsettled
+    :impossible => :unfit(:impossible)
   }
 }

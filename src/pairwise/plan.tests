@@ -19,7 +19,7 @@ fn earlier_cases(model: Model, seed: u32) -> List<Earlier> {
 fn table_of(plan: Plan, earlier: [Earlier]) -> List<Case> {
   var table = copy plan.added
   for index, case in earlier {
-    if plan.unfit[index] is none { table.push(case.values) }
+    if plan.verdicts[index] is not :unfit(_) { table.push(case.values) }
   }
 
   table
@@ -32,7 +32,8 @@ test "a plan agrees with a list of every allowed case" (seed: u32, history: u32)
   for index, case in earlier {
     fits = allowed.any(whole => has_all(whole, case.values))
     stays = allowed.has(case.values) or (case.was_run and case.values.size >= 2 and fits)
-    expect (plan.unfit[index] is none) == stays
+    expect plan.verdicts[index] is not :unsettled
+    expect (plan.verdicts[index] is :valid) == stays
   }
 
   table = table_of(plan, earlier)
@@ -58,7 +59,8 @@ fn expect_exact_plan(patchwork: Patchwork, seed: u32) {
   plan = make_plan(model, earlier, roomy)
   for index, case in earlier {
     is_usable = case.values.size == model.values_of.size or (case.was_run and case.values.size >= 2)
-    expect (plan.unfit[index] is none) == (is_usable and patchwork.can_hold(case.values))
+    expect plan.verdicts[index] is not :unsettled
+    expect (plan.verdicts[index] is :valid) == (is_usable and patchwork.can_hold(case.values))
   }
 
   expect plan.added.all(case => case.size == model.values_of.size and patchwork.can_hold(case))
@@ -99,14 +101,20 @@ test "a starved search says less, but nothing false" (seed: u32, history: u32, s
 test "each case that leaves is given its reason" {
   model = Model([2, 2, 2], [[1, 3], [0, 4], [2, 5]])
   earlier = [ran([1, 3, 4]), ran([0, 2]), unrun([1, 2]), ran([1]), ran([1, 2]), unrun([0, 3, 5])]
-  expect make_plan(model, earlier, roomy).unfit
-    == [:forbidden, :impossible, :incomplete, :incomplete, none, none]
+  expect make_plan(model, earlier, roomy).verdicts == [
+    :unfit(:forbidden),
+    :unfit(:impossible),
+    :unfit(:incomplete),
+    :unfit(:incomplete),
+    :valid,
+    :valid,
+  ]
 }
 
 test "a case that was run stays until it's shown to be invalid" {
   model = pigeonholes(2, 6)
-  expect make_plan(model, [ran([0, 2])], Limits { dead_ends: 1 }).unfit == [none]
-  expect make_plan(model, [ran([0, 2])], roomy).unfit == [:impossible]
+  expect make_plan(model, [ran([0, 2])], Limits { dead_ends: 1 }).verdicts == [:unsettled]
+  expect make_plan(model, [ran([0, 2])], roomy).verdicts == [:unfit(:impossible)]
 }
 
 test "kept cases count toward the limit on a table" {

@@ -18,25 +18,33 @@ spec fn are_renumbered(basis: Basis, numbered: Numbered, earlier: Map<Text, Earl
     }
 }
 
-spec fn is_same_reason(unfit: Unfit?, reason: Reason?) -> Bool {
-  (unfit, reason) is (none, none)
-    | (some(:forbidden), some(:forbidden))
-    | (some(:impossible), some(:impossible))
-    | (some(:incomplete), some(:incomplete))
+spec fn is_same_reason(verdict: Verdict, reason: Reason?) -> Bool {
+  (verdict, reason) is (:valid | :unsettled, none)
+    | (:unfit(:forbidden), some(:forbidden))
+    | (:unfit(:impossible), some(:impossible))
+    | (:unfit(:incomplete), some(:incomplete))
 }
 
 spec fn are_reasons(
   basis: Basis,
   earlier: Map<Text, Earlier>,
-  unfit: [Unfit?],
+  verdicts: [Verdict],
   reasons: Map<Text, Reason>,
 ) -> Bool {
-  earlier.size <= unfit.size
+  earlier.size <= verdicts.size
     and (every at, entry in earlier.entry_list() {
-      is_same_reason(unfit[at], reasons.get(entry.key))
+      is_same_reason(verdicts[at], reasons.get(entry.key))
     })
     and every case_id, _ in basis.candidates {
       earlier.has(case_id) or reasons.get(case_id) is some(:value_removed)
+    }
+}
+
+spec fn are_unsettled(earlier: Map<Text, Earlier>, verdicts: [Verdict], ids: Set<Text>) -> Bool {
+  earlier.size <= verdicts.size
+    and (every id in ids { earlier.has(id) })
+    and every at, entry in earlier.entry_list() {
+      ids.has(entry.key) == (verdicts[at] is :unsettled)
     }
 }
 
@@ -44,13 +52,15 @@ proof fn verdict_carries_over(
   numbered: Numbered,
   case: [Label],
   earlier: Earlier,
-  unfit: Unfit?,
+  verdict: Verdict,
   reason: Reason?,
   judge: Search,
 ) {
-  require is_renumbered(numbered, case, earlier.was_run, earlier), is_same_reason(unfit, reason)
-  require is_judged_fairly(numbered.model, earlier, unfit, judge, numbered.definition.search_budget)
-  claim is_fair(numbered, case, earlier.was_run, reason, judge)
+  require is_renumbered(numbered, case, earlier.was_run, earlier), is_same_reason(verdict, reason)
+  require is_judged_fairly(
+    numbered.model, earlier, verdict, judge, numbered.definition.search_budget,
+  )
+  claim is_fair(numbered, case, earlier.was_run, reason, verdict is :unsettled, judge)
 
   numbered.forbids_alike(earlier.values, case)
   numbered.completes_alike(earlier.values, case)
@@ -60,30 +70,39 @@ proof fn verdicts_carry_over(
   basis: Basis,
   numbered: Numbered,
   earlier: Map<Text, Earlier>,
-  unfit: [Unfit?],
+  verdicts: [Verdict],
   reasons: Map<Text, Reason>,
+  unsettled: Set<Text>,
   judge: Search,
 ) {
-  require are_renumbered(basis, numbered, earlier), are_reasons(basis, earlier, unfit, reasons)
+  require are_unsettled(earlier, verdicts, unsettled)
+  require are_renumbered(basis, numbered, earlier), are_reasons(basis, earlier, verdicts, reasons)
   require every at, entry in earlier.entry_list() {
     is_judged_fairly(
       numbered.model,
       entry.value,
-      unfit[at],
+      verdicts[at],
       judge,
       numbered.definition.search_budget,
     )
   }
 
   claim every case_id, candidate in basis.candidates {
-    is_fair(numbered, basis.labels_of(candidate), candidate.was_run, reasons.get(case_id), judge)
+    is_fair(
+      numbered,
+      basis.labels_of(candidate),
+      candidate.was_run,
+      reasons.get(case_id),
+      unsettled.has(case_id),
+      judge,
+    )
   } by {
     if earlier.entry_list().find_where(entry => entry.key == case_id) is some(at) {
       verdict_carries_over(
         numbered,
         basis.labels_of(candidate),
         earlier.entry_list()[at].value,
-        unfit[at],
+        verdicts[at],
         reasons.get(case_id),
         judge,
       )
@@ -135,15 +154,15 @@ proof fn kept_pair_carries_over(
   basis: Basis,
   numbered: Numbered,
   earlier: Map<Text, Earlier>,
-  unfit: [Unfit?],
+  verdicts: [Verdict],
   reasons: Map<Text, Reason>,
   entry: Entry,
 ) {
-  require are_renumbered(basis, numbered, earlier), are_reasons(basis, earlier, unfit, reasons)
+  require are_renumbered(basis, numbered, earlier), are_reasons(basis, earlier, verdicts, reasons)
   require numbered.model.is_pair(entry.first, entry.second)
   claim keeps_pair(basis, reasons, pair_of(numbered.definition, entry))
     == any at, kept in earlier.entry_list() {
-      unfit[at] is none
+      verdicts[at] is not :unfit(_)
         and kept.value.values.has(entry.first)
         and kept.value.values.has(entry.second)
     }
