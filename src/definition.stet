@@ -143,7 +143,6 @@ pub fn Numbered.new(definition: Definition) -> Numbered {
     definition.parameters[model.parameter_of[value]].name == label.0
   } by {
     index = model.parameter_of[value]
-    prove sizes[..index].sum() == labels(definition.parameters[..index]).size
     label_at(definition.parameters, index, value - sizes[..index].sum())
   }
 

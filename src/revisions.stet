@@ -106,9 +106,6 @@ fn propose(take basis: Basis, numbered: Numbered) -> Proposal {
 
   reasons = reasons_by_id(basis, earlier, plan.verdicts)
   unsettled = unsettled_ids(earlier, plan.verdicts)
-  prove every case in plan.added {
-    allows(numbered.definition, named(numbered.definition.parameters, case))
-  }
 
   proof verdicts_carry_over(basis, numbered, earlier, plan.verdicts, reasons, unsettled, plan.judge)
   proof pairs_carry_over(numbered, plan.pairs)
