@@ -11,6 +11,11 @@
   as unsettled, and one that was retired comes back in the same way. Its pairs count as covered, even
   one that a larger budget would show to be impossible. The alternative is to leave it out of coverage,
   and add new cases for pairs that have already been run.
+- **Should the cases that are kept count toward the limit of 10,000?** We say yes, and every valid case
+  that was ever run comes back. So removing a parameter can get 422 `too_many_cases`, even if the new
+  definition needs only a few. The alternative is to restore just those that hold a missing pair.
+- **Should a list of cases be refused if the definition changes between its pages?** We say no. The
+  pages may then mix two revisions' tables, and nothing says so. Pairs get 409, and cases could too.
 - **Who may see a suite?** We take the service to belong to one bank, so everyone with an account.
 
 ## Rules that must always hold

@@ -60,8 +60,10 @@ page's `next`. A write that repeats an `Idempotency-Key` header isn't done twice
 `error` code and a `message`.
 
 `search_budget` is how many dead ends the search for one pair may back out of, from 0 to 1,000,000
-(10,000 by default). A whole revision also has a fixed limit on its work, of about ten seconds. If
-pairs are left undecided, send the definition again with a larger budget.
+(10,000 by default). If pairs are left undecided, send the definition again with a larger budget. A
+whole revision also has a fixed limit on its work, of three to ten seconds, which no budget raises.
+Each revision works out the impossible pairs afresh, so a definition with very many may always have
+some undecided.
 
 A case that was run before a parameter was added has no value for it, so it takes a search to tell
 whether it's still valid. If that search gives up, the case is put or kept in the table with
@@ -70,7 +72,8 @@ some may be impossible, so raise the budget for these too.
 
 A definition may have 2 to 100 parameters, 1,000 values in all, 5,000 forbidden combinations of any
 size, names of 200 bytes, and 2 MB of JSON. A table may have 10,000 cases, which take about three
-seconds to build.
+seconds to build. An edit reads every case that was ever run, including retired ones. With 100
+parameters, about 100,000 of those are too many for a request's memory, and edits get 500.
 
 ## What's proved
 
