@@ -1,22 +1,12 @@
 # Notes
 
 ## Open questions about the spec
-- **Is a case that was run still valid once a parameter is added?** We say yes. It stays as it is,
-  with no value for the new parameter, and covers only the pairs that it holds. Filling in a value
-  would credit its result to a case that nobody ran.
-- **Is a pair "seen only in failures" after its failed case passes a rerun?** We say no. Every result
-  is kept, but a case counts by its latest one.
-- **Does "covered" mean run?** We say no. A pair is covered once a case in the table holds it.
 - **Does a run case stay if the search can't tell whether it could be completed?** We say yes, marked
   as unsettled, and one that was retired comes back in the same way. Its pairs count as covered, even
   one that a larger budget would show to be impossible. The alternative is to leave it out of coverage,
   and add new cases for pairs that have already been run.
-- **Should the cases that are kept count toward the limit of 10,000?** We say yes, and every valid case
-  that was ever run comes back. So removing a parameter can get 422 `too_many_cases`, even if the new
-  definition needs only a few. The alternative is to restore just those that hold a missing pair.
 - **Should a list of cases be refused if the definition changes between its pages?** We say no. The
   pages may then mix two revisions' tables, and nothing says so. Pairs get 409, and cases could too.
-- **Who may see a suite?** We take the service to belong to one bank, so everyone with an account.
 
 ## Rules that must always hold
 1. I'm never given a case that contains a forbidden combination.
@@ -30,6 +20,14 @@
 7. Every case in my table is valid, unless it's marked as unsettled.
 
 ## Other rules
+- A case that was run stays when a parameter is added. It has no value for the new parameter, since
+  filling one in would credit its result to a case that nobody ran.
+- Every result is kept, but a case counts by its latest one. So a pair is no longer seen only in
+  failures once its failed case passes a rerun.
+- Covered doesn't mean run. A case needs no result to cover its pairs.
+- Every valid case that was ever run comes back, even if it holds no missing pair, and counts toward
+  the limit of 10,000.
+- Everyone with an account sees every suite.
 - A case that hasn't been run never changes either, since a tester may be running it. If it lacks a
   new parameter, it's retired, and new cases get new ids.
 - A case is retired for the first of these that applies: `value_removed`, `forbidden`, `incomplete` (it

@@ -73,7 +73,13 @@ some may be impossible, so raise the budget for these too.
 A definition may have 2 to 100 parameters, 1,000 values in all, 5,000 forbidden combinations of any
 size, names of 200 bytes, and 2 MB of JSON. A table may have 10,000 cases, which take about three
 seconds to build. An edit reads every case that was ever run, including retired ones. With 100
-parameters, about 100,000 of those are too many for a request's memory, and edits get 500.
+parameters, about 100,000 of those are too many for a request's memory, and edits get 500. There
+are three more limits:
+- Removing a parameter can get 422 `too_many_cases`, even if the new definition needs only a few,
+  because the run cases that are valid again all come back.
+- A definition that only just fits in 10,000 cases can get 422 too, as three parameters of 100 values
+  each do.
+- One value that's very hard to rule out can use up a revision's work, and leave easy pairs undecided.
 
 ## What's proved
 
