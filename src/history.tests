@@ -4,7 +4,8 @@ import json { Json }
 import random { Rng }
 import server/scenarios { TestClient }
 import ./scenes {
-  Named, SeenCase, SeenPair, cases_at, holds, pairs_at, post_result, sign_in, with_server,
+  Named, SeenCase, SeenPair, cases_at, holds, pairs_at, post_result, sign_in, unsettled_at,
+  with_server,
 }
 
 data Column is Json { name: Text, values: List<Text> }
@@ -96,8 +97,6 @@ fn Draft.objection(self, case: SeenCase) -> Text? {
 data Retired { revision: Int, reason: Text }
 data RetiredCase { id: Text, retired: Retired }
 data RetiredCases is Json { cases: List<RetiredCase> }
-data Mark { id: Text, unsettled: Bool = false }
-data Marks is Json { cases: List<Mark> }
 data Changes is Json { kept: Int = 0, restored: Int = 0, added: Int = 0, retired: Int = 0 }
 
 // What the suite at `path` should hold.
@@ -205,10 +204,7 @@ fn History.expect_right_pairs(edit self, client: TestClient) {
 
 // The table and its coverage can be taken at their word, apart from the cases marked as unsettled.
 fn History.expect_no_hidden_doubt(self, client: TestClient) {
-  marked = ["cases", "retired-cases"]
-    .flat_map(list => json.decode<Marks>(client.get("{@path}/{list}?limit=1000").body).cases)
-    .filter(mark => mark.unsettled)
-    .map(mark => mark.id)
+  marked = ["cases", "retired-cases"].flat_map(list => unsettled_at(client, "{@path}/{list}"))
   settled = @table().filter(case => not marked.has(case.id))
   expect settled.all(case => @draft.objection(case) is none)
 

@@ -41,6 +41,17 @@ pub const payments = `
   ]
   `
 
+// Two cards and two currencies, which take four cases, and then any other parameters.
+pub fn cards_with(others: [Str]) -> Text {
+  var parameters =
+    `{"name": "card", "values": ["debit", "credit"]}, {"name": "cur", "values": ["EUR", "USD"]}`
+  for other in others { parameters += ", {other}" }
+
+  "\"parameters\": [{parameters}]"
+}
+
+pub const channel = `{"name": "channel", "values": ["atm", "web"]}`
+
 pub fn post_suite(lead: TestClient, definition: Str) -> Reply {
   lead.post("/suites", "\{\"name\": \"Payments\", {definition}}")
 }
@@ -90,6 +101,15 @@ pub fn cases_at(client: TestClient, path: Str) -> List<SeenCase> {
 
 pub fn pairs_at(client: TestClient, path: Str) -> List<SeenPair> {
   all_pages(client, path).flat_map(page => page.pairs)
+}
+
+data Mark { id: Text, unsettled: Bool }
+data Marks is Json { cases: List<Mark> }
+
+// The ids of the cases in a list that are marked as unsettled.
+pub fn unsettled_at(client: TestClient, path: Str) -> List<Text> {
+  marks = json.decode<Marks>(client.get("{path}?limit=1000").body).cases
+  marks.filter(mark => mark.unsettled).map(mark => mark.id)
 }
 
 pub fn holds(values: Named, part: Named) -> Bool {
