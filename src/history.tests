@@ -176,6 +176,7 @@ fn History.expect_right_cases(self, client: TestClient) {
 }
 
 fn History.expect_right_pairs(edit self, client: TestClient) {
+  marked = unsettled_at(client, "{@path}/cases")
   (table, allowed) = (@table(), @draft.allowed())
   listed = pairs_at(client, "{@path}/pairs")
   suspects = pairs_at(client, "{@path}/pairs-only-in-failures")
@@ -183,15 +184,17 @@ fn History.expect_right_pairs(edit self, client: TestClient) {
   for pair in @draft.pairs() {
     [SeenPair { status, .. }] =
       listed.filter(seen => seen.values == pair) else panic("a pair isn't listed exactly once")
-    expect (status == "covered") == table.any(case => holds(case.values, pair))
+    holders = table.filter(case => holds(case.values, pair))
+    expect (status == "covered") == holders.any(case => not marked.has(case.id))
     is_possible = allowed.any(mix => holds(mix, pair))
     if @draft.search_budget == ample_budget {
       expect status == if is_possible { "covered" } else { "impossible" }
     } else {
-      expect not (is_possible and status == "impossible")
+      expect status != if is_possible { "impossible" } else { "covered" }
     }
 
     if status == "undecided" { @met.add("undecided") }
+    if status != "covered" and not holders.is_empty() { @met.add("pair only in unsettled cases") }
   }
 
   expect suspects == listed.filter(seen => @suspects(seen.values))
@@ -261,8 +264,15 @@ test "some fixed histories have every kind of event" with scenarios {
     var met = Set<Text>()
     for seed in [u32(12), 14, 19, 33, 39] { met.add_all(check_history(lead, seed)) }
     expect met.keys().sorted() == [
-      "forbidden", "forbidden value", "impossible", "incomplete", "restored", "undecided",
-      "unsettled case", "value_removed",
+      "forbidden",
+      "forbidden value",
+      "impossible",
+      "incomplete",
+      "pair only in unsettled cases",
+      "restored",
+      "undecided",
+      "unsettled case",
+      "value_removed",
     ]
   })
 }

@@ -85,14 +85,15 @@ pub spec fn objection(definition: Definition, case: [Label], was_run: Bool) -> R
 }
 
 // Each pair of values from two parameters is listed once, and nothing else is. None that an allowed
-// case could hold is called impossible.
+// case could hold is called impossible, and no other is called covered.
 pub spec fn accounts_for_pairs(definition: Definition, entries: [Entry]) -> Bool {
   all = labels(definition.parameters)
   (every a: Value, b: Value {
     times_listed(entries, a, b) == if a < b < all.size and all[a].0 != all[b].0 { 1 } else { 0 }
   })
     and every entry in entries {
-      entry.status is not :impossible or not can_complete(definition, pair_of(definition, entry))
+      can_occur = can_complete(definition, pair_of(definition, entry))
+      if can_occur { entry.status is not :impossible } else { entry.status is not :covered }
     }
 }
 

@@ -35,13 +35,15 @@ pub spec fn is_well_revised(before: State, after: State, suite_id: Text) -> Bool
 pub spec fn has_right_pairs(state: State, suite_id: Text, definition: Definition) -> Bool {
   entries = state.pairs.row(suite_id) else return false
   accounts_for_pairs(definition, entries) and every entry in entries {
-    (entry.status is :covered) == table_holds(state, suite_id, pair_of(definition, entry))
+    (entry.status is :covered) == table_covers(state, suite_id, pair_of(definition, entry))
   }
 }
 
-pub spec fn table_holds(state: State, suite_id: Text, pair: [Label]) -> Bool {
+// A case in the table holds the pair, and isn't unsettled.
+pub spec fn table_covers(state: State, suite_id: Text, pair: [Label]) -> Bool {
   any case_id: Text {
     state.current.row((suite_id, case_id)) is not none
+      and not state.is_unsettled((suite_id, case_id))
       and holds_pair(state.labels_of((suite_id, case_id)), pair)
   }
 }

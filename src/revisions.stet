@@ -18,7 +18,7 @@ import ./pairwise/plan {
 }
 import ./pairwise/search { Search }
 import ./revision_rules {
-  has_right_pairs, is_rightly_placed, is_untouched, is_well_revised, table_holds,
+  has_right_pairs, is_rightly_placed, is_untouched, is_well_revised, table_covers,
 }
 import ./state { CaseKey, Reason, Retirement, State, StoredCase }
 

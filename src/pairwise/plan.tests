@@ -16,10 +16,10 @@ fn earlier_cases(model: Model, seed: u32) -> List<Earlier> {
   })
 }
 
-fn table_of(plan: Plan, earlier: [Earlier]) -> List<Case> {
+fn settled_table(plan: Plan, earlier: [Earlier]) -> List<Case> {
   var table = copy plan.added
   for index, case in earlier {
-    if plan.verdicts[index] is not :unfit(_) { table.push(case.values) }
+    if plan.verdicts[index] is :valid { table.push(case.values) }
   }
 
   table
@@ -36,7 +36,7 @@ test "a plan agrees with a list of every allowed case" (seed: u32, history: u32)
     expect (plan.verdicts[index] is :valid) == stays
   }
 
-  table = table_of(plan, earlier)
+  table = settled_table(plan, earlier)
   expect plan.added.all(case => allowed.has(case))
   expect plan.pairs.map(entry => (entry.first, entry.second)) == all_pairs(model)
   for Entry { first, second, status } in plan.pairs {
@@ -65,7 +65,7 @@ fn expect_exact_plan(patchwork: Patchwork, seed: u32) {
 
   expect plan.added.all(case => case.size == model.values_of.size and patchwork.can_hold(case))
   expect plan.pairs.map(entry => (entry.first, entry.second)) == all_pairs(model)
-  table = table_of(plan, earlier).map(case => Set.of(case))
+  table = settled_table(plan, earlier).map(case => Set.of(case))
   for Entry { first, second, status } in plan.pairs {
     is_possible = patchwork.can_hold([first, second])
     expect status == if is_possible { :covered } else { :impossible }
@@ -87,14 +87,13 @@ test "a starved search says less, but nothing false" (seed: u32, history: u32, s
   model = small_model(seed)
   (allowed, earlier) = (allowed_cases(model), earlier_cases(model, history))
   plan = make_plan(model, earlier, Limits { dead_ends: 0, steps })
-  table = table_of(plan, earlier)
+  table = settled_table(plan, earlier)
   expect plan.added.all(case => allowed.has(case))
   expect plan.pairs.map(entry => (entry.first, entry.second)) == all_pairs(model)
   for Entry { first, second, status } in plan.pairs {
     expect (status == :covered) == table.any(case => has_all(case, [first, second]))
-    if status == :impossible {
-      expect not allowed.any(case => has_all(case, [first, second]))
-    }
+    is_possible = allowed.any(case => has_all(case, [first, second]))
+    expect status != if is_possible { :impossible } else { :covered }
   }
 }
 

@@ -115,11 +115,11 @@ proof fn Proposal.saved_well(
   }
 
   prove every entry in @pairs {
-    (entry.status is :covered) == table_holds(after, suite_id, pair_of(definition, entry))
+    (entry.status is :covered) == table_covers(after, suite_id, pair_of(definition, entry))
   } by {
     spec pair = pair_of(definition, entry)
 
-    prove if table_holds(after, suite_id, pair) {
+    prove if table_covers(after, suite_id, pair) {
       adds_pair(definition, @added, pair) or keeps_pair(@basis, @reasons, pair)
     }
   }
