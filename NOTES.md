@@ -1,18 +1,15 @@
 # Notes
 
 ## Open questions about the spec
-- **Does a run case stay if the search can't tell whether it could be completed?** We say yes, marked
-  as unsettled, and one that was retired comes back in the same way. Its pairs count as covered, even
-  one that a larger budget would show to be impossible. The alternative is to leave it out of coverage,
-  and add new cases for pairs that have already been run.
 - **Should a list of cases be refused if the definition changes between its pages?** We say no. The
   pages may then mix two revisions' tables, and nothing says so. Pairs get 409, and cases could too.
 
 ## Rules that must always hold
 1. I'm never given a case that contains a forbidden combination.
 2. Every pair is counted exactly once, as covered, impossible or undecided.
-3. A pair is called covered only if a case in my table holds it, and impossible only if no allowed
-   case could. It's called undecided only if the search gave up.
+3. At any budget, an edit calls a pair covered just if a case in my table that isn't unsettled holds
+   it, so one that can't occur is never called covered. It's called impossible only if no allowed case
+   could hold it, and undecided only if the search gave up.
 4. A case never changes, and a result stays with the case that I recorded it for.
 5. When the definition changes, the cases that are still valid stay in my table, and no case or
    result is ever deleted.
@@ -22,6 +19,8 @@
 ## Other rules
 - A case that was run stays when a parameter is added. It has no value for the new parameter, since
   filling one in would credit its result to a case that nobody ran.
+- An unsettled case counts in `cases`, `results`, `changes`, the pairs seen only in failures and the
+  limit of 10,000 cases.
 - Every result is kept, but a case counts by its latest one. So a pair is no longer seen only in
   failures once its failed case passes a rerun.
 - Covered doesn't mean run. A case needs no result to cover its pairs.

@@ -67,8 +67,10 @@ some undecided.
 
 A case that was run before a parameter was added has no value for it, so it takes a search to tell
 whether it's still valid. If that search gives up, the case is put or kept in the table with
-`"unsettled": true`, and the suite counts it in `unsettled_cases`. Its pairs count as covered, though
-some may be impossible, so raise the budget for these too.
+`"unsettled": true`, and the suite counts it in `unsettled_cases`. It keeps its results, but covers no
+pair. A pair that only such cases hold is like any other that's missing: it gets a new case, even
+though it was run, or is impossible or undecided. A suite that an older build saved keeps its table
+and its pairs' statuses until its next edit, so send its definition again if it has unsettled cases.
 
 A definition may have 2 to 100 parameters, 1,000 values in all, 5,000 forbidden combinations of any
 size, names of 200 bytes, and 2 MB of JSON. A table may have 10,000 cases, which take about three
@@ -91,8 +93,9 @@ own names, and src/revision_rules.stet says what a revision has to leave in the 
   its latest definition:
   - Each new case has one listed value for each parameter, holds no forbidden combination, and has
     no result. (The search tests each case before it offers it, and goes on looking if that fails.)
-  - Every pair is listed exactly once. It's called covered just if a case in the saved table holds
-    it, and impossible only if no allowed case could.
+  - Every pair is listed exactly once. It's called covered just if a case in the saved table that
+    isn't unsettled holds it. One that no allowed case could hold is never called covered, and no
+    other is called impossible.
   - Each valid case that was in the table, or has been run, is in the table. That's a whole case
     that's allowed, or one that was run, still has a pair, and could be completed to an allowed case.
   - No other earlier case is, except one that was run, still has a pair, and has no value that was

@@ -46,11 +46,13 @@ pub type Proposal {
       @judge,
     )
   }
+  claim every case_id in @unsettled { @basis.candidates.has(case_id) }
   claim accounts_for_pairs(@numbered.definition, @pairs)
   claim every entry in @pairs {
     pair = pair_of(@numbered.definition, entry)
     (entry.status is :covered)
-      == (adds_pair(@numbered.definition, @added, pair) or keeps_pair(@basis, @reasons, pair))
+      == (adds_pair(@numbered.definition, @added, pair)
+        or keeps_pair(@basis, @reasons, @unsettled, pair))
   }
   // A pair is undecided only if its search used the lead's budget, or the revision's steps ran out.
   claim every entry in @pairs {
@@ -80,9 +82,16 @@ spec fn adds_pair(definition: Definition, added: [Case], pair: [Label]) -> Bool 
   any case in added { holds_pair(named(definition.parameters, case), pair) }
 }
 
-spec fn keeps_pair(basis: Basis, reasons: Map<Text, Reason>, pair: [Label]) -> Bool {
+spec fn keeps_pair(
+  basis: Basis,
+  reasons: Map<Text, Reason>,
+  unsettled: Set<Text>,
+  pair: [Label],
+) -> Bool {
   any case_id, candidate in basis.candidates {
-    not reasons.has(case_id) and holds_pair(basis.labels_of(candidate), pair)
+    not reasons.has(case_id)
+      and not unsettled.has(case_id)
+      and holds_pair(basis.labels_of(candidate), pair)
   }
 }
 
@@ -112,10 +121,11 @@ fn propose(take basis: Basis, numbered: Numbered) -> Proposal {
   prove every entry in plan.pairs {
     pair = pair_of(numbered.definition, entry)
     (entry.status is :covered)
-      == (adds_pair(numbered.definition, plan.added, pair) or keeps_pair(basis, reasons, pair))
+      == (adds_pair(numbered.definition, plan.added, pair)
+        or keeps_pair(basis, reasons, unsettled, pair))
   } by {
     added_pair_carries_over(numbered, plan.added, entry)
-    kept_pair_carries_over(basis, numbered, earlier, plan.verdicts, reasons, entry)
+    kept_pair_carries_over(basis, numbered, earlier, plan.verdicts, reasons, unsettled, entry)
   }
 
   Plan { added, pairs, judge, search, verdicts: _ } = take plan

@@ -96,7 +96,8 @@ test "a run case that the search couldn't judge is marked, until a larger budget
     for done, budget in [0, 10, 0] {
       reply =
         put_definition(lead, suite, done + 1, "{without_prepaid()}, \"search_budget\": {budget}")
-      expect reply.int_at("pairs.undecided") == 0
+      undecided = pairs_at(lead, "{suite}/pairs?status=undecided").map(pair => spelled(pair.values))
+      expect undecided.join(", ") == if budget == 0 { "prepaid EUR, prepaid atm" } else { "" }
       expect cases_at(lead, "{suite}/cases").any(case => case.id == run.id) == (budget == 0)
       expect reply.int_at("unsettled_cases") == if budget == 0 { 1 } else { 0 }
       expect lead.get("{suite}/cases/{run.id}").json_at("unsettled") == "{budget == 0}"

@@ -14,9 +14,10 @@ pub type Unfit =
   | impossible  // It lacks some parameters, and any values for them would be forbidden.
   | incomplete  // It lacks some parameters, and has no result or no pair to keep it for.
 
+// An unsettled case stays in the table, but covers no pair, since it may be impossible.
 pub type Verdict =
   | valid
-  | unsettled  // It lacks some parameters, and the search for values for them gave up. It stays.
+  | unsettled  // It lacks some parameters, and the search for values for them gave up.
   | unfit(Unfit)
 
 pub data Limits {
@@ -33,14 +34,14 @@ pub data Plan {
   search: ProofOnly<Search>,  // the one for new cases
 }
 
-// The table is the earlier cases that stay, and the added ones.
-pub spec fn Plan.holds_pair(self, earlier: [Earlier], first: Value, second: Value) -> Bool {
+// An added case holds the pair, or an earlier one that's known to be valid.
+pub spec fn Plan.covers_pair(self, earlier: [Earlier], first: Value, second: Value) -> Bool {
   covers(@added, first, second) or keeps_pair(earlier, @verdicts, first, second)
 }
 
 spec fn keeps_pair(earlier: [Earlier], verdicts: [Verdict], first: Value, second: Value) -> Bool {
   any index in 0..min(earlier.size, verdicts.size) {
-    verdicts[index] is not :unfit(_)
+    verdicts[index] is :valid
       and earlier[index].values.has(first)
       and earlier[index].values.has(second)
   }
@@ -89,12 +90,19 @@ pub fn make_plan(model: Model, earlier: [Earlier], limits: Limits) -> Plan {
     }
   }
 
-  // A pair is covered just if the table holds it, and impossible only if no allowed case could.
+  // A pair is covered just if a settled case holds it, and impossible only if no allowed one could.
   claim if succeeds {
     every entry in result.pairs {
-      (entry.status is :covered) == result.holds_pair(earlier, entry.first, entry.second)
+      (entry.status is :covered) == result.covers_pair(earlier, entry.first, entry.second)
         and model.is_pair(entry.first, entry.second)
         and (entry.status is not :impossible or model.is_impossible([entry.first, entry.second]))
+    }
+  }
+
+  // Whatever the limits, a pair that can't occur isn't called covered.
+  claim if succeeds {
+    every entry in result.pairs {
+      entry.status is not :covered or not model.is_impossible([entry.first, entry.second])
     }
   }
 
@@ -127,23 +135,26 @@ pub fn make_plan(model: Model, earlier: [Earlier], limits: Limits) -> Plan {
     }
   }
 
-  var judge = Search(model, limits.steps / 4), verdicts = List<Verdict>(), kept = List<Case>()
+  var judge = Search(model, limits.steps / 4), verdicts = List<Verdict>(), valid = List<Case>()
   for done, case in earlier {
     invariant verdicts.size == done and every index, verdict in verdicts {
       is_judged_fairly(model, earlier[index], verdict, judge, limits.dead_ends)
     }
 
-    invariant every a: Value, b: Value { covers(kept, a, b) == keeps_pair(earlier, verdicts, a, b) }
+    invariant every a: Value, b: Value {
+      covers(valid, a, b) == keeps_pair(earlier, verdicts, a, b)
+    }
 
     verdict = verdict_on(model, edit judge, case, limits.dead_ends)
-    if verdict is not :unfit(_) { kept.push(case.values) }
+    if verdict is :valid { valid.push(case.values) }
     verdicts.push(verdict)
   }
 
-  if kept.size > limits.cases { fail TooManyCases {} }
+  room = limits.cases - verdicts.count(verdict => verdict is not :unfit(_))
+  if room < 0 { fail TooManyCases {} }
   var search = Search(model, limits.steps)
-  growth = grow(model, edit search, kept, limits.dead_ends, limits.cases - kept.size)
-  pairs = list_pairs(model, kept + growth.added, growth.impossible)
+  growth = grow(model, edit search, valid, limits.dead_ends, room)
+  pairs = list_pairs(model, valid + growth.added, growth.impossible)
   Plan {
     verdicts,
     added: growth.added,

@@ -122,3 +122,12 @@ test "kept cases count toward the limit on a table" {
   expect make_plan(model, [ran([0, 1]), ran([0, 1])], limits) fails TooManyCases {}
   expect make_plan(model, [ran([0, 1]), ran([0, 1]), ran([0, 2])], limits) fails TooManyCases {}
 }
+
+test "an unsettled case counts toward that limit too, though it covers nothing" {
+  // The first value can't go with either value of the third parameter and either of the fourth.
+  model = Model([2, 1, 2, 2], [[0, 3, 5], [0, 3, 6], [0, 4, 5], [0, 4, 6]])
+  earlier = [ran([0, 2])]
+  plan = make_plan(model, earlier, Limits { dead_ends: 0, cases: 5 })
+  expect plan.verdicts == [:unsettled] and plan.added.size == 4
+  expect make_plan(model, earlier, Limits { dead_ends: 0, cases: 4 }) fails TooManyCases {}
+}

@@ -117,15 +117,18 @@ proof fn pairs_carry_over(numbered: Numbered, entries: [Entry]) {
 
   require every entry in entries {
     numbered.model.is_pair(entry.first, entry.second)
-      and (entry.status is not :impossible
-        or numbered.model.is_impossible([entry.first, entry.second]))
+      and if numbered.model.is_impossible([entry.first, entry.second]) {
+        entry.status is not :covered
+      } else {
+        entry.status is not :impossible
+      }
   }
 
   claim accounts_for_pairs(numbered.definition, entries)
 
   prove every entry in entries {
-    entry.status is not :impossible
-      or not can_complete(numbered.definition, pair_of(numbered.definition, entry))
+    numbered.model.is_impossible([entry.first, entry.second])
+      == not can_complete(numbered.definition, pair_of(numbered.definition, entry))
   } by {
     numbered.names_stand([entry.first, entry.second])
     numbered.completes_alike([entry.first, entry.second], pair_of(numbered.definition, entry))
@@ -156,13 +159,15 @@ proof fn kept_pair_carries_over(
   earlier: Map<Text, Earlier>,
   verdicts: [Verdict],
   reasons: Map<Text, Reason>,
+  unsettled: Set<Text>,
   entry: Entry,
 ) {
+  require are_unsettled(earlier, verdicts, unsettled)
   require are_renumbered(basis, numbered, earlier), are_reasons(basis, earlier, verdicts, reasons)
   require numbered.model.is_pair(entry.first, entry.second)
-  claim keeps_pair(basis, reasons, pair_of(numbered.definition, entry))
+  claim keeps_pair(basis, reasons, unsettled, pair_of(numbered.definition, entry))
     == any at, kept in earlier.entry_list() {
-      verdicts[at] is not :unfit(_)
+      verdicts[at] is :valid
         and kept.value.values.has(entry.first)
         and kept.value.values.has(entry.second)
     }

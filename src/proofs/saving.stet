@@ -98,10 +98,12 @@ proof fn Proposal.saved_well(
     not ids.has(case_id)
       and after.labels_of((suite_id, case_id)) == @basis.labels_of(candidate)
       and (after.current.row((suite_id, case_id)) is none) == @reasons.has(case_id)
+      and after.is_unsettled((suite_id, case_id)) == @unsettled.has(case_id)
   }
 
   prove every index, case_id in ids {
     after.labels_of((suite_id, case_id)) == named(definition.parameters, @added[index])
+      and not after.is_unsettled((suite_id, case_id))
   }
 
   prove every case_id: Text {
@@ -120,7 +122,7 @@ proof fn Proposal.saved_well(
     spec pair = pair_of(definition, entry)
 
     prove if table_covers(after, suite_id, pair) {
-      adds_pair(definition, @added, pair) or keeps_pair(@basis, @reasons, pair)
+      adds_pair(definition, @added, pair) or keeps_pair(@basis, @reasons, @unsettled, pair)
     }
   }
 }
