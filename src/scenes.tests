@@ -84,8 +84,8 @@ pub data SeenPair { values: Named, status: Text }
 data Page is Json { cases: List<SeenCase> = [], pairs: List<SeenPair> = [], next: Text? }
 
 // Reads a list to its end, a few items at a time.
-fn all_pages(client: TestClient, path: Str) -> List<Page> {
-  var pages = List<Page>(), from = ""
+fn all_pages(client: TestClient, path: Str, start: Str = "") -> List<Page> {
+  var pages = List<Page>(), from = Text(start)
   loop {
     reply = client.get("{path}{if path.has('?') { "&" } else { "?" }}limit=6&from={from}")
     expect reply.status() == 200
@@ -95,8 +95,8 @@ fn all_pages(client: TestClient, path: Str) -> List<Page> {
   }
 }
 
-pub fn cases_at(client: TestClient, path: Str) -> List<SeenCase> {
-  all_pages(client, path).flat_map(page => page.cases)
+pub fn cases_at(client: TestClient, path: Str, from: Str = "") -> List<SeenCase> {
+  all_pages(client, path, from).flat_map(page => page.cases)
 }
 
 pub fn pairs_at(client: TestClient, path: Str) -> List<SeenPair> {
