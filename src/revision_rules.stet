@@ -23,10 +23,12 @@ pub spec fn is_untouched(before: State, after: State, suite_id: Text) -> Bool {
     }
 }
 
-// Its cases and pairs are right for what's now its latest definition.
+// Its cases and pairs are right for what's now its latest definition. That has a higher revision
+// than before, so one revision never stands for two tables.
 pub spec fn is_well_revised(before: State, after: State, suite_id: Text) -> Bool {
   suite = after.suites.row(suite_id) else return false
   definition = after.definitions.row((suite_id, suite.revision)) else return false
+  if before.suites.row(suite_id) is some(was) and suite.revision <= was.revision { return false }
   has_right_pairs(after, suite_id, definition) and every case_id: Text {
     is_rightly_placed(before, after, (suite_id, case_id), definition, suite.revision)
   }

@@ -67,6 +67,7 @@ proof fn Proposal.saved_well(
   require @basis.is_true_of(before, suite_id), @has_same_results(before, suite_id)
   require after.suites.row(suite_id)?.revision == revision, after.pairs.row(suite_id) == @pairs
   require after.suites.row(suite_id)?.unsettled == @unsettled
+  require before.suites.row(suite_id) is some(was) and was.revision < revision
   require before.definitions.row((suite_id, revision)) is none
   require after.definitions.row((suite_id, revision)) is some(saved)
     and identical(saved, @numbered.definition)

@@ -1,0 +1,81 @@
+import json
+import random
+import server/scenarios { TestClient, kill, start }
+import ./scenes {
+  add_suite, cards_with, cases_at, channel, post_result, put_definition, sign_in, with_server,
+}
+
+with scenarios
+
+data SeenPage { rows: List<Text>, next: Text? }
+
+// Returns none if the page is refused as stale. A row is given by its id, or a pair by its values.
+fn page_at(client: TestClient, path: Str, limit: Int, from: Str = "") -> SeenPage? {
+  reply = client.get("{path}?limit={limit}&from={from}")
+  if reply.status() == 409 and reply.text_at("error") == "stale_revision" { return none }
+  expect reply.status() == 200
+
+  (field, key) = if path.contains("/pairs") { ("pairs", "values") } else { ("cases", "id") }
+  rows = List.filled_by(Size(reply.int_at("{field}.size")), n => reply.json_at("{field}.{n}.{key}"))
+  SeenPage { rows, next: json.parse(reply.body).at("next").opt_text() }
+}
+
+// Someone who is partway through a list. `due` is the rest of the list as it was when they began.
+data Reader { path: Text, revision: Int, due: List<Text>, from: Text = "" }
+
+fn Reader.new(client: TestClient, path: Str, revision: Int) -> Reader {
+  whole = page_at(client, path, 1_000) else panic("a first page was refused")
+  Reader { path, revision, due: whole.rows }
+}
+
+// Reads one more page. Returns false if it's the last, or is refused.
+fn Reader.read_on(edit self, client: TestClient, limit: Int, latest_revision: Int) -> Bool {
+  answer = page_at(client, @path, limit, @from)
+  expect (answer is none) == (@revision != latest_revision)
+  page = answer else return false
+
+  expect page.rows == @due.first_items(limit)
+  @due.remove_range(0, page.rows.size)
+  expect (page.next is none) == @due.is_empty()
+  @from = page.next else return false
+  true
+}
+
+type Event = result | redefinition | refused_edit | other_suites_edit | restart
+
+test "whatever happens between pages, a reader gets one revision's list or is refused" (seed: u32) {
+  set_time_limit(120s)
+  with_server(() => {
+    lead = sign_in("root")
+    (suite, other) = (add_suite(lead, cards_with([])), add_suite(lead, cards_with([])))
+    var rng = random.new(seed), readers = Map<Text, Reader>()
+    var events = Event.all[..] + Event.all
+    rng.shuffle(edit events)
+    for event in events {
+      revision = lead.get(suite).int_at("revision")
+      definition = cards_with([channel.replace("channel", "channel {rng.below(2)}")])
+      match event {
+        :result => {
+          cases = cases_at(lead, "{suite}/cases") + cases_at(lead, "{suite}/retired-cases")
+          expect post_result(lead, suite, cases[rng.below(cases.size)].id, "failed").status() == 201
+        }
+        :redefinition => expect put_definition(lead, suite, revision, definition).status() == 200
+        :refused_edit => expect put_definition(lead, suite, 0, definition).status() == 409
+        :other_suites_edit => {
+          others_revision = lead.get(other).int_at("revision")
+          expect put_definition(lead, other, others_revision, definition).status() == 200
+        }
+        :restart => {
+          kill()
+          start([])
+        }
+      }
+
+      latest = lead.get(suite).int_at("revision")
+      for list in ["cases", "retired-cases", "pairs"] {
+        var reader = readers.swap_remove(list) else Reader(lead, "{suite}/{list}", latest)
+        if reader.read_on(lead, rng.between(1, 3), latest) { readers[list] = reader }
+      }
+    }
+  })
+}
