@@ -1,8 +1,7 @@
 # Notes
 
 ## Open questions about the spec
-- **Should a list of cases be refused if the definition changes between its pages?** We say no. The
-  pages may then mix two revisions' tables, and nothing says so. Pairs get 409, and cases could too.
+None.
 
 ## Rules that must always hold
 1. I'm never given a case that contains a forbidden combination.
@@ -15,6 +14,8 @@
    result is ever deleted.
 6. Only a test lead can change a definition.
 7. Every case in my table is valid, unless it's marked as unsettled.
+8. When I follow `next` to the end of a suite's cases or retired cases, I get each case of one
+   revision's list exactly once, or I'm refused.
 
 ## Other rules
 - A case that was run stays when a parameter is added. It has no value for the new parameter, since
@@ -41,9 +42,9 @@
 - Names are compared exactly, so a rename is a removal and an addition. Their order doesn't matter.
 - A forbidden combination that names an unknown parameter or value gets 400.
 - A definition that allows no case is accepted, with an empty table.
-- An edit of an older revision gets 409 `stale_revision`, as does the next page of an older
-  revision's pairs. An edit gets 409 `try_again` if a case gets its first result while the edit is
-  being planned, and that case is retired, or would have been for having no result.
+- An edit of an older revision gets 409 `stale_revision`. An edit gets 409 `try_again` if a case gets
+  its first result while the edit is being planned, and that case is retired, or would have been for
+  having no result.
 - The limit of 10,000 cases applies before the new ones are shortened. Past it, a definition gets 422
   `too_many_cases`.
 - A note has at most 4,000 bytes. There are no quotas, since only the bank's staff have accounts.

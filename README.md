@@ -59,6 +59,10 @@ api $SUITE/definition -X PUT --json "$(api $SUITE/definition | sed 's/"USD"]/"US
 page's `next`. A write that repeats an `Idempotency-Key` header isn't done twice. An error has an
 `error` code and a `message`.
 
+A page of cases, retired cases or pairs has the suite's `revision`. Once the definition is saved again,
+even unchanged, that page's `next` gets 409 `stale_revision`, so start from the first page. Results,
+refused edits and restarts don't make it stale.
+
 `search_budget` is how many dead ends the search for one pair may back out of, from 0 to 1,000,000
 (10,000 by default). If pairs are left undecided, send the definition again with a larger budget. A
 whole revision also has a fixed limit on its work, of three to ten seconds, which no budget raises.
@@ -89,8 +93,8 @@ The proofs take the store's library on trust. src/meaning.stet says what a defin
 own names, and src/revision_rules.stet says what a revision has to leave in the store.
 
 **Of every route,** including any that's added later:
-- A change either leaves a suite's definition, table and pairs alone, or leaves all of this true of
-  its latest definition:
+- A change either leaves a suite's definition, table and pairs alone, or raises its revision and
+  leaves all of this true of its latest definition:
   - Each new case has one listed value for each parameter, holds no forbidden combination, and has
     no result. (The search tests each case before it offers it, and goes on looking if that fails.)
   - Every pair is listed exactly once. It's called covered just if a case in the saved table that
@@ -140,6 +144,8 @@ the definition, suite and case that were asked for, and the other counts in a re
   parameters that are made of independent small ones. Large, tangled ones have no slow model.
 - The whole service is compared with a slow model over random histories of edits and results, with
   large and small budgets. That includes retirement reasons, `changes` and a suite's counts.
+- A reader who follows `next` through edits, results and restarts gets each row of one revision's list
+  once, or is refused.
 - Tables are short. Five standard examples get the fewest cases possible, but that isn't promised.
 - Who may call each route, and that races, crashes and retries don't lose or repeat a write.
 - The built server handles the largest table and gives up on the hardest search (test/largest.stet).

@@ -2,10 +2,11 @@
 import error
 import json { Json }
 import server/http { Request, SignedIn }
+import server/store
 import server/verbs { Verbs }
 import ./definition { Choices }
 import ./meaning { spells }
-import ./paging { Paging }
+import ./paging { Paging, cursor }
 import ./state { CaseKey, database, Outcome, Reason, State }
 
 pub fn add_routes(edit router: http.Router<Text>) {
@@ -49,25 +50,28 @@ fn view(state: State, key: CaseKey) -> CaseView {
   }
 }
 
-data Cases { cases: List<CaseView>, next: Text? }
+// `revision` is the suite's.
+data Cases { revision: Int, cases: List<CaseView>, next: Text? }
 Cases is Json { writes_null = true }
 
 fn list(_: SignedIn<Text>, request: Request, id: Str, paging: Paging) -> Cases {
-  database.read(request, state => {
-    _ = state.suite(id)
-    page =
-      state.current.all().under(id).page(paging.from, paging.limit, (key, _) => view(state, key))
-    Cases { cases: page.items, next: page.next }
-  })
+  database.read(request, state => page_of(state, state.current, id, paging))
 }
 
 fn list_retired(_: SignedIn<Text>, request: Request, id: Str, paging: Paging) -> Cases {
-  database.read(request, state => {
-    _ = state.suite(id)
-    page =
-      state.retired.all().under(id).page(paging.from, paging.limit, (key, _) => view(state, key))
-    Cases { cases: page.items, next: page.next }
-  })
+  database.read(request, state => page_of(state, state.retired, id, paging))
+}
+
+fn page_of<Row: Copy + Owned>(
+  state: State,
+  rows: store.Table<CaseKey, Row>,
+  suite_id: Str,
+  paging: Paging,
+) -> Cases {
+  revision = state.suite(suite_id).revision
+  from = paging.place_in(revision)
+  page = rows.all().under(suite_id).page(from, paging.limit, (key, _) => view(state, key))
+  Cases { revision, cases: page.items, next: page.next.map(place => cursor(revision, place)) }
 }
 
 fn show(_: SignedIn<Text>, request: Request, id: Str, case_id: Str) -> CaseView {

@@ -1,11 +1,10 @@
 // The routes that list a suite's pairs.
-import error
 import json { Json }
 import server/http { Request, SignedIn }
 import server/verbs { Verbs }
 import ./definition { Choices, Definition, Numbered, name_values }
 import ./meaning { Label, holds_pair, named, pair_of, spells }
-import ./paging { Paging }
+import ./paging { Paging, bad_from, cursor }
 import ./pairwise/ledger { Entry, Status, only_in_failures }
 import ./pairwise/model { Case, Value, covers }
 import ./state { database, Outcome, State }
@@ -116,8 +115,6 @@ fn cases_with(
   cases
 }
 
-// A cursor is a revision and the pair to start from, as in "3.0.17". It's refused after that
-// revision, since going on in another list could show a pair twice or not at all.
 pub fn page_of(
   entries: [Entry],
   definition: Definition,
@@ -133,7 +130,7 @@ pub fn page_of(
     }
   }
 
-  start = first_wanted(paging.from, revision)
+  start = first_wanted(paging.place_in(revision))
   rest = entries[entries.partition_point(entry => (Int(entry.first), Int(entry.second)) < start)..]
   pairs = rest.first_items(paging.limit).map(entry => {
     PairView {
@@ -142,21 +139,13 @@ pub fn page_of(
     }
   })
 
-  next = rest.get(paging.limit).map(entry => "{revision}.{entry.first}.{entry.second}")
+  next = rest.get(paging.limit).map(entry => cursor(revision, "{entry.first}.{entry.second}"))
   PairPage { revision, total: entries.size, pairs, next }
 }
 
-fn first_wanted(cursor: Str, revision: Int) -> (Int, Int) {
-  if cursor.is_empty() { return (0, 0) }
-  [some(began_in), some(first), some(second)] = cursor.split('.').map(part => part.to_int())
-    else fail error.with_field(error.bad_request("isn't a page's `next`"), "from")
-
-  if began_in != revision {
-    fail error.conflict(
-      "the definition has changed, so start from the first page",
-      code: "stale_revision",
-    )
-  }
-
+// A place in a list of pairs is the pair to start from, as in "0.17".
+fn first_wanted(place: Str) -> (Int, Int) {
+  if place.is_empty() { return (0, 0) }
+  [some(first), some(second)] = place.split('.').map(part => part.to_int()) else fail bad_from()
   (first, second)
 }
