@@ -1,8 +1,9 @@
 import json
 import random
-import server/scenarios { TestClient, kill, start }
+import server/scenarios { Reply, TestClient, kill, start }
 import ./scenes {
-  add_suite, cards_with, cases_at, channel, post_result, put_definition, sign_in, with_server,
+  add_person, add_suite, cards_with, cases_at, channel, post_result, put_definition, sign_in,
+  with_server,
 }
 
 with scenarios
@@ -76,6 +77,46 @@ test "whatever happens between pages, a reader gets one revision's list or is re
         var reader = readers.swap_remove(list) else Reader(lead, "{suite}/{list}", latest)
         if reader.read_on(lead, rng.between(1, 3), latest) { readers[list] = reader }
       }
+    }
+  })
+}
+
+// Adds a suite, and returns the paths of its five lists. Each has several rows.
+fn add_suite_lists(lead: TestClient) -> List<Text> {
+  suite = add_suite(lead, cards_with([]))
+  expect put_definition(lead, suite, 1, cards_with([channel])).status() == 200
+  id = lead.get("{suite}/cases").text_at("cases.0.id")
+  for _ in 0..3 {
+    expect post_result(lead, suite, id, "failed").status() == 201
+  }
+
+  ["cases", "retired-cases", "cases/{id}/results", "pairs", "pairs-only-in-failures"].map(
+    list => "{suite}/{list}"
+  )
+}
+
+// Runs a scene with a lead and the path of every list, including those of two suites.
+fn with_lists(scene: fn(TestClient, List<Text>)) {
+  with_server(() => {
+    lead = sign_in("root")
+    expect add_person(lead, "tom", "tester").status() == 201
+    scene(lead, add_suite_lists(lead) + add_suite_lists(lead) + ["/suites", "/people"])
+  })
+}
+
+fn refuses_from(reply: Reply) -> Bool {
+  reply.status() == 400
+    and reply.text_at("error") == "bad_request"
+    and reply.text_at("field") == "from"
+}
+
+test "every list refuses a bad `from`, and starts at an empty one" {
+  with_lists((lead, paths) => {
+    for path in paths {
+      for from in ["nonsense", "999999"] { expect refuses_from(lead.get("{path}?from={from}")) }
+
+      first = lead.get("{path}?from=")
+      expect first.status() == 200 and first.body == lead.get(path).body
     }
   })
 }
