@@ -1,5 +1,5 @@
 import json
-import random
+import random { Rng }
 import server/scenarios { Reply, TestClient, kill, start }
 import ./scenes {
   add_person, add_suite, cards_with, cases_at, channel, post_result, put_definition, sign_in,
@@ -16,18 +16,21 @@ fn page_at(client: TestClient, path: Str, limit: Int, from: Str = "") -> SeenPag
   if reply.status() == 409 and reply.text_at("error") == "stale_revision" { return none }
   expect reply.status() == 200
 
-  (field, key) = if path.contains("/pairs") { ("pairs", "values") } else { ("cases", "id") }
+  body = json.parse(reply.body)
+  field = ["suites", "cases", "results", "pairs", "people"].first_where(
+    name => reply.body.contains("\"{name}\":[")
+  ) else panic("that isn't a list")
+  key = if field == "pairs" { "values" } else { "id" }
   rows = List.filled_by(Size(reply.int_at("{field}.size")), n => reply.json_at("{field}.{n}.{key}"))
-  SeenPage { rows, next: json.parse(reply.body).at("next").opt_text() }
+  SeenPage { rows, next: body.at("next").opt_text() }
+}
+
+fn rows_at(client: TestClient, path: Str) -> List<Text> {
+  page_at(client, path, 1_000)?.rows else panic("a first page was refused")
 }
 
 // Someone who is partway through a list. `due` is the rest of the list as it was when they began.
 data Reader { path: Text, revision: Int, due: List<Text>, from: Text = "" }
-
-fn Reader.new(client: TestClient, path: Str, revision: Int) -> Reader {
-  whole = page_at(client, path, 1_000) else panic("a first page was refused")
-  Reader { path, revision, due: whole.rows }
-}
 
 // Reads one more page. Returns false if it's the last, or is refused.
 fn Reader.read_on(edit self, client: TestClient, limit: Int, latest_revision: Int) -> Bool {
@@ -74,7 +77,9 @@ test "whatever happens between pages, a reader gets one revision's list or is re
 
       latest = lead.get(suite).int_at("revision")
       for list in ["cases", "retired-cases", "pairs"] {
-        var reader = readers.swap_remove(list) else Reader(lead, "{suite}/{list}", latest)
+        path = "{suite}/{list}"
+        var reader = readers.swap_remove(list)
+          else Reader { path, revision: latest, due: rows_at(lead, path) }
         if reader.read_on(lead, rng.between(1, 3), latest) { readers[list] = reader }
       }
     }
@@ -118,5 +123,50 @@ test "every list refuses a bad `from`, and starts at an empty one" {
       first = lead.get("{path}?from=")
       expect first.status() == 200 and first.body == lead.get(path).body
     }
+  })
+}
+
+// Cuts the text short, or drops, adds or changes one character.
+fn mangled(text: Str, edit rng: Rng) -> Text {
+  at = 1 + rng.below(text.size - 1)
+  stray = Char("019afzAZ.-_"[rng.below(11)])
+  match rng.below(5) {
+    0 => text[..at]
+    1 => text[at..]
+    2 => "{text[..at]}{text[at + 1..]}"
+    3 => "{text[..at + 1]}{stray}{text[at + 1..]}"
+    else => "{text[..at - 1]}{stray}{text[at..]}"
+  }
+}
+
+test "a list goes on from its own `next`, and refuses a mangled one or another list's" (seed: u32) {
+  set_time_limit(120s)
+  with_lists((lead, paths) => {
+    var rng = random.new(seed)
+    nexts = paths.map(path => lead.get("{path}?limit=1").text_at("next"))
+    for index, path in paths {
+      own = nexts[index]
+      whole = rows_at(lead, path)
+      expect page_at(lead, path, 1_000, own) == SeenPage { rows: whole[1..], next: none }
+
+      for from in List.filled_by(5, _ => mangled(own, edit rng)) + nexts {
+        if from != own { expect refuses_from(lead.get("{path}?from={from}")) }
+      }
+    }
+  })
+}
+
+test "the `next` in an edit's reply goes on in the list of pairs seen only in failures" {
+  with_server(() => {
+    lead = sign_in("root")
+    others = List.filled_by(13, n => channel.replace("channel", "channel {n}"))
+    definition = cards_with([others.join(", ")])
+    suite = add_suite(lead, definition)
+    id = lead.get("{suite}/cases").text_at("cases.0.id")
+    expect post_result(lead, suite, id, "failed").status() == 201
+
+    // A case of 15 parameters has 105 pairs, and the reply has the first 100.
+    next = put_definition(lead, suite, 1, definition).text_at("only_in_failures.next")
+    expect lead.get("{suite}/pairs-only-in-failures?from={next}").int_at("pairs.size") == 5
   })
 }
