@@ -45,6 +45,8 @@ None.
 - An edit of an older revision gets 409 `stale_revision`. An edit gets 409 `try_again` if a case gets
   its first result while the edit is being planned, and that case is retired, or would have been for
   having no result.
+- A `next` works only on its own list. Another suite's, case's or route's gets 400, even if it's also
+  stale. `limit` and the pairs' `status` may change from page to page.
 - The limit of 10,000 cases applies before the new ones are shortened. Past it, a definition gets 422
   `too_many_cases`.
 - A note has at most 4,000 bytes. There are no quotas, since only the bank's staff have accounts.

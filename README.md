@@ -56,8 +56,9 @@ api $SUITE/definition -X PUT --json "$(api $SUITE/definition | sed 's/"USD"]/"US
 | `POST /login`, `GET /healthz` | anyone | The first takes `name` and `password`, and gives a `token` |
 
 "All" is everyone who's signed in. A list takes `limit` (up to 1,000), and `from`, which is the last
-page's `next`. A write that repeats an `Idempotency-Key` header isn't done twice. An error has an
-`error` code and a `message`.
+page's `next`. A missing or empty `from` gives the first page, and one that isn't a `next` of that list
+gets 400 `bad_request` with `"field": "from"`. A write that repeats an `Idempotency-Key` header isn't
+done twice. An error has an `error` code and a `message`.
 
 A page of cases, retired cases or pairs has the suite's `revision`. Once the definition is saved again,
 even unchanged, that page's `next` gets 409 `stale_revision`, so start from the first page. Results,
@@ -145,7 +146,7 @@ the definition, suite and case that were asked for, and the other counts in a re
 - The whole service is compared with a slow model over random histories of edits and results, with
   large and small budgets. That includes retirement reasons, `changes` and a suite's counts.
 - A reader who follows `next` through edits, results and restarts gets each row of one revision's list
-  once, or is refused.
+  once, or is refused. Every list refuses a `next` that's mangled, or is another list's.
 - Tables are short. Five standard examples get the fewest cases possible, but that isn't promised.
 - Who may call each route, and that races, crashes and retries don't lose or repeat a write.
 - The built server handles the largest table and gives up on the hardest search (test/largest.stet).

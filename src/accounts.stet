@@ -4,7 +4,7 @@ import server/account
 import server/http { Anyone, Created, NoLimit, Reply, Request, Response, SignedIn, Staff }
 import server/members
 import server/verbs { Verbs }
-import ./paging { Paging }
+import ./paging { Listing, Paging }
 import ./state { database }
 
 // A role includes those with a lower rank. Ranks are saved, so they mustn't change.
@@ -71,8 +71,9 @@ data People { people: List<Person>, next: Text? }
 People is Json { writes_null = true }
 
 fn list(_: Lead, paging: Paging) -> People {
-  page = database.members().list(paging.from, paging.limit)
-  People { people: page.items.map(person), next: page.next }
+  listing = Listing { name: "people" }
+  page = database.members().list(paging.place_in(listing), paging.limit)
+  People { people: page.items.map(person), next: listing.next_at(page.next) }
 }
 
 fn remove(lead: Lead, request: Request, id: Str) -> Response {

@@ -6,7 +6,7 @@ import server/store
 import server/verbs { Verbs }
 import ./definition { Choices }
 import ./meaning { spells }
-import ./paging { Paging, cursor }
+import ./paging { Listing, Paging }
 import ./state { CaseKey, database, Outcome, Reason, State }
 
 pub fn add_routes(edit router: http.Router<Text>) {
@@ -55,23 +55,25 @@ data Cases { revision: Int, cases: List<CaseView>, next: Text? }
 Cases is Json { writes_null = true }
 
 fn list(_: SignedIn<Text>, request: Request, id: Str, paging: Paging) -> Cases {
-  database.read(request, state => page_of(state, state.current, id, paging))
+  database.read(request, state => page_of(state, state.current, "cases", id, paging))
 }
 
 fn list_retired(_: SignedIn<Text>, request: Request, id: Str, paging: Paging) -> Cases {
-  database.read(request, state => page_of(state, state.retired, id, paging))
+  database.read(request, state => page_of(state, state.retired, "retired-cases", id, paging))
 }
 
 fn page_of<Row: Copy + Owned>(
   state: State,
   rows: store.Table<CaseKey, Row>,
+  list_name: Str,
   suite_id: Str,
   paging: Paging,
 ) -> Cases {
   revision = state.suite(suite_id).revision
-  from = paging.place_in(revision)
+  listing = Listing { name: "{suite_id}/{list_name}", revision }
+  from = paging.place_in(listing)
   page = rows.all().under(suite_id).page(from, paging.limit, (key, _) => view(state, key))
-  Cases { revision, cases: page.items, next: page.next.map(place => cursor(revision, place)) }
+  Cases { revision, cases: page.items, next: listing.next_at(page.next) }
 }
 
 fn show(_: SignedIn<Text>, request: Request, id: Str, case_id: Str) -> CaseView {

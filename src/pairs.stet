@@ -4,7 +4,7 @@ import server/http { Request, SignedIn }
 import server/verbs { Verbs }
 import ./definition { Choices, Definition, Numbered, name_values }
 import ./meaning { Label, holds_pair, named, pair_of, spells }
-import ./paging { Paging, bad_from, cursor }
+import ./paging { Listing, Paging, bad_from }
 import ./pairwise/ledger { Entry, Status, only_in_failures }
 import ./pairwise/model { Case, Value, covers }
 import ./state { database, Outcome, State }
@@ -29,7 +29,8 @@ fn list(_: SignedIn<Text>, request: Request, id: Str, filter: Filter, paging: Pa
       id,
       all => all.filter(entry => filter.status is none or filter.status == entry.status),
     )
-    page_of(entries, state.definition(id, revision), revision, paging)
+    listing = Listing { name: "{id}/pairs", revision }
+    page_of(entries, state.definition(id, revision), listing, paging)
   })
 }
 
@@ -38,8 +39,13 @@ fn list_suspects(_: SignedIn<Text>, request: Request, id: Str, paging: Paging) -
     revision = state.suite(id).revision
     numbered = Numbered(state.definition(id, revision))
     entries = state.read_pairs(id, all => suspects(state, id, numbered, all))
-    page_of(entries, numbered.definition, revision, paging)
+    page_of(entries, numbered.definition, suspects_listing(id, revision), paging)
   })
+}
+
+// An edit's reply has this list's first page too.
+pub fn suspects_listing(suite_id: Str, revision: Int) -> Listing {
+  Listing { name: "{suite_id}/pairs-only-in-failures", revision }
 }
 
 // Returns those of a definition's pairs that were seen only in failures. Retired cases count too,
@@ -118,7 +124,7 @@ fn cases_with(
 pub fn page_of(
   entries: [Entry],
   definition: Definition,
-  revision: Int,
+  listing: Listing,
   paging: Paging,
 ) -> PairPage {
   // Each pair is shown by its own names, and with its own status.
@@ -130,7 +136,7 @@ pub fn page_of(
     }
   }
 
-  start = first_wanted(paging.place_in(revision))
+  start = first_wanted(paging.place_in(listing))
   rest = entries[entries.partition_point(entry => (Int(entry.first), Int(entry.second)) < start)..]
   pairs = rest.first_items(paging.limit).map(entry => {
     PairView {
@@ -139,8 +145,8 @@ pub fn page_of(
     }
   })
 
-  next = rest.get(paging.limit).map(entry => cursor(revision, "{entry.first}.{entry.second}"))
-  PairPage { revision, total: entries.size, pairs, next }
+  next = listing.next_at(rest.get(paging.limit).map(entry => "{entry.first}.{entry.second}"))
+  PairPage { revision: listing.revision, total: entries.size, pairs, next }
 }
 
 // A place in a list of pairs is the pair to start from, as in "0.17".

@@ -3,7 +3,7 @@ import error
 import json { Json }
 import server/http { Created, Reply, Request, Response, SignedIn }
 import server/verbs { Verbs }
-import ./paging { Paging }
+import ./paging { Listing, Paging }
 import ./state { CaseKey, database, Note, Outcome, Run, State }
 
 pub fn add_routes(edit router: http.Router<Text>) {
@@ -79,7 +79,8 @@ fn results_of(state: State, key: CaseKey, paging: Paging) -> Results {
   }
 
   if not state.cases.has(key) { fail error.not_found() }
-  runs = state.runs.all().under(key)
-  page = runs.page(paging.from, paging.limit, ((_, _, run_id), run) => view(run_id, key.1, run))
-  Results { results: page.items, next: page.next }
+  listing = Listing { name: "{key.0}/cases/{key.1}/results" }
+  (runs, from) = (state.runs.all().under(key), paging.place_in(listing))
+  page = runs.page(from, paging.limit, ((_, _, run_id), run) => view(run_id, key.1, run))
+  Results { results: page.items, next: listing.next_at(page.next) }
 }

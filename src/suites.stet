@@ -6,8 +6,8 @@ import server/verbs { Verbs }
 import ./accounts { Lead }
 import ./basis { stale_revision }
 import ./definition { Definition, Name, Numbered }
-import ./paging { Paging }
-import ./pairs { PairPage, page_of, suspects }
+import ./paging { Listing, Paging, first_page }
+import ./pairs { PairPage, page_of, suspects, suspects_listing }
 import ./pairwise/ledger { Entry }
 import ./revisions { Changes, Proposal }
 import ./state { database, State, Suite }
@@ -93,11 +93,12 @@ Suites is Json { writes_null = true }
 
 fn list(_: SignedIn<Text>, request: Request, paging: Paging) -> Suites {
   database.read(request, state => {
-    page = state.suites.all().page(paging.from, paging.limit, (id, suite) => {
+    listing = Listing { name: "suites" }
+    page = state.suites.all().page(paging.place_in(listing), paging.limit, (id, suite) => {
       Listed { id, name: suite.name, revision: suite.revision }
     })
 
-    Suites { suites: page.items, next: page.next }
+    Suites { suites: page.items, next: listing.next_at(page.next) }
   })
 }
 
@@ -123,7 +124,8 @@ fn redefine(lead: Lead, request: Request, id: Str, sent: Revision) -> Response {
     numbered = Numbered(sent.definition.value)
     proposal = revisions.propose_next(state, id, numbered)
     entries = suspects(state, id, numbered, proposal.pairs)
-    (proposal, page_of(entries, numbered.definition, sent.revision + 1, Paging {}))
+    listing = suspects_listing(id, sent.revision + 1)
+    (proposal, page_of(entries, numbered.definition, listing, first_page))
   })
 
   database.write(request, lead, (state, tx) => {
