@@ -21,7 +21,7 @@ data Counts { total: Int, covered: Int, impossible: Int, undecided: Int }
 data Progress { failed: Int }
 data Suite is Json { id: Text, cases: Int, pairs: Counts, results: Progress }
 data Case { id: Text }
-data Cases is Json { cases: List<Case> }
+data Cases is Json { cases: List<Case>, next: Text? }
 data Pairs is Json { total: Int }
 data Session is Json { token: Text }
 
@@ -54,6 +54,17 @@ fn ensure(holds: Bool, what: Literal) {
   if not holds { fail error.other("expected that {what}") }
 }
 
+// Follows `next` to the end of a suite's table.
+fn case_ids(api: web.Client, suite: Suite) -> List<Text> {
+  var ids = List<Text>(), from = ""
+  loop {
+    page = api.get_json<Cases>("/suites/{suite.id}/cases?limit=1000&from={from}")
+    ids.extend(page.cases.map(case => case.id))
+    ensure(ids.size <= suite.cases, "the list ends")
+    from = page.next else return ids
+  }
+}
+
 // It has 100 parameters, 1,000 values, 10,000 cases and names of 200 bytes.
 fn largest_table(api: web.Client) -> Suite {
   widest = parameters([100, 100] + List.filled(82, 8) + List.filled(16, 9), 200)
@@ -61,8 +72,10 @@ fn largest_table(api: web.Client) -> Suite {
     api.post_json<Suite>("/suites", json.encode(Definition { name: "large", parameters: widest }))
   ensure(made.cases == 10_000 and made.pairs.covered == made.pairs.total, "every pair is covered")
 
-  first = api.get_json<Cases>("/suites/{made.id}/cases?limit=1000").cases[0].id
-  _ = api.post("/suites/{made.id}/cases/{first}/results", :json(`{"outcome":"failed"}`))
+  ids = case_ids(api, made)
+  ensure(Set.of(ids).size == made.cases, "each case is on one page")
+
+  _ = api.post("/suites/{made.id}/cases/{ids[0]}/results", :json(`{"outcome":"failed"}`))
   reordered = json.encode(Definition { revision: 1, parameters: widest.reversed() })
   _ = api.request("/suites/{made.id}/definition", web.Request {
     method: "PUT",
