@@ -74,8 +74,8 @@ A case that was run before a parameter was added has no value for it, so it take
 whether it's still valid. If that search gives up, the case is put or kept in the table with
 `"unsettled": true`, and the suite counts it in `unsettled_cases`. It keeps its results, but covers no
 pair. A pair that only such cases hold is like any other that's missing: it gets a new case, even
-though it was run, or is impossible or undecided. A suite that an older build saved keeps its table
-and its pairs' statuses until its next edit, so send its definition again if it has unsettled cases.
+though it was run, or is impossible or undecided. A suite that an older build saved may count an
+unsettled case's pairs as covered until its next edit, so send its definition again.
 
 A definition may have 2 to 100 parameters, 1,000 values in all, 5,000 forbidden combinations of any
 size, names of 200 bytes, and 2 MB of JSON. A table may have 10,000 cases, which take about three
@@ -145,8 +145,9 @@ the definition, suite and case that were asked for, and the other counts in a re
   parameters that are made of independent small ones. Large, tangled ones have no slow model.
 - The whole service is compared with a slow model over random histories of edits and results, with
   large and small budgets. That includes retirement reasons, `changes` and a suite's counts.
-- A reader who follows `next` through edits, results and restarts gets each row of one revision's list
-  once, or is refused. Every list refuses a `next` that's mangled, or is another list's.
+- A reader who follows `next` through a suite's cases, retired cases or pairs gets each row of one
+  revision's list once, or is refused, whatever edits, results and restarts come in between.
+- Every list refuses a `next` that's mangled, or is another list's.
 - Tables are short. Five standard examples get the fewest cases possible, but that isn't promised.
 - Who may call each route, and that races, crashes and retries don't lose or repeat a write.
 - The built server handles the largest table and gives up on the hardest search (test/largest.stet).

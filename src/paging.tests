@@ -16,13 +16,12 @@ fn page_at(client: TestClient, path: Str, limit: Int, from: Str = "") -> SeenPag
   if reply.status() == 409 and reply.text_at("error") == "stale_revision" { return none }
   expect reply.status() == 200
 
-  body = json.parse(reply.body)
   field = ["suites", "cases", "results", "pairs", "people"].first_where(
     name => reply.body.contains("\"{name}\":[")
   ) else panic("that isn't a list")
   key = if field == "pairs" { "values" } else { "id" }
   rows = List.filled_by(Size(reply.int_at("{field}.size")), n => reply.json_at("{field}.{n}.{key}"))
-  SeenPage { rows, next: body.at("next").opt_text() }
+  SeenPage { rows, next: json.parse(reply.body).at("next").opt_text() }
 }
 
 fn rows_at(client: TestClient, path: Str) -> List<Text> {

@@ -117,6 +117,8 @@ fn propose(take basis: Basis, numbered: Numbered) -> Proposal {
   unsettled = unsettled_ids(earlier, plan.verdicts)
 
   proof verdicts_carry_over(basis, numbered, earlier, plan.verdicts, reasons, unsettled, plan.judge)
+
+  // A pair is impossible for the planner just if no case that the definition allows holds it.
   proof pairs_carry_over(numbered, plan.pairs)
   prove every entry in plan.pairs {
     pair = pair_of(numbered.definition, entry)
