@@ -12,10 +12,16 @@ None.
 4. A case never changes, and a result stays with the case that I recorded it for.
 5. When the definition changes, the cases that are still valid stay in my table, and no case or
    result is ever deleted.
-6. Only a test lead can change a definition.
+6. Only a test lead can change a definition, or ask for follow-ups.
 7. Every case in my table is valid, unless it's marked as unsettled.
 8. When I follow `next` to the end of a suite's cases or retired cases, I get each case of one
    revision's list exactly once, or I'm refused.
+9. A follow-up differs from its failed case in exactly one value, and holds no forbidden combination.
+   Its `follow_up_of` never changes.
+10. A value is said to matter, or is ruled out, only on the latest result of a neighbor for that
+    parameter.
+11. Asking for follow-ups never changes my parameters, forbidden combinations or budget, and asking
+    twice in a row adds nothing more.
 
 ## Other rules
 - A case that was run stays when a parameter is added. It has no value for the new parameter, since
@@ -45,6 +51,14 @@ None.
 - An edit of an older revision gets 409 `stale_revision`. An edit gets 409 `try_again` if a case gets
   its first result while the edit is being planned, and that case is retired, or would have been for
   having no result.
+- A request for follow-ups is refused in the same two ways. It gets 409 `stale_revision` if another
+  edit or request for follow-ups is saved while it's being planned, and can then just be sent again.
+- Follow-ups' values are chosen by the results as of when planning began. If the failed case passes a
+  rerun before they're saved, the request gets 409 `not_failed`.
+- Follow-ups come before any other cases that the same revision adds. Those are only for the pairs that
+  are still missing, and their `follow_up_of` is null.
+- A follow-up that's retired before it's run doesn't come back, so asking again makes a new one.
+- When no verdict is `missing`, a request for follow-ups counts every case in the table as `kept`.
 - A `next` works only on its own list. Another suite's, case's or route's gets 400, even if it's also
   stale. `limit` and the pairs' `status` may change from page to page.
 - The limit of 10,000 cases applies before the new ones are shortened. Past it, a definition gets 422
