@@ -10,6 +10,7 @@ import server/members
 import server/saved_state
 import ./accounts { Role }
 import ./cases
+import ./narrowing
 import ./pairs
 import ./results
 import ./state { database, State }
@@ -24,6 +25,7 @@ fn add_routes(edit router: http.Router<Text>) {
   cases.add_routes(edit router)
   pairs.add_routes(edit router)
   results.add_routes(edit router)
+  narrowing.add_routes(edit router)
   router.health("/healthz", () => true)
 }
 
