@@ -77,7 +77,11 @@ pub spec fn is_judged_fairly(
   }
 }
 
-pub fn make_plan(model: Model, earlier: [Earlier], limits: Limits) -> Plan {
+// `wanted` are new cases to add before any others, whatever pairs they hold.
+pub fn make_plan(model: Model, earlier: [Earlier], limits: Limits, wanted: [Case] = []) -> Plan {
+  proved require every case in wanted { model.is_allowed(case) }
+  claim if succeeds { wanted.is_prefix_of(result.added) }
+
   // No new case contains a forbidden combination.
   claim if succeeds {
     every case in result.added { model.is_allowed(case) }
@@ -150,18 +154,13 @@ pub fn make_plan(model: Model, earlier: [Earlier], limits: Limits) -> Plan {
     verdicts.push(verdict)
   }
 
-  room = limits.cases - verdicts.count(verdict => verdict is not :unfit(_))
+  room = limits.cases - verdicts.count(verdict => verdict is not :unfit(_)) - wanted.size
   if room < 0 { fail TooManyCases {} }
   var search = Search(model, limits.steps)
-  growth = grow(model, edit search, valid, limits.dead_ends, room)
-  pairs = list_pairs(model, valid + growth.added, growth.impossible)
-  Plan {
-    verdicts,
-    added: growth.added,
-    pairs,
-    judge: proof_only(judge),
-    search: proof_only(search),
-  }
+  growth = grow(model, edit search, valid + wanted, limits.dead_ends, room)
+  added = wanted + growth.added
+  pairs = list_pairs(model, valid + added, growth.impossible)
+  Plan { verdicts, added, pairs, judge: proof_only(judge), search: proof_only(search) }
 }
 
 fn verdict_on(model: Model, edit search: Search, case: Earlier, dead_ends: Int) -> Verdict {

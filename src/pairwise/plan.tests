@@ -131,3 +131,15 @@ test "an unsettled case counts toward that limit too, though it covers nothing" 
   expect plan.verdicts == [:unsettled] and plan.added.size == 4
   expect make_plan(model, earlier, Limits { dead_ends: 0, cases: 4 }) fails TooManyCases {}
 }
+
+test "wanted cases are added first, and no other is added for their pairs" {
+  plan = make_plan(Model([2, 2], []), [ran([0, 2])], roomy, [[1, 3], [0, 2], [0, 3]])
+  expect plan.added == [[1, 3], [0, 2], [0, 3], [1, 2]]
+}
+
+test "a wanted case covers pairs that the search can't, and counts toward the limit" {
+  (model, limits) = (Model([2, 2], []), Limits { dead_ends: 0, steps: 0, cases: 2 })
+  plan = make_plan(model, [ran([0, 2])], limits, [[0, 3]])
+  expect plan.pairs.map(entry => entry.status) == [:covered, :covered, :undecided, :undecided]
+  expect make_plan(model, [ran([0, 2])], limits, [[0, 3], [1, 2]]) fails TooManyCases {}
+}
