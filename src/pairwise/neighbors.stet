@@ -1,5 +1,6 @@
 // A failed case's neighbors, which are the whole cases that differ from it in just one parameter.
 import ./model { Case, Model, Value }
+import ./pair_set { PairSet }
 
 // Returns the parameter that `case` is a neighbor for, if there is one. `failed` has to be whole.
 pub fn changed_parameter(failed: [Value], case: [Value]) -> Size? {
@@ -25,6 +26,37 @@ pub fn allowed_neighbors(model: Model, failed: Case, parameter: Size) -> List<Ca
   allowed
 }
 
+// Returns a new neighbor for each parameter that can have one, unless an earlier case is an allowed
+// neighbor already, and so will be in the table. `passed` has the pairs that a passed case holds.
+pub fn choose_follow_ups(
+  model: Model,
+  failed: Case,
+  earlier: [Case],
+  passed: PairSet,
+) -> List<Case> {
+  var has_neighbor = List.filled(failed.size, false)
+  for case in earlier {
+    parameter = changed_parameter(failed, case) else continue
+    if model.allows(case) { has_neighbor[parameter] = true }
+  }
+
+  var follow_ups = List<Case>()
+  for parameter in 0..failed.size {
+    if has_neighbor[parameter] { continue }
+    options = allowed_neighbors(model, failed, parameter)
+    follow_ups.push(options.min_by(case => unproven_pairs(case, parameter, passed)) else continue)
+  }
+
+  follow_ups
+}
+
+// Counts the pairs of one parameter's value that have never passed. The case's other pairs are the
+// failed case's, so they're the same whichever value is tried.
+fn unproven_pairs(case: Case, parameter: Size, passed: PairSet) -> Int {
+  tried = case[parameter]
+  case.count(other => other != tried and not passed.has(tried, other))
+}
+
 test "a neighbor is whole, and differs in exactly one parameter" {
   expect changed_parameter([0, 2, 4], [0, 3, 4]) == 1
   expect changed_parameter([0, 2, 4], [0, 2, 4]) is none
@@ -37,4 +69,19 @@ test "a forbidden combination, or having no other value, leaves a parameter with
   expect allowed_neighbors(model, [1, 4, 6], 0) == [[0, 4, 6], [3, 4, 6]]
   expect allowed_neighbors(model, [1, 4, 6], 1).is_empty()
   expect allowed_neighbors(model, [1, 4, 6], 2).is_empty()
+}
+
+test "a follow-up has the fewest pairs that never passed, or else the first value" {
+  model = Model([4, 1, 1], [])
+  expect choose_follow_ups(model, [0, 4, 5], [], PairSet(6)) == [[1, 4, 5]]
+  expect choose_follow_ups(model, [0, 4, 5], [], PairSet.of(6, [[3], [2]])) == [[1, 4, 5]]
+  expect choose_follow_ups(model, [0, 4, 5], [], PairSet.of(6, [[3, 4], [2, 5]])) == [[2, 4, 5]]
+  expect choose_follow_ups(model, [0, 4, 5], [], PairSet.of(6, [[3, 4], [2, 5], [3, 5]]))
+    == [[3, 4, 5]]
+}
+
+test "a parameter gets no follow-up if an earlier neighbor is allowed" {
+  model = Model([3, 2, 2], [[1, 3]])
+  earlier: List<Case> = [[1, 3, 5], [0, 4, 5], [0, 3]]
+  expect choose_follow_ups(model, [0, 3, 5], earlier, PairSet(7)) == [[2, 3, 5], [0, 3, 6]]
 }
