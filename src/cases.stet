@@ -25,6 +25,7 @@ data CaseView {
   outcome: Outcome?,
   unsettled: Bool,
   retired: Retired?,
+  follow_up_of: Text?,
 }
 
 CaseView is Json { writes_null = true }
@@ -47,6 +48,7 @@ fn view(state: State, key: CaseKey) -> CaseView {
     unsettled: state.is_unsettled(key),
     retired: state.retired.get(key)
       .map(row => Retired { revision: row.revision, reason: row.reason }),
+    follow_up_of: case.follow_up_of,
   }
 }
 

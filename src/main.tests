@@ -75,6 +75,7 @@ fn set_up_team(name: Str) -> Customer {
       (tester, "/people/*"),
       (tester, "POST /suites"),
       (tester, "PUT /suites/:id/definition"),
+      (tester, "POST /suites/:id/cases/:case_id/narrowing"),
     ],
     leavers: [
       (scenes.sign_in("{name}-spare"), lead.new_request("DELETE", "/people/{spare_id}", "")),

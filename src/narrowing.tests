@@ -1,4 +1,4 @@
-import server/scenarios { Reply, TestClient }
+import server/scenarios { Reply, TestClient, kill, start }
 import ./scenes {
   SeenCase, add_suite, cards_with, cases_at, channel, hire, post_result, put_definition, sign_in,
   spelled, with_server,
@@ -27,6 +27,7 @@ fn the_start() -> Scene {
 
 fn Scene.path(self) -> Text { "{@suite}/cases/{@failed}/narrowing" }
 fn Scene.report(self) -> Reply { @lead.get(@path()) }
+fn Scene.ask(self) -> Reply { @lead.post(@path(), "") }
 fn Scene.table(self) -> List<SeenCase> { cases_at(@lead, "{@suite}/cases") }
 
 // Finds a case, which may be retired, by its values.
@@ -44,6 +45,14 @@ fn Scene.redefine(self, definition: Str) {
   expect put_definition(@lead, @suite, revision, definition).status() == 200
 }
 
+fn Scene.follow_ups(self) -> List<Text> {
+  @table().filter(case => case.follow_up_of == @failed).map(case => spelled(case.values))
+}
+
+fn forbidding(combination: Str, definition: Str = cards_with([channel])) -> Text {
+  "{definition}, \"forbidden\": [{combination}]"
+}
+
 // One field of each of the report's rows, as JSON without its quotes.
 fn Scene.column(self, field: Str) -> List<Text> {
   report = @report()
@@ -52,9 +61,9 @@ fn Scene.column(self, field: Str) -> List<Text> {
   })
 }
 
+// Both routes give this error.
 fn Scene.is_refused(self, status: Int, code: Str) -> Bool {
-  reply = @report()
-  reply.status() == status and reply.text_at("error") == code
+  [@report(), @ask()].all(reply => reply.status() == status and reply.text_at("error") == code)
 }
 
 test "a failed case with no neighbors has every verdict missing, and no cause" {
@@ -79,6 +88,10 @@ test "the values of a removed parameter are ignored" {
     expect scene.column("case") == [scene.id_of("credit EUR web"), scene.id_of("debit USD web")]
     expect scene.column("tried") == ["credit", "USD"]
     expect scene.report().json_at("cause") == `{"card":"debit","cur":"EUR"}`
+
+    reply = scene.ask()
+    expect reply.int_at("revision") == 2 and reply.int_at("changes.added") == 0
+    expect scene.report().int_at("revision") == 2
   })
 }
 
@@ -129,5 +142,144 @@ test "only a whole case of the table that has failed can be narrowed down" {
     scene.redefine(with_auth.replace(`"atm", `, ""))
     expect scene.is_refused(409, "retired_case")
     expect Scene { ..scene, failed: scene.id_of("credit USD atm") }.is_refused(409, "retired_case")
+  })
+}
+
+test "a tester can't ask for follow-ups" {
+  with_server(() => {
+    scene = the_start()
+    expect hire("tom", "tester").post(scene.path(), "").status() == 403
+    expect scene.table().size == 4
+  })
+}
+
+test "asking adds a neighbor for each missing parameter, as a new revision, and only once" {
+  with_server(() => {
+    scene = the_start()
+    (lead, suite) = (scene.lead, scene.suite)
+    next = lead.get("{suite}/cases?limit=2").text_at("next")
+    reply = scene.ask()
+    expect reply.status() == 200 and reply.int_at("revision") == 2 and reply.int_at("cases") == 7
+    expect reply.json_at("changes") == `{"kept":4,"restored":0,"added":3,"retired":0}`
+    expect reply.json_at("narrowing") == scene.report().body
+    expect reply.json_at("only_in_failures") == lead.get("{suite}/pairs-only-in-failures").body
+
+    table = scene.table()
+    expect scene.follow_ups() == ["credit EUR atm", "debit USD atm", "debit EUR web"]
+    expect table[..4].all(case => {
+      lead.get("{suite}/cases/{case.id}").json_at("follow_up_of") == "null"
+    })
+
+    expect scene.column("verdict") == ["waiting", "waiting", "waiting"]
+    expect scene.column("case") == table[4..].map(case => case.id)
+    expect scene.column("tried") == ["credit", "USD", "web"]
+    expect lead.get("{suite}/cases?limit=2&from={next}").text_at("error") == "stale_revision"
+    expect put_definition(lead, suite, 1, cards_with([])).text_at("error") == "stale_revision"
+
+    expect scene.ask().body
+      == reply.body.replace(`"kept":4,"restored":0,"added":3`, `"kept":7,"restored":0,"added":0`)
+    expect scene.table() == table
+  })
+}
+
+test "the cause follows the follow-ups' latest results, and outlasts a restart" {
+  with_server(() => {
+    scene = the_start()
+    expect scene.ask().status() == 200
+    scene.record("credit EUR atm", "passed")
+    scene.record("debit USD atm", "passed")
+    scene.record("debit EUR web", "failed")
+    (report, table) = (scene.report(), scene.table())
+    expect scene.column("verdict") == ["matters", "matters", "ruled_out"]
+    expect report.json_at("cause") == `{"card":"debit","cur":"EUR"}`
+    suspects = scenes.pairs_at(scene.lead, "{scene.suite}/pairs-only-in-failures")
+    expect suspects.map(pair => spelled(pair.values)) == ["debit EUR"]
+
+    kill()
+    start([])
+    expect scene.report().body == report.body and scene.table() == table
+
+    scene.record("debit EUR web", "passed")
+    expect scene.report().json_at("cause") == `{"card":"debit","cur":"EUR","channel":"atm"}`
+    for values in scene.follow_ups() { scene.record(values, "failed") }
+
+    expect scene.report().json_at("cause") == `{}`
+  })
+}
+
+test "a value that can't be changed alone is tied, and stays in the cause" {
+  with_server(() => {
+    scene = the_start()
+    scene.redefine(forbidding(`{"card": "debit", "cur": "EUR", "channel": "web"}`))
+    expect scene.ask().int_at("changes.added") == 2
+    expect scene.follow_ups() == ["credit EUR atm", "debit USD atm"]
+    expect scene.report().json_at("parameters.2")
+      == `{"parameter":"channel","value":"atm","verdict":"tied","case":null,"tried":null}`
+
+    scene.record("credit EUR atm", "passed")
+    scene.record("debit USD atm", "failed")
+    expect scene.report().json_at("cause") == `{"card":"debit","channel":"atm"}`
+  })
+}
+
+test "a follow-up tries the value whose pairs have passed, or else the first" {
+  with_server(() => {
+    scene = the_start()
+    with_pounds = cards_with([channel]).replace(`"EUR", `, `"EUR", "GBP", `)
+    scene.redefine(forbidding(`{"card": "credit", "cur": "GBP", "channel": "web"}`, with_pounds))
+    pounds = scene.table()[4..].map(case => spelled(case.values))
+    expect pounds == ["debit GBP web", "credit GBP atm"]
+
+    have_passed = each(false, true)
+    if have_passed {
+      for values in pounds { scene.record(values, "passed") }
+    }
+
+    expect scene.ask().text_at("narrowing.parameters.1.tried")
+      == if have_passed { "GBP" } else { "USD" }
+  })
+}
+
+test "a retired follow-up is no neighbor until it comes back, and then takes a new one's place" {
+  with_server(() => {
+    scene = the_start()
+    expect scene.ask().status() == 200
+    id = scene.id_of("debit USD atm")
+    scene.redefine(forbidding(`{"card": "debit", "cur": "USD", "channel": "atm"}`))
+    retired = scene.lead.get("{scene.suite}/cases/{id}")
+    expect retired.text_at("retired.reason") == "forbidden"
+    expect retired.text_at("follow_up_of") == scene.failed
+    expect scene.column("verdict")[1] == "tied"
+
+    scene.redefine(cards_with([channel]))
+    expect scene.column("verdict")[1] == "missing"
+    scene.record("debit USD atm", "passed")
+    expect scene.column("verdict")[1] == "missing"
+
+    reply = scene.ask()
+    expect reply.int_at("revision") == 5
+    expect reply.json_at("changes") == `{"kept":6,"restored":1,"added":0,"retired":0}`
+    expect scene.column("verdict")[1] == "matters" and scene.column("case")[1] == id
+  })
+}
+
+test "follow-ups that don't fit in the table are refused" {
+  set_time_limit(120s)
+  hundred = json.encode(List<Text>.filled_by(100, n => "v{n}"))
+  definition = `
+    "parameters": [
+      {"name": "a", "values": MANY}, {"name": "b", "values": MANY}, {"name": "c", "values": ["x", "y"]}
+    ]
+    `
+  with_server(() => {
+    lead = sign_in("root")
+    suite = add_suite(lead, definition.replace("MANY", hundred))
+    scene = Scene { lead, suite, failed: lead.get("{suite}/cases?limit=1").text_at("cases.0.id") }
+    expect post_result(lead, suite, scene.failed, "failed").status() == 201
+    expect scene.column("verdict")[2] == "missing"
+
+    reply = scene.ask()
+    expect reply.status() == 422 and reply.text_at("error") == "too_many_cases"
+    expect lead.get(suite).int_at("revision") == 1 and lead.get(suite).int_at("cases") == 10_000
   })
 }

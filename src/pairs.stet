@@ -4,9 +4,10 @@ import server/http { Request, SignedIn }
 import server/verbs { Verbs }
 import ./definition { Choices, Definition, Numbered, name_values }
 import ./meaning { Label, holds_pair, named, pair_of, spells }
-import ./paging { Listing, Paging, bad_from }
+import ./paging { Listing, Paging, bad_from, first_page }
 import ./pairwise/ledger { Entry, Status, only_in_failures }
 import ./pairwise/model { Case, Value, covers }
+import ./pairwise/pair_set { PairSet }
 import ./state { database, Outcome, State }
 
 pub fn add_routes(edit router: http.Router<Text>) {
@@ -35,22 +36,35 @@ fn list(_: SignedIn<Text>, request: Request, id: Str, filter: Filter, paging: Pa
 }
 
 fn list_suspects(_: SignedIn<Text>, request: Request, id: Str, paging: Paging) -> PairPage {
-  database.read(request, state => {
-    revision = state.suite(id).revision
-    numbered = Numbered(state.definition(id, revision))
-    entries = state.read_pairs(id, all => suspects(state, id, numbered, all))
-    page_of(entries, numbered.definition, suspects_listing(id, revision), paging)
-  })
+  database.read(request, state => saved_suspects(state, id, paging))
 }
 
-// An edit's reply has this list's first page too.
-pub fn suspects_listing(suite_id: Str, revision: Int) -> Listing {
+pub fn saved_suspects(state: State, suite_id: Str, paging: Paging) -> PairPage {
+  revision = state.suite(suite_id).revision
+  numbered = Numbered(state.definition(suite_id, revision))
+  entries = state.read_pairs(suite_id, all => suspects(state, suite_id, numbered, all))
+  page_of(entries, numbered.definition, suspects_listing(suite_id, revision), paging)
+}
+
+fn suspects_listing(suite_id: Str, revision: Int) -> Listing {
   Listing { name: "{suite_id}/pairs-only-in-failures", revision }
+}
+
+// An edit's reply has the first page of that list, for a revision that isn't saved yet.
+pub fn planned_suspects(
+  state: State,
+  suite_id: Str,
+  revision: Int,
+  numbered: Numbered,
+  entries: [Entry],
+) -> PairPage {
+  found = suspects(state, suite_id, numbered, entries)
+  page_of(found, numbered.definition, suspects_listing(suite_id, revision), first_page)
 }
 
 // Returns those of a definition's pairs that were seen only in failures. Retired cases count too,
 // since changing the definition doesn't undo what was seen.
-pub fn suspects(state: State, suite_id: Str, numbered: Numbered, entries: [Entry]) -> List<Entry> {
+fn suspects(state: State, suite_id: Str, numbered: Numbered, entries: [Entry]) -> List<Entry> {
   claim every entry in entries {
     outcomes = state.outcomes(suite_id)
     pair = pair_of(numbered.definition, entry)
@@ -67,6 +81,12 @@ pub fn suspects(state: State, suite_id: Str, numbered: Numbered, entries: [Entry
   failed = cases_with(state, suite_id, numbered, outcomes, :failed)
   passed = cases_with(state, suite_id, numbered, outcomes, :passed)
   only_in_failures(numbered.model, entries, failed, passed)
+}
+
+// The pairs that a passed case holds, even one that's retired.
+pub fn passed_pairs(state: State, suite_id: Str, numbered: Numbered) -> PairSet {
+  passed = cases_with(state, suite_id, numbered, state.outcomes(suite_id), :passed)
+  PairSet.of(numbered.model.value_count(), passed)
 }
 
 spec fn was_seen(
@@ -121,12 +141,7 @@ fn cases_with(
   cases
 }
 
-pub fn page_of(
-  entries: [Entry],
-  definition: Definition,
-  listing: Listing,
-  paging: Paging,
-) -> PairPage {
+fn page_of(entries: [Entry], definition: Definition, listing: Listing, paging: Paging) -> PairPage {
   // Each pair is shown by its own names, and with its own status.
   claim if succeeds {
     result.total == entries.size and every shown in result.pairs {

@@ -10,9 +10,12 @@ import ./meaning {
   Label, accounts_for_pairs, allows, can_complete, holds_pair, labels, loses_value, named,
   objection, pair_of, width,
 }
+import ./pairs { passed_pairs }
 import ./pairwise/grow { TooManyCases }
 import ./pairwise/ledger { Entry, times_listed }
 import ./pairwise/model { Case, Value, covers }
+import ./pairwise/neighbors { choose_follow_ups }
+import ./pairwise/pair_set { PairSet }
 import ./pairwise/plan {
   Earlier, Limits, Plan, Unfit, Verdict, is_excused, is_judged_fairly, make_plan,
 }
@@ -25,10 +28,11 @@ import ./state { CaseKey, Reason, Retirement, State, StoredCase }
 // Its claims are the planner's, in the definition's own names.
 pub type Proposal {
   basis: Basis,
-  numbered: Numbered,
+  pub readonly numbered: Numbered,
   reasons: Map<Text, Reason>,  // for the candidates that can't be in the new table, by id
   unsettled: Set<Text>,        // the ids of those that stay because their search gave up
   added: List<Case>,
+  follow_up_of: List<Text>,  // for each follow-up, its failed case's id. They're first in `added`.
   pub readonly pairs: List<Entry>,
   judge: ProofOnly<Search>,
   search: ProofOnly<Search>,
@@ -104,12 +108,29 @@ pub fn propose_next(state: State, suite_id: Str, numbered: Numbered) -> Proposal
   propose(Basis.read(state, suite_id), numbered)
 }
 
-fn propose(take basis: Basis, numbered: Numbered) -> Proposal {
+// Plans the suite's own definition again, with follow-ups for a whole case of its table.
+pub fn propose_follow_ups(state: State, key: CaseKey) -> Proposal {
+  basis = Basis.read(state, key.0)
+  numbered = Numbered(state.definition(key.0, basis.revision))
+  propose(basis, numbered, Failure { id: key.1, passed: passed_pairs(state, key.0, numbered) })
+}
+
+// A case that's to get follow-ups, and the pairs that have passed.
+data Failure { id: Text, passed: PairSet }
+
+fn propose(take basis: Basis, numbered: Numbered, failure: Failure? = none) -> Proposal {
   claim if succeeds { identical(result.numbered.definition, numbered.definition) }
 
   earlier = renumber(basis, numbered)
+  var follow_ups = List<Case>(), follow_up_of = List<Text>()
+  if failure is some(Failure { id, passed }) {
+    cases = earlier.values().map(case => case.values)
+    follow_ups = choose_follow_ups(numbered.model, earlier[id].values, cases, passed)
+    follow_up_of = List.filled(follow_ups.size, id)
+  }
+
   limits = Limits { dead_ends: numbered.definition.search_budget }
-  plan = make_plan(numbered.model, earlier.values(), limits) catch TooManyCases(_) {
+  plan = make_plan(numbered.model, earlier.values(), limits, follow_ups) catch TooManyCases(_) {
     fail error.new(422, "the table would need over {limits.cases} cases", code: "too_many_cases")
   }
 
@@ -131,7 +152,7 @@ fn propose(take basis: Basis, numbered: Numbered) -> Proposal {
   }
 
   Plan { added, pairs, judge, search, verdicts: _ } = take plan
-  Proposal { basis, numbered, reasons, unsettled, added, pairs, judge, search }
+  Proposal { basis, numbered, reasons, unsettled, added, follow_up_of, pairs, judge, search }
 }
 
 // Returns the candidates as the planner takes them, without those that have lost a value.
@@ -245,7 +266,7 @@ pub fn Proposal.save(self, edit state: State, edit tx: Tx, suite_id: Str) -> Cha
 
   changes = @move_cases(edit state, suite_id, revision)
   spec moved = state
-  ids = add_cases(edit state, edit tx, suite_id, revision, @added)
+  ids = add_cases(edit state, edit tx, suite_id, revision, @added, @follow_up_of)
   proof @saved_well(old state, moved, state, suite_id, ids, revision)
   Changes { ..changes, added: ids.size }
 }
@@ -297,13 +318,15 @@ fn add_cases(
   suite_id: Str,
   revision: Int,
   added: [Case],
+  follow_up_of: [Text],
 ) -> List<Text> {
   claim are_added(old state, state, suite_id, revision, added, result)
 
   var ids = List<Text>()
-  for values in added {
+  for index, values in added {
     case_id = tx.new_id()
-    state.cases.insert((suite_id, case_id), StoredCase { revision, values })
+    case = StoredCase { revision, values, follow_up_of: follow_up_of.get(index) }
+    state.cases.insert((suite_id, case_id), case)
     state.current.insert((suite_id, case_id), revision)
     ids.push(case_id)
   }

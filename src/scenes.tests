@@ -79,7 +79,7 @@ pub fn post_result(tester: TestClient, suite: Str, case_id: Str, outcome: Str) -
 
 pub type Named = Map<Text, Text>
 
-pub data SeenCase { id: Text, revision: Int, values: Named, outcome: Text? }
+pub data SeenCase { id: Text, revision: Int, values: Named, outcome: Text?, follow_up_of: Text? }
 pub data SeenPair { values: Named, status: Text }
 data Page is Json { cases: List<SeenCase> = [], pairs: List<SeenPair> = [], next: Text? }
 

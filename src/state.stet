@@ -20,7 +20,11 @@ pub data Suite {
 }
 
 // The values are numbered by the definition that the case was made for, and not by the latest one.
-pub data StoredCase { revision: Int, values: List<Value> }
+pub data StoredCase {
+  revision: Int,
+  values: List<Value>,
+  follow_up_of: Text? = none,  // the id of the failed case that it was made for
+}
 
 pub type Reason = value_removed | forbidden | impossible | incomplete
 

@@ -6,13 +6,13 @@ import server/verbs { Verbs }
 import ./accounts { Lead }
 import ./basis { stale_revision }
 import ./definition { Definition, Name, Numbered }
-import ./paging { Listing, Paging, first_page }
-import ./pairs { PairPage, page_of, suspects, suspects_listing }
+import ./paging { Listing, Paging }
+import ./pairs { PairPage, planned_suspects }
 import ./pairwise/ledger { Entry }
 import ./revisions { Changes, Proposal }
 import ./state { database, State, Suite }
 
-const planning = http.Options { max_body: 2_000_000, cpu: 60s, time_limit: 120s }
+pub const planning = http.Options { max_body: 2_000_000, cpu: 60s, time_limit: 120s }
 
 pub fn add_routes(edit router: http.Router<Text>) {
   router.read("GET /suites", list)
@@ -28,10 +28,10 @@ pub fn add_routes(edit router: http.Router<Text>) {
   })
 }
 
-data PairCounts { total: Int, covered: Int, impossible: Int, undecided: Int }
-data Progress { passed: Int, failed: Int, not_run: Int }
+pub data PairCounts { total: Int, covered: Int, impossible: Int, undecided: Int }
+pub data Progress { passed: Int, failed: Int, not_run: Int }
 
-data Summary is Json {
+pub data Summary is Json {
   id: Text,
   name: Text,
   revision: Int,
@@ -54,7 +54,7 @@ fn count_pairs(entries: [Entry]) -> PairCounts {
   }
 }
 
-fn summary(state: State, id: Str) -> Summary {
+pub fn summary(state: State, id: Str) -> Summary {
   suite = state.suite(id)
   pairs = state.read_pairs(id, count_pairs)
   outcomes = state.current.all().under(id).keys().map(key => state.outcome(key))
@@ -115,7 +115,7 @@ fn show_definition(_: SignedIn<Text>, request: Request, id: Str) -> Revision {
   })
 }
 
-data Redefined is Json { suite: Flat<Summary>, changes: Changes, only_in_failures: PairPage }
+pub data Redefined is Json { suite: Flat<Summary>, changes: Changes, only_in_failures: PairPage }
 
 // `sent.revision` is the one that the lead edited, so that two leads can't undo each other's work.
 fn redefine(lead: Lead, request: Request, id: Str, sent: Revision) -> Response {
@@ -123,9 +123,7 @@ fn redefine(lead: Lead, request: Request, id: Str, sent: Revision) -> Response {
     if state.suite(id).revision != sent.revision { return none }
     numbered = Numbered(sent.definition.value)
     proposal = revisions.propose_next(state, id, numbered)
-    entries = suspects(state, id, numbered, proposal.pairs)
-    listing = suspects_listing(id, sent.revision + 1)
-    (proposal, page_of(entries, numbered.definition, listing, first_page))
+    (proposal, planned_suspects(state, id, sent.revision + 1, numbered, proposal.pairs))
   })
 
   database.write(request, lead, (state, tx) => {
