@@ -2,7 +2,7 @@
 // with a slow model. The model works on names, and uses none of the service's code.
 import json { Json }
 import random { Rng }
-import server/scenarios { TestClient }
+import server/scenarios { Reply, TestClient }
 import ./scenes {
   Named, SeenCase, SeenPair, cases_at, holds, pairs_at, post_result, sign_in, unsettled_at,
   with_server,
@@ -122,6 +122,16 @@ fn History.run_some_cases(edit self, tester: TestClient, edit rng: Rng) {
 
 fn History.redefine(edit self, lead: TestClient, draft: Draft) {
   reply = lead.put("{@path}/definition", json.encode(Draft { ..draft, revision: @revision }))
+  expect @follow_revision(lead, draft, reply).all(case => case.follow_up_of is none)
+}
+
+// Checks the reply to a request that saved this draft, and returns the cases that it added.
+fn History.follow_revision(
+  edit self,
+  lead: TestClient,
+  draft: Draft,
+  reply: Reply,
+) -> List<SeenCase> {
   expect reply.status() == 200
   (@draft, @revision) = (draft, @revision + 1)
   table = cases_at(lead, "{@path}/cases")
@@ -155,6 +165,7 @@ fn History.redefine(edit self, lead: TestClient, draft: Draft) {
   @known.extend(added)
   expect reply.json_at("changes") == json.encode(changes)
   expect reply.int_at("only_in_failures.total") == draft.pairs().count(pair => @suspects(pair))
+  added
 }
 
 fn History.suspects(self, pair: Named) -> Bool {
@@ -225,8 +236,124 @@ fn History.expect_no_hidden_doubt(self, client: TestClient) {
   }
 }
 
+data SeenRow { parameter: Text, value: Text, verdict: Text, case: Text?, tried: Text? }
+data SeenReport is Json { revision: Int, parameters: List<SeenRow>, cause: Named? }
+
+fn History.refusal(self, case: SeenCase) -> Text? {
+  if @retired.has(case.id) { return "retired_case" }
+  if case.outcome != "failed" { return "not_failed" }
+  if @draft.parameters.all(column => case.values.has(column.name)) {
+    none
+  } else {
+    "incomplete_case"
+  }
+}
+
+fn Draft.is_neighbor(self, failed: SeenCase, values: Named, name: Str) -> Bool {
+  @parameters.all(column => {
+    values.has(column.name)
+      and (values.get(column.name) != failed.values.get(column.name)) == (column.name == name)
+  })
+}
+
+// The allowed mixes that are neighbors for a parameter, in the order of its values.
+fn Draft.options(self, failed: SeenCase, name: Str) -> List<Named> {
+  @allowed().filter(mix => @is_neighbor(failed, mix, name))
+}
+
+fn History.row(self, failed: SeenCase, parameter: Str) -> SeenRow {
+  row = SeenRow { parameter, value: failed.values[parameter], verdict: "", case: none, tried: none }
+  neighbors = @table().filter(case => @draft.is_neighbor(failed, case.values, parameter))
+  for (outcome, verdict) in [("passed", "matters"), ("failed", "ruled_out"), ("", "waiting")] {
+    case = neighbors.first_where(case => (case.outcome else "") == outcome) else continue
+    return SeenRow { ..row, verdict, case: case.id, tried: case.values[parameter] }
+  }
+
+  is_tied = @draft.options(failed, parameter).is_empty()
+  SeenRow { ..row, verdict: if is_tied { "tied" } else { "missing" } }
+}
+
+fn History.report(self, failed: SeenCase) -> SeenReport {
+  rows = @draft.parameters.map(column => @row(failed, column.name))
+  guilty = rows.filter(row => row.verdict is "matters" | "tied")
+  is_open = rows.any(row => row.verdict is "waiting" | "missing")
+  cause: Named? = if is_open { none } else { Map.of(guilty, row => (row.parameter, row.value)) }
+  SeenReport { revision: @revision, parameters: rows, cause }
+}
+
+fn History.expect_right_reports(edit self, client: TestClient) {
+  for case in @known {
+    reply = client.get("{@path}/cases/{case.id}/narrowing")
+    if @refusal(case) is some(code) {
+      expect reply.status() == 409 and reply.text_at("error") == code
+      @met.add(code)
+    } else {
+      report = @report(case)
+      expect json.decode<SeenReport>(reply.body) == report
+      @met.extend(report.parameters.map(row => row.verdict))
+    }
+  }
+}
+
+fn History.pairs_never_passed(self, mix: Named) -> Int {
+  passed = @known.filter(case => case.outcome == "passed")
+  @draft.pairs()
+    .count(pair => holds(mix, pair) and not passed.any(case => holds(case.values, pair)))
+}
+
+// The follow-ups that are due for these parameters.
+fn History.follow_ups(edit self, failed: SeenCase, missing: [Text]) -> List<Named> {
+  returning = @known.filter(case => case.outcome is not none and @draft.objection(case) is none)
+  var due = List<Named>()
+  for name in missing {
+    if returning.any(case => @draft.is_neighbor(failed, case.values, name)) {
+      @met.add("neighbor came back")
+      continue
+    }
+
+    options = @draft.options(failed, name)
+    best = options.sorted_by(mix => @pairs_never_passed(mix))[0]
+    @met.add(if best == options[0] { "first value tried" } else { "later value tried" })
+    due.push(best)
+  }
+
+  due
+}
+
+fn History.ask_for_follow_ups(edit self, lead: TestClient, failed: SeenCase) {
+  missing = @report(failed).parameters.filter(row => row.verdict == "missing")
+  due = @follow_ups(failed, missing.map(row => row.parameter))
+  definition = lead.get("{@path}/definition").body.cut(',').1
+  reply = lead.post("{@path}/cases/{failed.id}/narrowing", "")
+  if missing.is_empty() {
+    expect reply.json_at("changes") == json.encode(Changes { kept: @table().size })
+  } else {
+    added = @follow_revision(lead, @draft, reply)
+    expect added.first_items(due.size).map(case => case.values) == due
+    if added.size > due.size { @met.add("other cases added too") }
+    for index, case in added {
+      expect case.follow_up_of == if index < due.size { some(failed.id) } else { none }
+    }
+  }
+
+  report = @report(failed)
+  expect json.decode<SeenReport>(reply.json_at("narrowing")) == report
+  expect reply.int_at("revision") == @revision
+  expect report.parameters.all(row => row.verdict != "missing")
+  expect lead.get("{@path}/definition").body.cut(',').1 == definition
+}
+
+// Asks twice in a row for one failed case's follow-ups, and checks every case's report.
+fn History.narrow_a_failure(edit self, lead: TestClient, edit rng: Rng) {
+  @expect_right_reports(lead)
+  failures = @known.filter(case => @refusal(case) is none)
+  failed = rng.choice(failures) else return
+  if failed.follow_up_of is not none { @met.add("follow-up narrowed") }
+  for _ in 0..2 { @ask_for_follow_ups(lead, failed) }
+}
+
 // Returns the kinds of event that came up.
-fn check_history(lead: TestClient, seed: u32) -> Set<Text> {
+fn check_history(lead: TestClient, seed: u32, narrows: Bool = false) -> Set<Text> {
   var rng = random.new(seed)
   first = random_draft(edit rng, random_columns(edit rng))
   path = "/suites/{lead.post("/suites", json.encode(Draft { ..first, name: "s" })).text_at("id")}"
@@ -239,6 +366,7 @@ fn check_history(lead: TestClient, seed: u32) -> Set<Text> {
     }
 
     history.run_some_cases(lead, edit rng)
+    if narrows { history.narrow_a_failure(lead, edit rng) }
     history.expect_right_cases(lead)
     history.expect_right_pairs(lead)
     history.expect_no_hidden_doubt(lead)
@@ -274,6 +402,25 @@ test "some fixed histories have every kind of event" with scenarios {
       "unsettled case",
       "value_removed",
     ]
+  })
+}
+
+test "so does narrowing failures down, through any history" (seed: u32) with scenarios {
+  set_time_limit(120s)
+  with_server(() => _ = check_history(sign_in("root"), seed, narrows: true))
+}
+
+test "some fixed histories have every kind of event in narrowing" with scenarios {
+  set_time_limit(120s)
+  with_server(() => {
+    lead = sign_in("root")
+    var met = Set<Text>()
+    for seed in [u32(12), 20, 44, 143] { met.add_all(check_history(lead, seed, narrows: true)) }
+    expect met.has_all(Set.of([
+      "retired_case", "not_failed", "incomplete_case", "matters", "ruled_out", "waiting", "tied",
+      "missing", "first value tried", "later value tried", "neighbor came back",
+      "follow-up narrowed", "unsettled case", "undecided",
+    ]))
   })
 }
 
