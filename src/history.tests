@@ -417,9 +417,21 @@ test "some fixed histories have every kind of event in narrowing" with scenarios
     var met = Set<Text>()
     for seed in [u32(12), 20, 44, 143] { met.add_all(check_history(lead, seed, narrows: true)) }
     expect met.has_all(Set.of([
-      "retired_case", "not_failed", "incomplete_case", "matters", "ruled_out", "waiting", "tied",
-      "missing", "first value tried", "later value tried", "neighbor came back",
-      "follow-up narrowed", "unsettled case", "undecided",
+      "retired_case",
+      "not_failed",
+      "incomplete_case",
+      "matters",
+      "ruled_out",
+      "waiting",
+      "tied",
+      "missing",
+      "first value tried",
+      "later value tried",
+      "neighbor came back",
+      "follow-up narrowed",
+      "other cases added too",
+      "unsettled case",
+      "undecided",
     ]))
   })
 }

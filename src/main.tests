@@ -69,6 +69,9 @@ fn set_up_team(name: Str) -> Customer {
   suite = add_suite(lead, payments + `, "search_budget": 5`)
   _ = post_result(tester, suite, lead.get("{suite}/cases").text_at("cases.0.id"), "failed")
   _ = put_definition(lead, suite, 1, with_status() + `, "search_budget": 50`)
+  failed = cases_at(lead, "{suite}/cases")[1].id
+  _ = post_result(tester, suite, failed, "failed")
+  expect lead.post("{suite}/cases/{failed}/narrowing", "").int_at("revision") == 3
   Customer {
     people: [lead, tester],
     refused: [

@@ -1,3 +1,4 @@
+import tasks
 import server/scenarios { Reply, TestClient, kill, start }
 import ./scenes {
   SeenCase, add_suite, cards_with, cases_at, channel, hire, post_result, put_definition, sign_in,
@@ -281,5 +282,70 @@ test "follow-ups that don't fit in the table are refused" {
     reply = scene.ask()
     expect reply.status() == 422 and reply.text_at("error") == "too_many_cases"
     expect lead.get(suite).int_at("revision") == 1 and lead.get(suite).int_at("cases") == 10_000
+  })
+}
+
+test "a repeated request gets its first reply, even once the case can't be narrowed down" {
+  with_server(() => {
+    scene = the_start()
+    keyed = Scene { ..scene, lead: scene.lead.with_header("idempotency-key", "k") }
+    first = keyed.ask()
+    expect first.int_at("changes.added") == 3 and keyed.ask().body == first.body
+    scene.record("debit EUR atm", "passed")
+    expect scene.is_refused(409, "not_failed") and keyed.ask().body == first.body
+  })
+}
+
+// Sends two requests at once, with the server's tasks in every order.
+fn race(first: fn() -> Reply, second: fn() -> Reply) -> List<Reply> {
+  simulate(only: [], () => tasks.map_index(2, n => if n == 0 { first() } else { second() }))
+}
+
+fn error_of(reply: Reply) -> Text? {
+  if reply.status() < 400 { none } else { reply.text_at("error") }
+}
+
+test "two requests at once add one set of follow-ups" {
+  with_server(() => {
+    scene = the_start()
+    replies = race(() => scene.ask(), () => scene.ask())
+    expect replies.filter_map(error_of) is [] | ["stale_revision"]
+    expect scene.follow_ups().size == 3 and scene.report().int_at("revision") == 2
+  })
+}
+
+test "a request that races with an edit doesn't undo it, or add a case that it forbids" {
+  with_server(() => {
+    scene = the_start()
+    ban = `{"card":"debit","cur":"EUR","channel":"web"}`
+    replies =
+      race(() => scene.ask(), () => put_definition(scene.lead, scene.suite, 1, forbidding(ban)))
+    expect replies.filter_map(error_of) is [] | ["stale_revision"]
+
+    (was_asked, was_edited) = (replies[0].status() == 200, replies[1].status() == 200)
+    definition = scene.lead.get("{scene.suite}/definition")
+    expect definition.json_at("forbidden") == if was_edited { "[{ban}]" } else { "[]" }
+    expect scene.follow_ups().size == if not was_asked { 0 } else if was_edited { 2 } else { 3 }
+  })
+}
+
+test "a request that races with a passing rerun is saved whole or refused" {
+  with_server(() => {
+    scene = the_start()
+    replies =
+      race(() => scene.ask(), () => post_result(scene.lead, scene.suite, scene.failed, "passed"))
+    expect replies[1].status() == 201 and error_of(replies[0]) is none | some("not_failed")
+    expect scene.follow_ups().size == if replies[0].status() == 200 { 3 } else { 0 }
+  })
+}
+
+test "whatever fails, follow-ups are saved whole or not at all, and only once" {
+  set_time_limit(120s)
+  with_server(() => {
+    scene = the_start()
+    reply = simulate(() => scene.ask())
+    saved = (scene.report().int_at("revision"), scene.follow_ups().size)
+    expect saved == (2, 3) or (saved == (1, 0) and reply.end is not :status(200))
+    expect scene.ask().int_at("revision") == 2 and scene.follow_ups().size == 3
   })
 }

@@ -41,6 +41,9 @@ test "a case is never altered or deleted" {
     values: [0, 1],
   }))
 
+  expect not is_allowed(state => _ =
+    state.cases.update(("s", "c"), case => { case.follow_up_of = "d" }))
+
   expect not is_allowed(state => state.cases.remove(("s", "c")))
 }
 
