@@ -23,6 +23,10 @@ data Suite is Json { id: Text, cases: Int, pairs: Counts, results: Progress }
 data Case { id: Text }
 data Cases is Json { cases: List<Case>, next: Text? }
 data Pairs is Json { total: Int }
+data Changes { added: Int }
+data Row { verdict: Text }
+data Report is Json { parameters: List<Row> }
+data Narrowed is Json { revision: Int, cases: Int, changes: Changes, narrowing: Report }
 data Session is Json { token: Text }
 
 // Starts the server, and waits until it says that it's ready.
@@ -89,6 +93,25 @@ fn largest_table(api: web.Client) -> Suite {
   Suite { ..made, results: Progress { failed: 1 } }
 }
 
+// This table has just enough room for a follow-up for each of its 100 parameters.
+fn largest_narrowing(api: web.Client) {
+  widest = parameters([99, 100] + List.filled(81, 8) + List.filled(17, 9), 200)
+  made =
+    api.post_json<Suite>("/suites", json.encode(Definition { name: "roomy", parameters: widest }))
+  failed = case_ids(api, made)[0]
+  _ = api.post("/suites/{made.id}/cases/{failed}/results", :json(`{"outcome":"failed"}`))
+  rows = api.get_json<Report>("/suites/{made.id}/cases/{failed}/narrowing").parameters
+  ensure(rows.count(row => row.verdict == "missing") == 100, "every verdict is missing")
+
+  for added in [100, 0] {
+    sent = api.request("/suites/{made.id}/cases/{failed}/narrowing", web.Request { method: "POST" })
+    reply = json.decode<Narrowed>(sent.body)
+    ensure(reply.changes.added == added, "each parameter gets one follow-up")
+    ensure(reply.revision == 2 and reply.cases == 10_000, "the table is full")
+    ensure(reply.narrowing.parameters.all(row => row.verdict == "waiting"), "they're all waiting")
+  }
+}
+
 // 5,000 random combinations of seven values are too tangled to settle, so the search has to give
 // up.
 fn hardest_search(api: web.Client) {
@@ -110,6 +133,7 @@ fn main() {
   session = api.post_json<Session>("/login", `{"name":"root","password":"a long password"}`)
   api.auth = web.bearer_from_secret(copy session.token, url)
   suite = largest_table(api)
+  largest_narrowing(api)
   hardest_search(api)
 
   _ = exec.stop(server, :kill, 0s)
