@@ -31,12 +31,14 @@ data CaseView {
 CaseView is Json { writes_null = true }
 
 fn view(state: State, key: CaseKey) -> CaseView {
-  // A case is shown with its own values and mark, and no other case's result.
+  // A case is shown with its own values, mark and failed case, and no other case's result.
   claim if succeeds {
     result.id == key.1
       and spells(result.values, state.labels_of(key))
       and state.is_own_outcome(key, result.outcome)
       and result.unsettled == state.is_unsettled(key)
+      and state.cases.row(key) is some(stored)
+      and result.follow_up_of == stored.follow_up_of
   }
 
   case = error.found(state.cases.get(key))

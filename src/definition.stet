@@ -5,9 +5,10 @@ import error
 import json { Json }
 import ./meaning {
   Label, allows, can_complete, forbids, has_value_for, holds_choices, labels, lists, loses_value,
-  named, spells, width,
+  named, spells, width, is_neighbor, share_value,
 }
 import ./pairwise/model { Case, Model, Value, holds_all }
+import ./pairwise/neighbors { differs_only_in }
 
 const max_values = 1_000
 

@@ -75,6 +75,28 @@ pub spec fn width(parameters: [Parameter], case: [Label]) -> Int {
   parameters.count(parameter => has_value_for(parameter, case))
 }
 
+// Both have a listed value for every parameter, and the same one for all but the one at `changed`.
+pub spec fn is_neighbor(
+  parameters: [Parameter],
+  failed: [Label],
+  case: [Label],
+  changed: Int,
+) -> Bool {
+  0 <= changed < parameters.size and every index, parameter in parameters {
+    has_value_for(parameter, failed)
+      and has_value_for(parameter, case)
+      and share_value(parameter, failed, case) == (index != changed)
+  }
+}
+
+pub spec fn share_value(parameter: Parameter, one: [Label], other: [Label]) -> Bool {
+  any label in one { lists(parameter, label) and other.has(label) }
+}
+
+pub spec fn differ_in_one(parameters: [Parameter], failed: [Label], case: [Label]) -> Bool {
+  any changed in 0..parameters.size { is_neighbor(parameters, failed, case, changed) }
+}
+
 // The first reason why it can't be in the definition's table, or none if it's valid.
 pub spec fn objection(definition: Definition, case: [Label], was_run: Bool) -> Reason? {
   if loses_value(definition.parameters, case) { return :value_removed }

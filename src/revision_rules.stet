@@ -1,7 +1,9 @@
 // What's proved of a change that gives a suite a new revision. Testing these would take as long as
 // planning does, so unlike the other rules in state.stet, they never run.
 import ./definition { Definition }
-import ./meaning { Label, accounts_for_pairs, allows, holds_pair, objection, pair_of }
+import ./meaning {
+  Label, accounts_for_pairs, allows, differ_in_one, holds_pair, objection, pair_of,
+}
 import ./state { CaseKey, State }
 
 // The suite has the same definitions, cases, table, marks and pairs as before.
@@ -60,12 +62,17 @@ pub spec fn is_rightly_placed(
   is_in_table = after.current.row(key) is not none
   case = after.cases.row(key) else return not is_in_table
 
-  // A new case is one that the definition allows, and starts with no result.
+  // A new case is one that the definition allows, and starts with no result. If it's a follow-up,
+  // it differs from its failed case in exactly one value.
   if before.cases.row(key) is none {
     return is_in_table
       and case.revision == revision
       and allows(definition, after.labels_of(key))
       and not after.has_result(key)
+      and if case.follow_up_of is some(failed_id) {
+        failed = before.labels_of((key.0, failed_id))
+        differ_in_one(definition.parameters, failed, after.labels_of(key))
+      }
   }
 
   // One that was retired and has never been run doesn't come back.

@@ -7,14 +7,14 @@ import server/saved_state { Tx }
 import ./basis { Basis, Candidate, try_again }
 import ./definition { Definition, Numbered }
 import ./meaning {
-  Label, accounts_for_pairs, allows, can_complete, holds_pair, labels, loses_value, named,
-  objection, pair_of, width,
+  Label, accounts_for_pairs, allows, can_complete, differ_in_one, holds_pair, labels, loses_value,
+  named, objection, pair_of, width,
 }
 import ./pairs { passed_pairs }
 import ./pairwise/grow { TooManyCases }
 import ./pairwise/ledger { Entry, times_listed }
 import ./pairwise/model { Case, Value, covers }
-import ./pairwise/neighbors { choose_follow_ups }
+import ./pairwise/neighbors { choose_follow_ups, differs_only_in }
 import ./pairwise/pair_set { PairSet }
 import ./pairwise/plan {
   Earlier, Limits, Plan, Unfit, Verdict, is_excused, is_judged_fairly, make_plan,
@@ -50,6 +50,9 @@ pub type Proposal {
       @judge,
     )
   }
+  claim @follow_up_of.size <= @added.size and every index, failed_id in @follow_up_of {
+    is_follow_up(@basis, @numbered.definition, failed_id, @added[index])
+  }
   claim every case_id in @unsettled { @basis.candidates.has(case_id) }
   claim accounts_for_pairs(@numbered.definition, @pairs)
   claim every entry in @pairs {
@@ -82,6 +85,11 @@ spec fn is_fair(
   }
 }
 
+spec fn is_follow_up(basis: Basis, definition: Definition, failed_id: Text, case: [Value]) -> Bool {
+  failed = basis.candidates.get(failed_id) else return false
+  differ_in_one(definition.parameters, basis.labels_of(failed), named(definition.parameters, case))
+}
+
 spec fn adds_pair(definition: Definition, added: [Case], pair: [Label]) -> Bool {
   any case in added { holds_pair(named(definition.parameters, case), pair) }
 }
@@ -110,6 +118,13 @@ pub fn propose_next(state: State, suite_id: Str, numbered: Numbered) -> Proposal
 
 // Plans the suite's own definition again, with follow-ups for a whole case of its table.
 pub fn propose_follow_ups(state: State, key: CaseKey) -> Proposal {
+  claim if succeeds {
+    identical(
+      state.definitions.row((key.0, result.basis.revision)),
+      some(result.numbered.definition),
+    )
+  }
+
   basis = Basis.read(state, key.0)
   numbered = Numbered(state.definition(key.0, basis.revision))
   propose(basis, numbered, Failure { id: key.1, passed: passed_pairs(state, key.0, numbered) })
@@ -120,6 +135,7 @@ data Failure { id: Text, passed: PairSet }
 
 fn propose(take basis: Basis, numbered: Numbered, failure: Failure? = none) -> Proposal {
   claim if succeeds { identical(result.numbered.definition, numbered.definition) }
+  claim if succeeds { result.basis.revision == (old basis).revision }
 
   earlier = renumber(basis, numbered)
   var follow_ups = List<Case>(), follow_up_of = List<Text>()
@@ -127,6 +143,7 @@ fn propose(take basis: Basis, numbered: Numbered, failure: Failure? = none) -> P
     cases = earlier.values().map(case => case.values)
     follow_ups = choose_follow_ups(numbered.model, earlier[id].values, cases, passed)
     follow_up_of = List.filled(follow_ups.size, id)
+    proof follow_ups_carry_over(basis, numbered, earlier, id, follow_ups)
   }
 
   limits = Limits { dead_ends: numbered.definition.search_budget }
@@ -320,7 +337,7 @@ fn add_cases(
   added: [Case],
   follow_up_of: [Text],
 ) -> List<Text> {
-  claim are_added(old state, state, suite_id, revision, added, result)
+  claim are_added(old state, state, suite_id, revision, added, follow_up_of, result)
 
   var ids = List<Text>()
   for index, values in added {

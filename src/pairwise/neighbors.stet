@@ -2,6 +2,12 @@
 import ./model { Case, Model, Value }
 import ./pair_set { PairSet }
 
+pub spec fn differs_only_in(failed: [Value], case: [Value], changed: Int) -> Bool {
+  case.size == failed.size
+    and 0 <= changed < case.size
+    and every parameter, value in case { (value != failed[parameter]) == (parameter == changed) }
+}
+
 // Returns the parameter that `case` is a neighbor for, if there is one. `failed` has to be whole.
 pub fn changed_parameter(failed: [Value], case: [Value]) -> Size? {
   if case.size != failed.size { return none }
@@ -17,6 +23,10 @@ pub fn changed_parameter(failed: [Value], case: [Value]) -> Size? {
 
 // Returns every neighbor for a parameter that the model allows, in the order of its values.
 pub fn allowed_neighbors(model: Model, failed: Case, parameter: Size) -> List<Case> {
+  claim every case in result {
+    model.is_allowed(case) and differs_only_in(failed, case, parameter)
+  }
+
   var allowed = List<Case>(), case = copy failed
   for value in model.values_of[parameter] {
     case[parameter] = value
@@ -34,6 +44,11 @@ pub fn choose_follow_ups(
   earlier: [Case],
   passed: PairSet,
 ) -> List<Case> {
+  claim every case in result {
+    model.is_allowed(case)
+      and any changed in 0..failed.size { differs_only_in(failed, case, changed) }
+  }
+
   var has_neighbor = List.filled(failed.size, false)
   for case in earlier {
     parameter = changed_parameter(failed, case) else continue

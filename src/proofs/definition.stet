@@ -83,3 +83,37 @@ pub proof fn Numbered.completes_alike(self, values: [Value], case: [Label]) {
     prove holds_all(whole, values)
   }
 }
+
+// Two whole cases are neighbors by their numbers just if they are by their names.
+pub proof fn Numbered.neighbors_alike(
+  self,
+  failed: [Value],
+  failed_names: [Label],
+  values: [Value],
+  case: [Label],
+) {
+  require @stands_for(failed, failed_names), @stands_for(values, case)
+  require @model.is_whole(failed), @model.is_whole(values)
+  claim every changed: Int {
+    differs_only_in(failed, values, changed)
+      == is_neighbor(@definition.parameters, failed_names, case, changed)
+  }
+
+  prove every index, parameter in @definition.parameters {
+    has_value_for(parameter, failed_names)
+      and has_value_for(parameter, case)
+      and share_value(parameter, failed_names, case) == (failed[index] == values[index])
+  } by {
+    @only_value_for(failed, failed_names, index)
+    @only_value_for(values, case, index)
+  }
+}
+
+// Of a parameter's values, a whole case has just the one at that parameter's place.
+pub proof fn Numbered.only_value_for(self, values: [Value], case: [Label], index: Int) {
+  require @stands_for(values, case), @model.is_whole(values), 0 <= index < values.size
+  claim every label: Label {
+    (case.has(label) and lists(@definition.parameters[index], label))
+      == (label == labels(@definition.parameters)[values[index]])
+  }
+}

@@ -182,3 +182,27 @@ proof fn kept_pair_carries_over(
     }
   }
 }
+
+proof fn follow_ups_carry_over(
+  basis: Basis,
+  numbered: Numbered,
+  earlier: Map<Text, Earlier>,
+  failed_id: Text,
+  follow_ups: [Case],
+) {
+  require are_renumbered(basis, numbered, earlier)
+  require earlier.get(failed_id) is some(failed) and every case in follow_ups {
+    numbered.model.is_allowed(case)
+      and any changed in 0..failed.values.size { differs_only_in(failed.values, case, changed) }
+  }
+
+  claim every case in follow_ups { is_follow_up(basis, numbered.definition, failed_id, case) } by {
+    numbered.names_stand(case)
+    numbered.neighbors_alike(
+      earlier[failed_id].values,
+      basis.labels_of(basis.candidates[failed_id]),
+      case,
+      named(numbered.definition.parameters, case),
+    )
+  }
+}

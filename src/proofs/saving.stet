@@ -36,6 +36,7 @@ spec fn are_added(
   suite_id: Text,
   revision: Int,
   added: [Case],
+  follow_up_of: [Text],
   ids: [Text],
 ) -> Bool {
   ids.size == added.size
@@ -46,6 +47,7 @@ spec fn are_added(
         and after.cases.row(key) is some(case)
         and case.revision == revision
         and case.values == added[index]
+        and case.follow_up_of == follow_up_of.get(index)
     })
     and every key: CaseKey {
       (key.0 == suite_id and ids.has(key.1))
@@ -91,7 +93,7 @@ proof fn Proposal.saved_well(
     }
   }
 
-  require are_added(moved, after, suite_id, revision, @added, ids)
+  require are_added(moved, after, suite_id, revision, @added, @follow_up_of, ids)
   claim is_well_revised(before, after, suite_id)
 
   spec definition = @numbered.definition
