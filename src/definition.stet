@@ -5,7 +5,7 @@ import error
 import json { Json }
 import ./meaning {
   Label, allows, can_complete, forbids, has_value_for, holds_choices, labels, lists, loses_value,
-  named, spells, width, is_neighbor, share_value,
+  named, spells, width, is_neighbor, is_tied, share_value,
 }
 import ./pairwise/model { Case, Model, Value, holds_all }
 import ./pairwise/neighbors { differs_only_in }

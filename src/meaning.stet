@@ -97,6 +97,13 @@ pub spec fn differ_in_one(parameters: [Parameter], failed: [Label], case: [Label
   any changed in 0..parameters.size { is_neighbor(parameters, failed, case, changed) }
 }
 
+// No other value can take the place of the one at `changed`.
+pub spec fn is_tied(definition: Definition, failed: [Label], changed: Int) -> Bool {
+  every case: List<Label> {
+    not (allows(definition, case) and is_neighbor(definition.parameters, failed, case, changed))
+  }
+}
+
 // The first reason why it can't be in the definition's table, or none if it's valid.
 pub spec fn objection(definition: Definition, case: [Label], was_run: Bool) -> Reason? {
   if loses_value(definition.parameters, case) { return :value_removed }

@@ -1,9 +1,12 @@
 // What the results of a failed case's neighbors say about each of its values.
+part proofs/report
+
 import error
 import json { Json }
-import ./definition { Choices, Numbered }
+import ./definition { Choices, Definition, Numbered }
+import ./meaning { is_neighbor, is_tied }
 import ./pairwise/model { Case }
-import ./pairwise/neighbors { allowed_neighbors, changed_parameter }
+import ./pairwise/neighbors { allowed_neighbors, changed_parameter, differs_only_in }
 import ./state { CaseKey, Outcome, State }
 
 pub type Verdict = matters | ruled_out | waiting | tied | missing
@@ -15,8 +18,68 @@ pub Row is Json { writes_null = true }
 pub data Report { revision: Int, parameters: List<Row>, cause: Choices? }
 pub Report is Json { writes_null = true }
 
+// A neighbor that's in the table, and whose result is `outcome`.
+spec fn is_witness(
+  state: State,
+  key: CaseKey,
+  definition: Definition,
+  index: Int,
+  case_id: Text,
+  outcome: Outcome?,
+) -> Bool {
+  other = (key.0, case_id)
+  state.current.row(other) is not none
+    and is_neighbor(definition.parameters, state.labels_of(key), state.labels_of(other), index)
+    and state.outcome(other) == outcome
+}
+
+spec fn due_verdict(state: State, key: CaseKey, definition: Definition, index: Int) -> Verdict {
+  if any id: Text { is_witness(state, key, definition, index, id, :passed) } { return :matters }
+  if any id: Text { is_witness(state, key, definition, index, id, :failed) } { return :ruled_out }
+  if any id: Text { is_witness(state, key, definition, index, id, none) } { return :waiting }
+  if is_tied(definition, state.labels_of(key), index) { :tied } else { :missing }
+}
+
+// The row has the failed case's value, the verdict that's due, and a neighbor that gives it.
+spec fn is_right(state: State, key: CaseKey, definition: Definition, index: Int, row: Row) -> Bool {
+  if definition.parameters.get(index)?.name != row.parameter { return false }
+  if not state.labels_of(key).has((row.parameter, row.value)) { return false }
+  if row.verdict != due_verdict(state, key, definition, index) { return false }
+  outcome: Outcome? = match row.verdict {
+    :matters => :passed
+    :ruled_out => :failed
+    :waiting => none
+    :tied | :missing => return row.case is none and row.tried is none
+  }
+
+  (some(case_id), some(tried)) = (row.case, row.tried) else return false
+  is_witness(state, key, definition, index, case_id, outcome)
+    and state.labels_of((key.0, case_id)).has((row.parameter, tried))
+}
+
+spec fn is_cause(cause: Choices?, rows: [Row]) -> Bool {
+  is_open = any row in rows { row.verdict is :waiting | :missing }
+  values = cause else return is_open
+  not is_open
+    and (every row in rows { row.verdict is :ruled_out or values.has(row.parameter) })
+    and every parameter, value in values {
+      any row in rows {
+        row.parameter == parameter and row.value == value and row.verdict is :matters | :tied
+      }
+    }
+}
+
 // Fails with 404 if there's no such case, and with 409 if it can't be narrowed down.
 pub fn report_on(state: State, key: CaseKey) -> Report {
+  claim if succeeds {
+    state.suites.row(key.0)?.revision == result.revision
+      and state.definitions.row((key.0, result.revision)) is some(definition)
+      and result.parameters.size == definition.parameters.size
+      and every index, row in result.parameters { is_right(state, key, definition, index, row) }
+  }
+
+  claim if succeeds { is_cause(result.cause, result.parameters) }
+
   if not state.cases.has(key) { fail error.not_found() }
   if not state.current.has(key) {
     fail error.conflict("that case isn't in the table", code: "retired_case")
@@ -34,46 +97,80 @@ pub fn report_on(state: State, key: CaseKey) -> Report {
     fail error.conflict("that case lacks one of the parameters", code: "incomplete_case")
   }
 
-  neighbors = neighbors_in_table(state, key.0, numbered, failed)
+  neighbors = neighbors_in_table(state, key, numbered, failed)
   var rows = List<Row>()
   for index, parameter in numbered.definition.parameters {
-    witness = most_telling(neighbors, index)
-    verdict: Verdict = if witness is some(neighbor) {
-      verdict_for(neighbor.outcome)
-    } else if allowed_neighbors(numbered.model, failed, index).is_empty() {
-      :tied
-    } else {
-      :missing
-    }
+    invariant rows.size == index
+      and every done, row in rows { is_right(state, key, numbered.definition, done, row) }
 
-    rows.push(Row {
-      parameter: parameter.name,
-      value: choices[parameter.name],
-      verdict,
-      case: witness?.id,
-      tried: witness?.tried,
-    })
+    row = row_for(numbered, failed, index, choices[parameter.name], neighbors)
+    proof row_is_right(state, key, numbered, failed, index, neighbors, row)
+    rows.push(row)
   }
 
   Report { revision, parameters: rows, cause: cause_of(rows) }
 }
 
+fn row_for(
+  numbered: Numbered,
+  failed: Case,
+  index: Size,
+  value: Str,
+  neighbors: [Neighbor],
+) -> Row {
+  claim result.value == value and follows_from(numbered, failed, index, neighbors, result)
+
+  parameter = numbered.definition.parameters[index].name
+  if most_telling(neighbors, index) is some(Neighbor { id, tried, outcome, .. }) {
+    return Row { parameter, value, verdict: verdict_for(outcome), case: id, tried }
+  }
+
+  is_stuck = allowed_neighbors(numbered.model, failed, index).is_empty()
+  Row {
+    parameter,
+    value,
+    verdict: if is_stuck { :tied } else { :missing },
+    case: none,
+    tried: none,
+  }
+}
+
 // `tried` is its value for the parameter that it differs in.
 data Neighbor { id: Text, parameter: Size, tried: Text, outcome: Outcome? }
 
-// They're in the table's order.
+// They're in the table's order. `failed` has the values of the case at `key`.
 fn neighbors_in_table(
   state: State,
-  suite_id: Str,
+  key: CaseKey,
   numbered: Numbered,
   failed: Case,
 ) -> List<Neighbor> {
+  proved require numbered.stands_for(failed, state.labels_of(key)), numbered.model.is_whole(failed)
+  claim are_all_found(state, key, numbered.definition, result)
+
   var neighbors = List<Neighbor>()
-  for key in state.current.all().under(suite_id).keys() {
-    choices = state.case_values(key)
-    parameter = changed_parameter(failed, numbered.known_values(choices)) else continue
+  table = state.current.all().under(key.0).keys()
+  for done, other in table {
+    invariant every found in neighbors { is_found(state, key, numbered.definition, found) }
+    invariant every seen in table[..done] {
+      every index: Size, outcome: Outcome? {
+        if is_witness(state, key, numbered.definition, index, seen.1, outcome) {
+          has_found(neighbors, index, outcome)
+        }
+      }
+    }
+
+    choices = state.case_values(other)
+    values = numbered.known_values(choices)
+    proof numbered.known_neighbors_alike(
+      failed,
+      state.labels_of(key),
+      values,
+      state.labels_of(other),
+    )
+    parameter = changed_parameter(failed, values) else continue
     tried = choices[numbered.definition.parameters[parameter].name]
-    neighbors.push(Neighbor { id: key.1, parameter, tried, outcome: state.outcome(key) })
+    neighbors.push(Neighbor { id: other.1, parameter, tried, outcome: state.outcome(other) })
   }
 
   neighbors
@@ -95,6 +192,8 @@ table verdict_for(outcome: Outcome?) -> Verdict {
 
 // Returns none while some value has yet to be tried.
 fn cause_of(rows: [Row]) -> Choices? {
+  claim is_cause(result, rows)
+
   var cause = Choices()
   for row in rows {
     match row.verdict {

@@ -10,9 +10,16 @@ pub spec fn differs_only_in(failed: [Value], case: [Value], changed: Int) -> Boo
 
 // Returns the parameter that `case` is a neighbor for, if there is one. `failed` has to be whole.
 pub fn changed_parameter(failed: [Value], case: [Value]) -> Size? {
+  claim every parameter: Size {
+    (result == parameter) == differs_only_in(failed, case, parameter)
+  }
+
   if case.size != failed.size { return none }
   var changed: Size? = none
   for parameter, value in case {
+    invariant changed is none or changed is some(found) and found < parameter
+    invariant every done in 0..parameter { (case[done] != failed[done]) == (changed == done) }
+
     if value == failed[parameter] { continue }
     if changed is not none { return none }
     changed = parameter
@@ -27,8 +34,21 @@ pub fn allowed_neighbors(model: Model, failed: Case, parameter: Size) -> List<Ca
     model.is_allowed(case) and differs_only_in(failed, case, parameter)
   }
 
+  claim every case: Case {
+    if model.is_allowed(case) and differs_only_in(failed, case, parameter) { not result.is_empty() }
+  }
+
   var allowed = List<Case>(), case = copy failed
-  for value in model.values_of[parameter] {
+  for done, value in model.values_of[parameter] {
+    invariant case.size == failed.size
+      and every other, kept in failed { other == parameter or case[other] == kept }
+
+    invariant every other: Case {
+      if model.is_allowed(other) and differs_only_in(failed, other, parameter) {
+        not allowed.is_empty() or not model.values_of[parameter][..done].has(other[parameter])
+      }
+    }
+
     case[parameter] = value
     if value != failed[parameter] and model.allows(case) { allowed.push(case) }
   }

@@ -117,3 +117,55 @@ pub proof fn Numbered.only_value_for(self, values: [Value], case: [Label], index
       == (label == labels(@definition.parameters)[values[index]])
   }
 }
+
+// The same goes for a case that may lack a parameter, and is then no neighbor.
+pub proof fn Numbered.known_neighbors_alike(
+  self,
+  failed: [Value],
+  failed_names: [Label],
+  values: [Value],
+  case: [Label],
+) {
+  require @stands_for(failed, failed_names), @stands_for(values, case), @model.is_whole(failed)
+  require values.size == width(@definition.parameters, case)
+  require (values.size == @definition.parameters.size) == @model.is_whole(values)
+  claim every changed: Int {
+    differs_only_in(failed, values, changed)
+      == is_neighbor(@definition.parameters, failed_names, case, changed)
+  }
+
+  if @model.is_whole(values) { @neighbors_alike(failed, failed_names, values, case) }
+}
+
+// A value is tied by its name just if the model allows no neighbor for it.
+pub proof fn Numbered.tied_alike(self, failed: [Value], failed_names: [Label], changed: Int) {
+  require @stands_for(failed, failed_names), @model.is_whole(failed)
+  claim is_tied(@definition, failed_names, changed) == every values: Case {
+    not (@model.is_allowed(values) and differs_only_in(failed, values, changed))
+  }
+
+  prove every values: Case {
+    if @model.is_allowed(values) and differs_only_in(failed, values, changed) {
+      not is_tied(@definition, failed_names, changed)
+    }
+  } by {
+    @allows_alike(values)
+    @names_stand(values)
+    @neighbors_alike(failed, failed_names, values, named(@definition.parameters, values))
+  }
+
+  prove every names: List<Label> {
+    if allows(@definition, names)
+        and is_neighbor(@definition.parameters, failed_names, names, changed) {
+      any values: Case {
+        @model.is_allowed(values) and differs_only_in(failed, values, changed)
+      }
+    }
+  } by {
+    spec whole = names.map(label => number_in(@numbers, label.0, label.1) else 0)
+    prove named(@definition.parameters, whole) == names
+    @allows_alike(whole)
+    @names_stand(whole)
+    @neighbors_alike(failed, failed_names, whole, names)
+  }
+}
