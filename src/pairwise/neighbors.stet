@@ -40,9 +40,6 @@ pub fn allowed_neighbors(model: Model, failed: Case, parameter: Size) -> List<Ca
 
   var allowed = List<Case>(), case = copy failed
   for done, value in model.values_of[parameter] {
-    invariant case.size == failed.size
-      and every other, kept in failed { other == parameter or case[other] == kept }
-
     invariant every other: Case {
       if model.is_allowed(other) and differs_only_in(failed, other, parameter) {
         not allowed.is_empty() or not model.values_of[parameter][..done].has(other[parameter])

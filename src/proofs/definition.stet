@@ -104,6 +104,7 @@ pub proof fn Numbered.neighbors_alike(
       and has_value_for(parameter, case)
       and share_value(parameter, failed_names, case) == (failed[index] == values[index])
   } by {
+    // Each has just one of the parameter's values, so they share one just if those are the same.
     @only_value_for(failed, failed_names, index)
     @only_value_for(values, case, index)
   }
@@ -149,7 +150,6 @@ pub proof fn Numbered.tied_alike(self, failed: [Value], failed_names: [Label], c
       not is_tied(@definition, failed_names, changed)
     }
   } by {
-    @allows_alike(values)
     @names_stand(values)
     @neighbors_alike(failed, failed_names, values, named(@definition.parameters, values))
   }
@@ -165,7 +165,6 @@ pub proof fn Numbered.tied_alike(self, failed: [Value], failed_names: [Label], c
     spec whole = names.map(label => number_in(@numbers, label.0, label.1) else 0)
     prove named(@definition.parameters, whole) == names
     @allows_alike(whole)
-    @names_stand(whole)
     @neighbors_alike(failed, failed_names, whole, names)
   }
 }

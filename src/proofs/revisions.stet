@@ -197,7 +197,6 @@ proof fn follow_ups_carry_over(
   }
 
   claim every case in follow_ups { is_follow_up(basis, numbered.definition, failed_id, case) } by {
-    numbered.names_stand(case)
     numbered.neighbors_alike(
       earlier[failed_id].values,
       basis.labels_of(basis.candidates[failed_id]),
