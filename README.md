@@ -3,7 +3,8 @@
 An HTTP service for a bank's testers. A test lead defines parameters, their values and the
 combinations that can't occur. The service builds a short table of cases in which every possible
 pair of values appears together, and testers record results. When the definition changes, it keeps
-the cases that are still valid, adds what's missing and lists the pairs seen only in failures.
+the cases that are still valid, adds what's missing and lists the pairs seen only in failures. It
+also narrows a failed case down to the values that cause it.
 
 ## Running it
 
@@ -35,6 +36,63 @@ api $SUITE/cases/$CASE/results --json '{"outcome": "failed", "note": "BUG-7"}'
 api $SUITE/definition -X PUT --json "$(api $SUITE/definition | sed 's/"USD"]/"USD","GBP"]/')"
 ```
 
+## Narrowing a failure down
+
+A failed case's *neighbor* for a parameter is a case in the table that has a value for every parameter,
+and differs from it in that one alone. A lead asks for the neighbors that are missing, as *follow-ups*,
+and testers run them like any other case. Going on in the same shell:
+
+```sh
+# The first case of this suite is debit/EUR/atm, and it fails.
+SUITE=/suites/$(api /suites --json '{"name": "Cards",
+  "parameters": [{"name": "card", "values": ["debit", "credit"]},
+                 {"name": "cur", "values": ["EUR", "USD"]},
+                 {"name": "channel", "values": ["atm", "web"]}]}' | first id)
+FAILED=$(api $SUITE/cases | first id)
+record() { api $SUITE/cases/$1/results --json "{\"outcome\": \"$2\"}"; }
+record $FAILED failed
+
+# Ask for follow-ups. The reply's `narrowing` names one for each parameter.
+set -- $(api $SUITE/cases/$FAILED/narrowing -X POST | grep -o '"case":"[^"]*' | cut -d'"' -f4)
+record $1 passed  # credit/EUR/atm
+record $2 passed  # debit/USD/atm
+record $3 failed  # debit/EUR/web
+
+# Card and cur matter, and channel is ruled out, so `cause` is {"card":"debit","cur":"EUR"}.
+api $SUITE/cases/$FAILED/narrowing
+```
+
+The report has the suite's `revision`, a row in `parameters` for each, and `cause`. A row has
+`parameter`, the failed case's `value`, and the first `verdict` that applies, by the latest results:
+
+| Verdict | When |
+|-|-|
+| `matters` | A neighbor passed |
+| `ruled_out` | A neighbor failed |
+| `waiting` | A neighbor hasn't been run |
+| `tied` | There's no other value, or each would make a forbidden combination |
+| `missing` | Otherwise |
+
+Its `case` is the first neighbor in the table that gives that verdict, and `tried` is that neighbor's
+value. Both are null for the last two. `cause` is null while any verdict is `waiting` or `missing`, and
+then has the values that matter or are tied, which may be none.
+
+If no verdict is `missing`, a `POST` changes nothing. Otherwise it counts as sending the definition
+again, so the revision goes up. Each `missing` parameter gets one follow-up, unless a retired neighbor
+comes back. It has the allowed value that leaves the fewest pairs that no passed case holds, even a
+retired one, or the first listed of those. The reply is an edit's, with the report as `narrowing`. Every
+case is shown with `follow_up_of`, which is the id of the failed case that it was made for, or null.
+
+Both routes give 409 `retired_case`, `not_failed` or `incomplete_case`, in that order, for a case that
+isn't in the table, didn't fail its latest run, or lacks a parameter. A `POST` gets 422 `too_many_cases`
+if the table would pass 10,000 cases. If it gets 409 `stale_revision` or `try_again`, the suite changed
+while it was being planned, so send it again.
+
+There are two limits to what a report can tell you:
+- A tied value may be innocent. It's in `cause` only because it couldn't be changed by itself.
+- A second fault or a flaky test can mislead the verdicts. A neighbor that fails for another reason
+  rules out a value that matters, and one that passes by chance blames a value that doesn't.
+
 ## Routes
 
 | Route | Who | What it does |
@@ -48,6 +106,8 @@ api $SUITE/definition -X PUT --json "$(api $SUITE/definition | sed 's/"USD"]/"US
 | `GET /suites/:id/cases/:case` | all | One case of either kind |
 | `POST /suites/:id/cases/:case/results` | all | Takes `outcome` (`passed` or `failed`), and optionally `note` |
 | `GET /suites/:id/cases/:case/results` | all | Every result for the case, oldest first |
+| `GET /suites/:id/cases/:case/narrowing` | all | What a failed case's neighbors say about its values |
+| `POST /suites/:id/cases/:case/narrowing` | lead | Takes no body. Adds the follow-ups that are missing |
 | `GET /suites/:id/pairs` | all | Every pair, or with `?status=` those `covered`, `impossible` or `undecided` |
 | `GET /suites/:id/pairs-only-in-failures` | all | The pairs in a failed case and in no passed one |
 | `POST /people` | lead | Takes `name`, `password` and `role` (`tester`, `lead` or `admin`) |
@@ -98,6 +158,8 @@ own names, and src/revision_rules.stet says what a revision has to leave in the 
   leaves all of this true of its latest definition:
   - Each new case has one listed value for each parameter, holds no forbidden combination, and has
     no result. (The search tests each case before it offers it, and goes on looking if that fails.)
+  - Each new follow-up differs from the case in its `follow_up_of` in exactly one of the definition's
+    parameters.
   - Every pair is listed exactly once. It's called covered just if a case in the saved table that
     isn't unsettled holds it. One that no allowed case could hold is never called covered, and no
     other is called impossible.
@@ -111,20 +173,27 @@ own names, and src/revision_rules.stet says what a revision has to leave in the 
 - A result is saved only by the route that records one, for a case that already existed. It has the
   outcome and the note that were sent, and goes under the case in the request's path.
 
-**Of planning and saving a revision,** as the two routes that take a definition do:
+**Of planning and saving a revision,** as the routes that take a definition or add follow-ups do:
 - A pair is undecided only if a search for that pair backed out of `search_budget` dead ends, or the
   revision's work limit was reached. Shortening the table loses no pair.
 - A case is marked as unsettled only if the search for its completion gave up in the same way.
+- Follow-ups are planned with a saved definition, unchanged, which is saved again as the revision right
+  after its own.
 - That the search counts its dead ends and its work fairly is only tested.
 
 **Of the functions that build replies:**
-- A case is shown with the names that it was made with, and with its mark if it's unsettled. Its
-  outcome is that of one of its own results, or none if it has none. That it's the latest is only
-  tested.
+- A case is shown with the names that it was made with, its `follow_up_of`, and its mark if it's
+  unsettled. Its outcome is that of one of its own results, or none if it has none. That it's the
+  latest is only tested.
 - A case's list of results has only its own.
 - A pair is shown with its own names and status, and the three counts of pairs add up to the total.
 - The pairs seen only in failures are exactly those in a case that counts as failed, and in none that
   counts as passed.
+- A report has a row for each parameter of the latest definition, with the case's value and the first
+  verdict that applies to the saved table. A row's `case` is a neighbor that gives that verdict, and
+  `tried` is its value. `cause` is null just if a verdict is `waiting` or `missing`, and otherwise has
+  just the values that matter or are tied. That a neighbor counts by its latest result, that `case` is
+  the first in the table, and which cases are refused, are only tested.
 
 A server that refused every definition would keep all of these rules, so accepting one is only
 tested. So are reading and writing JSON, paging and filtering, that a route passes these functions
@@ -145,9 +214,12 @@ the definition, suite and case that were asked for, and the other counts in a re
   parameters that are made of independent small ones. Large, tangled ones have no slow model.
 - The whole service is compared with a slow model over random histories of edits and results, with
   large and small budgets. That includes retirement reasons, `changes` and a suite's counts.
+- Reports and follow-ups are compared with that model too. That includes which parameters get a
+  follow-up, which value it tries, and that asking twice in a row adds nothing more.
 - A reader who follows `next` through a suite's cases, retired cases or pairs gets each row of one
   revision's list once, or is refused, whatever edits, results and restarts come in between.
 - Every list refuses a `next` that's mangled, or is another list's.
 - Tables are short. Five standard examples get the fewest cases possible, but that isn't promised.
 - Who may call each route, and that races, crashes and retries don't lose or repeat a write.
-- The built server handles the largest table and gives up on the hardest search (test/largest.stet).
+- The built server handles the largest table, narrows a failure down in one, and gives up on the
+  hardest search (test/largest.stet).
