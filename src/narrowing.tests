@@ -223,11 +223,15 @@ test "a value that can't be changed alone is tied, and stays in the cause" {
   })
 }
 
+fn with_pounds() -> Text {
+  definition = cards_with([channel]).replace(`"EUR", `, `"EUR", "GBP", `)
+  forbidding(`{"card": "credit", "cur": "GBP", "channel": "web"}`, definition)
+}
+
 test "a follow-up tries the value whose pairs have passed, or else the first" {
   with_server(() => {
     scene = the_start()
-    with_pounds = cards_with([channel]).replace(`"EUR", `, `"EUR", "GBP", `)
-    scene.redefine(forbidding(`{"card": "credit", "cur": "GBP", "channel": "web"}`, with_pounds))
+    scene.redefine(with_pounds())
     pounds = scene.table()[4..].map(case => spelled(case.values))
     expect pounds == ["debit GBP web", "credit GBP atm"]
 
@@ -238,6 +242,26 @@ test "a follow-up tries the value whose pairs have passed, or else the first" {
 
     expect scene.ask().text_at("narrowing.parameters.1.tried")
       == if have_passed { "GBP" } else { "USD" }
+  })
+}
+
+test "a retired case's pairs count as passed too, by its latest result" {
+  with_server(() => {
+    scene = the_start()
+    for definition in [with_pounds(), cards_with([channel]), with_pounds()] {
+      scene.redefine(definition)
+    }
+
+    retired = cases_at(scene.lead, "{scene.suite}/retired-cases")
+    expect retired.map(case => spelled(case.values)) == ["debit GBP web", "credit GBP atm"]
+    (latest, tried) = each(("passed", "GBP"), ("failed", "USD"))
+    for case in retired {
+      for outcome in ["passed", latest] {
+        expect post_result(scene.lead, scene.suite, case.id, outcome).status() == 201
+      }
+    }
+
+    expect scene.ask().text_at("narrowing.parameters.1.tried") == tried
   })
 }
 
