@@ -1,7 +1,11 @@
 # Notes
 
 ## Open questions about the spec
-None.
+- What should happen to a pair that only a withdrawn follow-up held? That can be so after an edit has
+  retired the pair's other cases. The ticket says that withdrawn cases aren't replaced, but the pair
+  would then be neither covered, impossible nor undecided, against rules 2 and 3. I kept the rules: the
+  follow-up is withdrawn, and the pair gets an ordinary new case, which may even have the same values.
+  The other way to keep them is to leave such a follow-up in the table.
 
 ## Rules that must always hold
 1. I'm never given a case that contains a forbidden combination.
@@ -11,8 +15,8 @@ None.
    could hold it, and undecided only if the search gave up.
 4. A case never changes, and a result stays with the case that I recorded it for.
 5. When the definition changes, the cases that are still valid stay in my table, and no case or
-   result is ever deleted.
-6. Only a test lead can change a definition, or ask for follow-ups.
+   result is ever deleted. A valid case leaves only if I withdraw it.
+6. Only a test lead can change a definition, ask for follow-ups or withdraw them.
 7. Every case in my table is valid, unless it's marked as unsettled.
 8. When I follow `next` to the end of a suite's cases or retired cases, I get each case of one
    revision's list exactly once, or I'm refused.
@@ -22,6 +26,9 @@ None.
     parameter.
 11. Asking for follow-ups never changes my parameters, forbidden combinations or budget, and asking
     twice in a row adds nothing more.
+12. A case is withdrawn only if it's a follow-up of the case that I named, and has no result.
+13. Withdrawing never changes my parameters, forbidden combinations or budget, and a second request in
+    a row changes nothing more.
 
 ## Other rules
 - A case that was run stays when a parameter is added. It has no value for the new parameter, since
@@ -59,6 +66,12 @@ None.
   are still missing, and their `follow_up_of` is null.
 - A follow-up that's retired before it's run doesn't come back, so asking again makes a new one.
 - When no verdict is `missing`, a request for follow-ups counts every case in the table as `kept`.
+- A withdrawal is refused as an edit is, and can then be sent again: 409 `stale_revision` if another
+  revision is saved while it's being planned, and 409 `try_again` if a retired case, or one that it would
+  withdraw, gets its first result meanwhile.
+- A withdrawal that retires something also does all else that an unchanged edit does. It brings back
+  retired cases that have been run, tries the undecided pairs again, and can get 422 `too_many_cases`.
+- Withdrawing a case's follow-ups leaves their own follow-ups in the table.
 - A `next` works only on its own list. Another suite's, case's or route's gets 400, even if it's also
   stale. `limit` and the pairs' `status` may change from page to page.
 - The limit of 10,000 cases applies before the new ones are shortened. Past it, a definition gets 422
