@@ -12,6 +12,7 @@ pub data Basis {
   revision: Int = 0,
   candidates: Map<Text, Candidate> = Map(),  // by id
   parameters: Map<Int, Parameters> = Map(),  // of each revision that a candidate was made for
+  false_alarm: Text? = none,  // the id of the case whose follow-ups are to be withdrawn
 }
 
 pub fn Basis.read(state: State, suite_id: Str) -> Basis {
@@ -30,6 +31,12 @@ pub fn Basis.read(state: State, suite_id: Str) -> Basis {
   }
 
   basis
+}
+
+pub fn Basis.withdraws(self, candidate: Candidate) -> Bool {
+  @false_alarm is not none
+    and candidate.stored.follow_up_of == @false_alarm
+    and not candidate.was_run
 }
 
 pub spec fn Basis.labels_of(self, candidate: Candidate) -> [Label] {

@@ -130,6 +130,14 @@ pub fn propose_follow_ups(state: State, key: CaseKey) -> Proposal {
   propose(basis, numbered, Failure { id: key.1, passed: passed_pairs(state, key.0, numbered) })
 }
 
+// Plans the suite's own definition again, without a case's follow-ups that have no result. A pair
+// that only they held is then missing like any other, and gets an ordinary case.
+pub fn propose_withdrawal(state: State, key: CaseKey) -> Proposal {
+  basis = Basis { ..Basis.read(state, key.0), false_alarm: key.1 }
+  numbered = Numbered(state.definition(key.0, basis.revision))
+  propose(basis, numbered)
+}
+
 // A case that's to get follow-ups, and the pairs that have passed.
 data Failure { id: Text, passed: PairSet }
 
@@ -172,7 +180,8 @@ fn propose(take basis: Basis, numbered: Numbered, failure: Failure? = none) -> P
   Proposal { basis, numbered, reasons, unsettled, added, follow_up_of, pairs, judge, search }
 }
 
-// Returns the candidates as the planner takes them, without those that have lost a value.
+// Returns the candidates as the planner takes them, without those that are withdrawn or have lost
+// a value.
 fn renumber(basis: Basis, numbered: Numbered) -> Map<Text, Earlier> {
   claim are_renumbered(basis, numbered, result)
 
@@ -183,6 +192,7 @@ fn renumber(basis: Basis, numbered: Numbered) -> Map<Text, Earlier> {
       _rest.has(id) or is_renumbered(numbered, basis.labels_of(done), done.was_run, earlier.get(id))
     }
 
+    if basis.withdraws(candidate) { continue }
     choices = basis.case_values(candidate)
     if numbered.has_lost_value(choices) { continue }
     earlier[case_id] = Earlier {
@@ -203,12 +213,13 @@ fn reasons_by_id(
   claim are_reasons(basis, earlier, verdicts, result)
 
   var reasons = Map<Text, Reason>()
-  for case_id, _ in basis.candidates {
+  for case_id, candidate in basis.candidates {
     invariant every id, _ in basis.candidates {
       _rest.has(id) or earlier.has(id) or reasons.get(id) is some(:value_removed)
     }
 
-    if not earlier.has(case_id) { reasons[case_id] = :value_removed }
+    if earlier.has(case_id) { continue }
+    reasons[case_id] = if basis.withdraws(candidate) { :withdrawn } else { :value_removed }
   }
 
   for index, case_id in earlier.keys() {
@@ -356,7 +367,7 @@ fn Proposal.is_overtaken(self, state: State, suite_id: Str) -> Bool {
   claim result or @has_same_results(state, suite_id)
 
   @basis.candidates.any((case_id, candidate) => {
-    @reasons.get(case_id) is some(:incomplete)
+    @reasons.get(case_id) is some(:incomplete | :withdrawn)
       and not candidate.was_run
       and state.was_run((suite_id, case_id))
   })

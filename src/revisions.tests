@@ -175,6 +175,25 @@ test "a plan that passed over a retired case as never run isn't saved once it ha
   expect propose_next(state, "s", numbered(payments)).save(edit state, edit tx, "s").restored == 1
 }
 
+test "a plan that would withdraw a follow-up isn't saved once it has been run" {
+  var state = State.empty(), tx = saved_state.fake_tx("ann", Moment.epoch())
+  add_payments(edit state, edit tx, "s")
+  failed = state.current.all().keys()[0]
+  asked = propose_follow_ups(state, failed).save(edit state, edit tx, "s")
+  follow_ups = state.current.all().keys()[asked.kept..]
+  expect follow_ups.size >= 2
+  proposal = propose_withdrawal(state, failed)
+
+  state.add_run(follow_ups[0], "r", passed())
+  expect proposal.save(edit state, edit tx, "s") fails error.Error { status: 409, .. }
+  expect propose_withdrawal(state, failed).save(edit state, edit tx, "s")
+    == Changes { kept: asked.kept + 1, retired: asked.added - 1 }
+  expect state.retired.all().keys() == follow_ups[1..]
+  expect state.retired.all()
+    .values()
+    .all(row => row == Retirement { revision: 3, reason: :withdrawn })
+}
+
 test "a plan can't be saved to another suite" {
   var state = State.empty(), tx = saved_state.fake_tx("ann", Moment.epoch())
   for suite_id in ["s", "t"] { add_payments(edit state, edit tx, suite_id) }

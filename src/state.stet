@@ -26,7 +26,7 @@ pub data StoredCase {
   follow_up_of: Text? = none,  // the id of the failed case that it was made for
 }
 
-pub type Reason = value_removed | forbidden | impossible | incomplete
+pub type Reason = value_removed | forbidden | impossible | incomplete | withdrawn
 
 // Which revision took a case out of the table, and why.
 pub data Retirement { revision: Int, reason: Reason }
