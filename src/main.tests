@@ -72,6 +72,8 @@ fn set_up_team(name: Str) -> Customer {
   failed = cases_at(lead, "{suite}/cases")[1].id
   _ = post_result(tester, suite, failed, "failed")
   expect lead.post("{suite}/cases/{failed}/narrowing", "").int_at("revision") == 3
+  expect lead.delete("{suite}/cases/{failed}/narrowing").int_at("revision") == 4
+  expect lead.post("{suite}/cases/{failed}/narrowing", "").int_at("revision") == 5
   Customer {
     people: [lead, tester],
     refused: [
@@ -79,6 +81,7 @@ fn set_up_team(name: Str) -> Customer {
       (tester, "POST /suites"),
       (tester, "PUT /suites/:id/definition"),
       (tester, "POST /suites/:id/cases/:case_id/narrowing"),
+      (tester, "DELETE /suites/:id/cases/:case_id/narrowing"),
     ],
     leavers: [
       (scenes.sign_in("{name}-spare"), lead.new_request("DELETE", "/people/{spare_id}", "")),

@@ -1,4 +1,5 @@
-// The routes that narrow a failed case down to the values that cause it.
+// The routes that narrow a failed case down to the values that cause it, or take that back.
+import error
 import format { Flat }
 import json { Json }
 import server/http { Request, Response, SignedIn }
@@ -13,10 +14,10 @@ import ./suites { Redefined, planning, summary }
 
 pub fn add_routes(edit router: http.Router<Text>) {
   router.read("GET /suites/:id/cases/:case_id/narrowing", show)
-  router.with(
-    planning,
-    group => group.write("POST /suites/:id/cases/:case_id/narrowing", follow_up),
-  )
+  router.with(planning, group => {
+    group.write("POST /suites/:id/cases/:case_id/narrowing", follow_up)
+    group.write("DELETE /suites/:id/cases/:case_id/narrowing", withdraw)
+  })
 }
 
 fn show(_: SignedIn<Text>, request: Request, id: Str, case_id: Str) -> Report {
@@ -25,12 +26,12 @@ fn show(_: SignedIn<Text>, request: Request, id: Str, case_id: Str) -> Report {
 
 data Narrowed is Json { redefined: Flat<Redefined>, narrowing: Report }
 
-// If no verdict is missing, there's nothing to save, and the reply is ready.
-type Planned = unchanged(Narrowed) | revised(Proposal, PairPage)
+// If there's nothing to save, the reply is ready.
+type Planned<Reply> = unchanged(Reply) | revised(Proposal, PairPage)
 
 fn follow_up(lead: Lead, request: Request, id: Str, case_id: Str) -> Response {
   // Every answer goes through a write, so that a repeated request gets its first reply.
-  planned = database.read(request, state => plan(state, (id, case_id))) catch refusal {
+  planned = database.read(request, state => plan_follow_ups(state, (id, case_id))) catch refusal {
     return database.write(request, lead, (_, _) => fail refusal)
   }
 
@@ -47,7 +48,7 @@ fn follow_up(lead: Lead, request: Request, id: Str, case_id: Str) -> Response {
   })
 }
 
-fn plan(state: State, key: CaseKey) -> Planned {
+fn plan_follow_ups(state: State, key: CaseKey) -> Planned<Narrowed> {
   narrowing = report_on(state, key)
   if narrowing.parameters.any(row => row.verdict is :missing) {
     proposal = revisions.propose_follow_ups(state, key)
@@ -56,12 +57,38 @@ fn plan(state: State, key: CaseKey) -> Planned {
     return :revised(proposal, suspects)
   }
 
-  suite = summary(state, key.0)
-  redefined = Redefined {
+  :unchanged(Narrowed { redefined: Flat(unchanged_reply(state, key.0)), narrowing })
+}
+
+// An edit's reply, for a request that has nothing to save.
+fn unchanged_reply(state: State, suite_id: Str) -> Redefined {
+  suite = summary(state, suite_id)
+  Redefined {
     suite: Flat(suite),
     changes: Changes { kept: suite.cases },
-    only_in_failures: saved_suspects(state, key.0, first_page),
+    only_in_failures: saved_suspects(state, suite_id, first_page),
   }
+}
 
-  :unchanged(Narrowed { redefined: Flat(redefined), narrowing })
+fn withdraw(lead: Lead, request: Request, id: Str, case_id: Str) -> Response {
+  planned = database.read(request, state => plan_withdrawal(state, (id, case_id)))
+
+  // This is a write even if there's nothing to save, so that a repeat gets its first reply.
+  database.write(request, lead, (state, tx) => match planned {
+    :unchanged(reply) => http.json_of(200, reply)
+    :revised(proposal, only_in_failures) => {
+      changes = proposal.save(edit state, edit tx, id)
+      http.json_of(200, Redefined { suite: Flat(summary(state, id)), changes, only_in_failures })
+    }
+  })
+}
+
+fn plan_withdrawal(state: State, key: CaseKey) -> Planned<Redefined> {
+  if not state.cases.has(key) { fail error.not_found() }
+  if not state.has_pending_follow_ups(key) { return :unchanged(unchanged_reply(state, key.0)) }
+
+  proposal = revisions.propose_withdrawal(state, key)
+  revision = state.suite(key.0).revision + 1
+  suspects = planned_suspects(state, key.0, revision, proposal.numbered, proposal.pairs)
+  :revised(proposal, suspects)
 }

@@ -373,3 +373,186 @@ test "whatever fails, follow-ups are saved whole or not at all, and only once" {
     expect scene.ask().int_at("revision") == 2 and scene.follow_ups().size == 3
   })
 }
+
+// The rest are about withdrawing follow-ups.
+
+// The start, at revision 2, with three follow-ups that haven't been run.
+fn after_asking() -> Scene {
+  scene = the_start()
+  expect scene.ask().int_at("revision") == 2
+  expect scene.follow_ups() == ["credit EUR atm", "debit USD atm", "debit EUR web"]
+  scene
+}
+
+fn Scene.withdraw(self) -> Reply { @lead.delete(@path()) }
+
+// The same suite, with requests for another of its cases.
+fn Scene.about(self, values: Str) -> Scene { Scene { ..self, failed: @id_of(values) } }
+
+fn Scene.retirement(self, values: Str) -> Text {
+  @lead.get("{@suite}/cases/{@id_of(values)}").json_at("retired")
+}
+
+data Effect { revision: Int, kept: Int, restored: Int = 0, added: Int = 0, retired: Int = 0 }
+
+fn effect_of(reply: Reply) -> Effect {
+  expect reply.status() == 200
+  Effect {
+    revision: reply.int_at("revision"),
+    kept: reply.int_at("changes.kept"),
+    restored: reply.int_at("changes.restored"),
+    added: reply.int_at("changes.added"),
+    retired: reply.int_at("changes.retired"),
+  }
+}
+
+test "withdrawing retires a false alarm's follow-ups, as a new revision, and only once" {
+  with_server(() => {
+    scene = after_asking()
+    (lead, suite, follow_ups) = (scene.lead, scene.suite, scene.table()[4..])
+    scene.record("debit EUR atm", "passed")
+    next = lead.get("{suite}/cases?limit=2").text_at("next")
+    reply = scene.withdraw()
+    expect effect_of(reply) == Effect { revision: 3, kept: 4, retired: 3 }
+    expect reply.int_at("cases") == 4 and reply.int_at("results.not_run") == 0
+    expect reply.json_at("only_in_failures") == lead.get("{suite}/pairs-only-in-failures").body
+    expect not reply.contains("narrowing")
+
+    if each(false, true) {
+      kill()
+      start([])
+    }
+
+    expect cases_at(lead, "{suite}/retired-cases") == follow_ups
+    for case in follow_ups {
+      expect scene.retirement(spelled(case.values)) == `{"revision":3,"reason":"withdrawn"}`
+    }
+
+    for stale in [
+      lead.get("{suite}/cases?limit=2&from={next}"),
+      put_definition(lead, suite, 2, cards_with([channel])),
+    ] {
+      expect stale.status() == 409 and error_of(stale) == "stale_revision"
+    }
+
+    expect scene.withdraw().body == reply.body.replace(`"retired":3`, `"retired":0`)
+  })
+}
+
+test "a follow-up that was run isn't withdrawn, and asking again replaces one that was withdrawn" {
+  with_server(() => {
+    scene = after_asking()
+    unrun = scene.table()[5]
+    scene.record("credit EUR atm", "passed")
+    scene.record("debit EUR web", "failed")
+    expect effect_of(scene.withdraw()) == Effect { revision: 3, kept: 6, retired: 1 }
+    expect scene.column("verdict") == ["matters", "missing", "ruled_out"]
+    expect scene.report().json_at("cause") == "null"
+    expect effect_of(scene.withdraw()) == Effect { revision: 3, kept: 6 }
+
+    expect effect_of(scene.ask()) == Effect { revision: 4, kept: 6, added: 1 }
+    added = scene.table()[6]
+    expect spelled(added.values) == "debit USD atm" and added.id != unrun.id
+    expect cases_at(scene.lead, "{scene.suite}/retired-cases") == [unrun]
+  })
+}
+
+test "a withdrawn case takes a result, and only then comes back" {
+  with_server(() => {
+    scene = after_asking()
+    (lead, suite, first) = (scene.lead, scene.suite, scene.table()[4])
+    expect scene.withdraw().status() == 200
+    expect effect_of(put_definition(lead, suite, 3, cards_with([channel])))
+      == Effect { revision: 4, kept: 4 }
+
+    scene.record("credit EUR atm", "passed")
+    expect scene.retirement("credit EUR atm") == `{"revision":3,"reason":"withdrawn"}`
+    expect effect_of(put_definition(lead, suite, 4, cards_with([channel])))
+      == Effect { revision: 5, kept: 4, restored: 1 }
+    expect scene.table()[4..] == [SeenCase { ..first, outcome: "passed" }]
+  })
+}
+
+test "a follow-up is withdrawn even if another case waits on it, but that case's own stay" {
+  with_server(() => {
+    scene = after_asking()
+    scene.record("debit USD web", "failed")
+    other = scene.about("debit USD web")
+    expect effect_of(other.ask()) == Effect { revision: 3, kept: 7, added: 1 }
+    expect effect_of(scene.withdraw()) == Effect { revision: 4, kept: 5, retired: 3 }
+    expect other.follow_ups() == ["credit USD web"]
+    expect other.column("verdict") == ["waiting", "missing", "missing"]
+  })
+}
+
+test "withdrawing keeps the definition, and the reason of a follow-up that's already retired" {
+  with_server(() => {
+    scene = after_asking()
+    scene.redefine(forbidding(`{"card":"debit","cur":"USD","channel":"atm"}`))
+    definition = scene.lead.get("{scene.suite}/definition").body
+    expect effect_of(scene.about("debit USD atm").withdraw()) == Effect { revision: 3, kept: 6 }
+    expect effect_of(scene.withdraw()) == Effect { revision: 4, kept: 4, retired: 2 }
+    expect scene.retirement("debit USD atm") == `{"revision":3,"reason":"forbidden"}`
+    expect scene.lead.get("{scene.suite}/definition").body
+      == definition.replace(`"revision":3`, `"revision":4`)
+  })
+}
+
+test "a new parameter leaves nothing to withdraw" {
+  with_server(() => {
+    scene = after_asking()
+    follow_ups = scene.follow_ups()
+    scene.redefine(cards_with([channel, `{"name": "auth", "values": ["pin", "3ds"]}`]))
+    table = scene.table()
+    expect effect_of(scene.withdraw()) == Effect { revision: 3, kept: table.size }
+    for values in follow_ups {
+      expect scene.retirement(values) == `{"revision":3,"reason":"incomplete"}`
+    }
+  })
+}
+
+test "withdrawing takes a lead and a case of that suite, which needs no result" {
+  with_server(() => {
+    scene = after_asking()
+    expect hire("tom", "tester").delete(scene.path()).status() == 403
+    expect Scene { ..scene, failed: "unknown" }.withdraw().status() == 404
+    expect Scene { ..scene, suite: "/suites/unknown" }.withdraw().status() == 404
+    expect Scene { ..scene, suite: after_asking().suite }.withdraw().status() == 404
+    expect effect_of(scene.about("credit EUR atm").withdraw()) == Effect { revision: 2, kept: 7 }
+  })
+}
+
+test "a pair that only a withdrawn follow-up held gets an ordinary case" {
+  with_server(() => {
+    scene = after_asking()
+
+    // This retires the failed case, so that its pairs are only in its follow-ups.
+    scene.redefine(forbidding(`{"card":"debit","cur":"EUR","channel":"atm"}`))
+    scene.record("credit EUR atm", "passed")
+    scene.record("debit USD atm", "passed")
+    reply = scene.withdraw()
+    expect effect_of(reply) == Effect { revision: 4, kept: 5, added: 1, retired: 1 }
+    expect reply.json_at("pairs") == `{"total":12,"covered":12,"impossible":0,"undecided":0}`
+    added = scene.table()[5]
+    expect spelled(added.values) == "debit EUR web" and added.follow_up_of is none
+    expect effect_of(scene.withdraw()) == Effect { revision: 4, kept: 6 }
+  })
+}
+
+test "a follow-up's own follow-ups aren't withdrawn with its failed case's" {
+  with_server(() => {
+    lead = sign_in("root")
+    suite = add_suite(lead, cards_with([channel, `{"name": "auth", "values": ["pin", "3ds"]}`]))
+    first = cases_at(lead, "{suite}/cases")[0]
+    outer = Scene { lead, suite, failed: first.id }
+    outer.record(spelled(first.values), "failed")
+    asked = outer.ask().int_at("changes.added")
+
+    inner = outer.about(outer.follow_ups()[0])
+    inner.record(outer.follow_ups()[0], "failed")
+    expect inner.ask().int_at("changes.added") > 0 and asked > 1
+    theirs = inner.follow_ups()
+    expect outer.withdraw().int_at("changes.retired") == asked - 1
+    expect inner.follow_ups() == theirs
+  })
+}

@@ -84,6 +84,13 @@ pub fn State.was_run(self, key: CaseKey) -> Bool {
   @runs.count_under(key) > 0
 }
 
+// Returns true if the table has a follow-up of this case that has no result.
+pub fn State.has_pending_follow_ups(self, key: CaseKey) -> Bool {
+  @current.all().under(key.0).keys().any(other => {
+    @cases.get(other)?.follow_up_of == key.1 and not @was_run(other)
+  })
+}
+
 pub fn State.is_unsettled(self, key: CaseKey) -> Bool {
   claim result == (@suites.row(key.0) is some(suite) and suite.unsettled.has(key.1))
 
