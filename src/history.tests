@@ -131,6 +131,7 @@ fn History.follow_revision(
   lead: TestClient,
   draft: Draft,
   reply: Reply,
+  withdrawn: [SeenCase] = [],
 ) -> List<SeenCase> {
   expect reply.status() == 200
   (@draft, @revision) = (draft, @revision + 1)
@@ -141,6 +142,7 @@ fn History.follow_revision(
   var changes = Changes { added: added.size }
   for case in @known {
     var objection = draft.objection(case)
+    if withdrawn.has(case) { objection = "withdrawn" }
 
     // This is the one verdict that takes a search, which may give up if its budget is small.
     if objection == "impossible" and draft.search_budget < ample_budget and table.has(case) {
@@ -352,8 +354,56 @@ fn History.narrow_a_failure(edit self, lead: TestClient, edit rng: Rng) {
   for _ in 0..2 { @ask_for_follow_ups(lead, failed) }
 }
 
+fn History.withdraw(edit self, lead: TestClient, named: SeenCase) {
+  follow_ups = @table().filter(case => case.follow_up_of == named.id)
+  due = follow_ups.filter(case => case.outcome is none)
+  definition = lead.get("{@path}/definition").body.cut(',').1
+  reply = lead.delete("{@path}/cases/{named.id}/narrowing")
+  if due.is_empty() {
+    expect reply.json_at("changes") == json.encode(Changes { kept: @table().size })
+  } else {
+    added = @follow_revision(lead, @draft, reply, withdrawn: due)
+    @expect_no_replacements(lead, added)
+    if due.size < follow_ups.size { @met.add("run follow-up stayed") }
+    if @retired.has(named.id) { @met.add("withdrawn for a retired case") }
+    if reply.int_at("changes.restored") > 0 { @met.add("restored by a withdrawal") }
+    if not added.is_empty() { @met.add("added by a withdrawal") }
+    if @table().any(case => case.follow_up_of is not none and case.outcome is none) {
+      @met.add("another case's follow-up stayed")
+    }
+  }
+
+  expect reply.int_at("revision") == @revision
+  expect lead.get("{@path}/definition").body.cut(',').1 == definition
+}
+
+// Each added case is an ordinary one, and holds a pair that no earlier case still covers.
+fn History.expect_no_replacements(self, client: TestClient, added: [SeenCase]) {
+  marked = unsettled_at(client, "{@path}/cases")
+  earlier = @table().filter(case => not added.has(case) and not marked.has(case.id))
+  missing = @draft.pairs().filter(pair => not earlier.any(case => holds(case.values, pair)))
+  for case in added {
+    expect case.follow_up_of is none and missing.any(pair => holds(case.values, pair))
+  }
+}
+
+// Withdraws twice in a row for one of the cases that were ever given follow-ups.
+fn History.withdraw_for_a_case(edit self, lead: TestClient, edit rng: Rng) {
+  narrowed = @known.filter(case => @known.any(other => other.follow_up_of == case.id))
+  named = rng.choice(narrowed) else return
+  for _ in 0..2 { @withdraw(lead, named) }
+
+  @expect_right_cases(lead)
+  @expect_right_pairs(lead)
+}
+
 // Returns the kinds of event that came up.
-fn check_history(lead: TestClient, seed: u32, narrows: Bool = false) -> Set<Text> {
+fn check_history(
+  lead: TestClient,
+  seed: u32,
+  narrows: Bool = false,
+  withdraws: Bool = false,
+) -> Set<Text> {
   var rng = random.new(seed)
   first = random_draft(edit rng, random_columns(edit rng))
   path = "/suites/{lead.post("/suites", json.encode(Draft { ..first, name: "s" })).text_at("id")}"
@@ -366,6 +416,7 @@ fn check_history(lead: TestClient, seed: u32, narrows: Bool = false) -> Set<Text
     }
 
     history.run_some_cases(lead, edit rng)
+    if withdraws { history.withdraw_for_a_case(lead, edit rng) }
     if narrows { history.narrow_a_failure(lead, edit rng) }
     history.expect_right_cases(lead)
     history.expect_right_pairs(lead)
@@ -432,6 +483,31 @@ test "some fixed histories have every kind of event in narrowing" with scenarios
       "other cases added too",
       "unsettled case",
       "undecided",
+    ]))
+  })
+}
+
+test "so does withdrawing follow-ups, through any history" (seed: u32) with scenarios {
+  set_time_limit(120s)
+  with_server(() => _ = check_history(sign_in("root"), seed, narrows: true, withdraws: true))
+}
+
+test "some fixed histories have every kind of event in withdrawing" with scenarios {
+  set_time_limit(120s)
+  with_server(() => {
+    lead = sign_in("root")
+    var met = Set<Text>()
+    for seed in [u32(20), 23] {
+      met.add_all(check_history(lead, seed, narrows: true, withdraws: true))
+    }
+
+    expect met.has_all(Set.of([
+      "withdrawn",
+      "run follow-up stayed",
+      "another case's follow-up stayed",
+      "withdrawn for a retired case",
+      "restored by a withdrawal",
+      "added by a withdrawal",
     ]))
   })
 }
