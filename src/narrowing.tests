@@ -556,3 +556,68 @@ test "a follow-up's own follow-ups aren't withdrawn with its failed case's" {
     expect inner.follow_ups() == theirs
   })
 }
+
+test "a repeated withdrawal gets its first reply, and leaves later follow-ups alone" {
+  with_server(() => {
+    scene = if each(false, true) { after_asking() } else { the_start() }
+    keyed = Scene { ..scene, lead: scene.lead.with_header("idempotency-key", "k") }
+    first = keyed.withdraw()
+    expect first.status() == 200 and keyed.withdraw().body == first.body
+    expect scene.ask().int_at("changes.added") == 3
+    expect keyed.withdraw().body == first.body and scene.follow_ups().size == 3
+  })
+}
+
+test "two withdrawals at once make one revision" {
+  with_server(() => {
+    scene = after_asking()
+    replies = race(() => scene.withdraw(), () => scene.withdraw())
+    expect replies.filter_map(error_of) is [] | ["stale_revision"]
+    expect scene.table().size == 4 and scene.report().int_at("revision") == 3
+  })
+}
+
+test "a withdrawal that races with an edit doesn't undo it" {
+  with_server(() => {
+    scene = after_asking()
+    ban = `{"card":"debit","cur":"EUR","channel":"web"}`
+    replies = race(
+      () => scene.withdraw(),
+      () => put_definition(scene.lead, scene.suite, 2, forbidding(ban)),
+    )
+    expect replies.filter_map(error_of) is [] | ["stale_revision"]
+
+    (was_withdrawn, was_edited) = (replies[0].status() == 200, replies[1].status() == 200)
+    definition = scene.lead.get("{scene.suite}/definition")
+    expect definition.json_at("forbidden") == if was_edited { "[{ban}]" } else { "[]" }
+    expect scene.follow_ups().size == if was_withdrawn { 0 } else { 2 }
+  })
+}
+
+// Which was saved first can't be told from here, so revisions.tests fixes the order.
+test "a withdrawal that races with a follow-up's result is saved whole or refused" {
+  with_server(() => {
+    scene = after_asking()
+    id = scene.id_of("credit EUR atm")
+    replies = race(() => scene.withdraw(), () => post_result(scene.lead, scene.suite, id, "passed"))
+    expect replies[1].status() == 201
+    if replies[0].status() != 200 {
+      expect error_of(replies[0]) == "try_again" and scene.follow_ups().size == 3
+      expect effect_of(scene.withdraw()) == Effect { revision: 3, kept: 5, retired: 2 }
+    }
+
+    scene.redefine(cards_with([channel]))
+    expect scene.follow_ups() == ["credit EUR atm"] and scene.column("verdict")[0] == "matters"
+  })
+}
+
+test "whatever fails, follow-ups are withdrawn together or not at all, and only once" {
+  set_time_limit(120s)
+  with_server(() => {
+    scene = after_asking()
+    reply = simulate(() => scene.withdraw())
+    saved = (scene.report().int_at("revision"), scene.follow_ups().size)
+    expect saved == (3, 0) or (saved == (2, 3) and reply.end is not :status(200))
+    expect scene.withdraw().int_at("revision") == 3 and scene.table().size == 4
+  })
+}
