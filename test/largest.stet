@@ -23,7 +23,8 @@ data Suite is Json { id: Text, cases: Int, pairs: Counts, results: Progress }
 data Case { id: Text }
 data Cases is Json { cases: List<Case>, next: Text? }
 data Pairs is Json { total: Int }
-data Changes { added: Int }
+data Changes { added: Int, retired: Int }
+data Revised is Json { revision: Int, cases: Int, changes: Changes }
 data Row { verdict: Text }
 data Report is Json { parameters: List<Row> }
 data Narrowed is Json { revision: Int, cases: Int, changes: Changes, narrowing: Report }
@@ -109,6 +110,14 @@ fn largest_narrowing(api: web.Client) {
     ensure(reply.changes.added == added, "each parameter gets one follow-up")
     ensure(reply.revision == 2 and reply.cases == 10_000, "the table is full")
     ensure(reply.narrowing.parameters.all(row => row.verdict == "waiting"), "they're all waiting")
+  }
+
+  for retired in [100, 0] {
+    sent =
+      api.request("/suites/{made.id}/cases/{failed}/narrowing", web.Request { method: "DELETE" })
+    reply = json.decode<Revised>(sent.body)
+    ensure(reply.changes == Changes { added: 0, retired }, "each follow-up is withdrawn once")
+    ensure(reply.revision == 3 and reply.cases == made.cases, "the table is as short as it was")
   }
 }
 
