@@ -16,6 +16,8 @@ pub data Basis {
 }
 
 pub fn Basis.read(state: State, suite_id: Str) -> Basis {
+  claim if succeeds { result.false_alarm is none }
+
   outcomes = state.outcomes(suite_id)
   var case_ids = Set.of(state.current.all().under(suite_id).keys().map(key => key.1))
   case_ids.extend(outcomes.keys())
@@ -58,6 +60,7 @@ pub spec fn Basis.is_true_of(self, state: State, suite_id: Text) -> Bool {
     and every case_id, candidate in @candidates {
       key = (suite_id, case_id)
       state.cases.row(key) is some(stored)
+        and stored.follow_up_of == candidate.stored.follow_up_of
         and state.definitions.row((suite_id, stored.revision)) is not none
         and state.labels_of(key) == @labels_of(candidate)
         and (not candidate.was_run or state.has_result(key))

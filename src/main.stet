@@ -13,11 +13,15 @@ import ./cases
 import ./narrowing
 import ./pairs
 import ./results
+import ./revisions
 import ./state { database, State }
 import ./suites
 
 // A result is only ever saved by the route that records one, so none is copied to another case.
 claim never uses State.add_run except [results.record]
+
+// No other route takes a valid case out of a table.
+claim never uses revisions.propose_withdrawal except [narrowing.withdraw]
 
 fn add_routes(edit router: http.Router<Text>) {
   accounts.add_routes(edit router)

@@ -21,7 +21,8 @@ import ./pairwise/plan {
 }
 import ./pairwise/search { Search }
 import ./revision_rules {
-  has_right_pairs, is_rightly_placed, is_untouched, is_well_revised, table_covers,
+  has_right_pairs, is_latest, is_revised_for, is_rightly_placed, is_untouched, is_well_revised,
+  table_covers,
 }
 import ./state { CaseKey, Reason, Retirement, State, StoredCase }
 
@@ -45,6 +46,7 @@ pub type Proposal {
       @numbered,
       @basis.labels_of(candidate),
       candidate.was_run,
+      @basis.withdraws(candidate),
       @reasons.get(case_id),
       @unsettled.has(case_id),
       @judge,
@@ -53,6 +55,7 @@ pub type Proposal {
   claim @follow_up_of.size <= @added.size and every index, failed_id in @follow_up_of {
     is_follow_up(@basis, @numbered.definition, failed_id, @added[index])
   }
+  claim @basis.false_alarm is none or @follow_up_of.is_empty()
   claim every case_id in @unsettled { @basis.candidates.has(case_id) }
   claim accounts_for_pairs(@numbered.definition, @pairs)
   claim every entry in @pairs {
@@ -67,16 +70,18 @@ pub type Proposal {
   }
   claim @search.steps_given == 4_000_000_000 and @judge.steps_given == 1_000_000_000
 
-// A case leaves for the first reason that applies, unless its search gave up. Then it's unsettled,
-// and stays.
+// A case that isn't withdrawn leaves for the first reason that applies, unless its search gave up.
+// Then it's unsettled, and stays.
 spec fn is_fair(
   numbered: Numbered,
   case: [Label],
   was_run: Bool,
+  is_withdrawn: Bool,
   reason: Reason?,
   is_unsettled: Bool,
   judge: Search,
 ) -> Bool {
+  if is_withdrawn { return reason is some(:withdrawn) and not is_unsettled }
   due = objection(numbered.definition, case, was_run)
   if not is_unsettled { return reason == due }
   reason is none and due is none | some(:impossible) and any values: Case {
@@ -107,12 +112,17 @@ spec fn keeps_pair(
   }
 }
 
+// The id of the case whose follow-ups it withdraws, if any.
+pub spec fn Proposal.false_alarm(self) -> Text? { @basis.false_alarm }
+
 // What a revision did to the table. `restored` counts retired cases that are valid again.
 pub data Changes { kept: Int = 0, restored: Int = 0, added: Int = 0, retired: Int = 0 }
 
 pub fn propose_first(definition: Definition) -> Proposal { propose(Basis {}, Numbered(definition)) }
 
 pub fn propose_next(state: State, suite_id: Str, numbered: Numbered) -> Proposal {
+  claim if succeeds { result.false_alarm() is none }
+
   propose(Basis.read(state, suite_id), numbered)
 }
 
@@ -125,6 +135,8 @@ pub fn propose_follow_ups(state: State, key: CaseKey) -> Proposal {
     )
   }
 
+  claim if succeeds { result.false_alarm() is none }
+
   basis = Basis.read(state, key.0)
   numbered = Numbered(state.definition(key.0, basis.revision))
   propose(basis, numbered, Failure { id: key.1, passed: passed_pairs(state, key.0, numbered) })
@@ -133,6 +145,15 @@ pub fn propose_follow_ups(state: State, key: CaseKey) -> Proposal {
 // Plans the suite's own definition again, without a case's follow-ups that have no result. A pair
 // that only they held is then missing like any other, and gets an ordinary case.
 pub fn propose_withdrawal(state: State, key: CaseKey) -> Proposal {
+  claim if succeeds {
+    identical(
+      state.definitions.row((key.0, result.basis.revision)),
+      some(result.numbered.definition),
+    )
+  }
+
+  claim if succeeds { result.false_alarm() == key.1 }
+
   basis = Basis { ..Basis.read(state, key.0), false_alarm: key.1 }
   numbered = Numbered(state.definition(key.0, basis.revision))
   propose(basis, numbered)
@@ -142,8 +163,10 @@ pub fn propose_withdrawal(state: State, key: CaseKey) -> Proposal {
 data Failure { id: Text, passed: PairSet }
 
 fn propose(take basis: Basis, numbered: Numbered, failure: Failure? = none) -> Proposal {
+  proved require failure is none or basis.false_alarm is none
   claim if succeeds { identical(result.numbered.definition, numbered.definition) }
   claim if succeeds { result.basis.revision == (old basis).revision }
+  claim if succeeds { result.false_alarm() == (old basis).false_alarm }
 
   earlier = renumber(basis, numbered)
   var follow_ups = List<Case>(), follow_up_of = List<Text>()
@@ -189,7 +212,7 @@ fn renumber(basis: Basis, numbered: Numbered) -> Map<Text, Earlier> {
   for case_id, candidate in basis.candidates {
     invariant every id, _ in earlier { basis.candidates.has(id) and not _rest.has(id) }
     invariant every id, done in basis.candidates {
-      _rest.has(id) or is_renumbered(numbered, basis.labels_of(done), done.was_run, earlier.get(id))
+      _rest.has(id) or is_passed_on(basis, numbered, done, earlier.get(id))
     }
 
     if basis.withdraws(candidate) { continue }
@@ -214,8 +237,8 @@ fn reasons_by_id(
 
   var reasons = Map<Text, Reason>()
   for case_id, candidate in basis.candidates {
-    invariant every id, _ in basis.candidates {
-      _rest.has(id) or earlier.has(id) or reasons.get(id) is some(:value_removed)
+    invariant every id, done in basis.candidates {
+      _rest.has(id) or earlier.has(id) or reasons.get(id) == reason_to_skip(basis, done)
     }
 
     if earlier.has(case_id) { continue }
@@ -223,8 +246,8 @@ fn reasons_by_id(
   }
 
   for index, case_id in earlier.keys() {
-    invariant every id, _ in basis.candidates {
-      earlier.has(id) or reasons.get(id) is some(:value_removed)
+    invariant every id, candidate in basis.candidates {
+      earlier.has(id) or reasons.get(id) == reason_to_skip(basis, candidate)
     }
 
     invariant index <= verdicts.size and every at, entry in earlier.entry_list() {
@@ -265,9 +288,30 @@ table reason_for(unfit: Unfit) -> Reason {
 
 // Fails with 409 if the suite has since changed in a way that could alter the plan.
 pub fn Proposal.save(self, edit state: State, edit tx: Tx, suite_id: Str) -> Changes {
+  claim if succeeds { is_revised_for(old state, state, suite_id, @false_alarm()) }
   claim if succeeds { is_well_revised(old state, state, suite_id) }
   claim if succeeds {
     every other: Text { other == suite_id or is_untouched(old state, state, other) }
+  }
+
+  // A withdrawal leaves nothing for a second one to do.
+  claim if succeeds and @false_alarm() is some(failed_id) {
+    every case_id: Text {
+      not state.is_pending_follow_up((suite_id, case_id), failed_id)
+    }
+  }
+
+  // Nobody's result is withdrawn, nor is an ordinary case, or another failure's follow-up.
+  claim if succeeds {
+    every case_id: Text {
+      key = (Text(suite_id), case_id)
+      has_left = (old state).current.row(key) is not none and state.current.row(key) is none
+      if has_left and state.retired.row(key)?.reason is some(:withdrawn) {
+        not state.has_result(key)
+          and @false_alarm() is some(failed_id)
+          and state.cases.row(key)?.follow_up_of == failed_id
+      }
+    }
   }
 
   // What's saved is what was proposed.
@@ -283,6 +327,12 @@ pub fn Proposal.save(self, edit state: State, edit tx: Tx, suite_id: Str) -> Cha
 
   @basis.check(state, suite_id)
   if @is_overtaken(state, suite_id) { fail try_again() }
+
+  // No request can cause this, but the proof can't tell that the plan was read from this state.
+  if @basis.false_alarm is not none
+      and state.definition(suite_id, @basis.revision) != @numbered.definition {
+    fail error.other("a withdrawal was planned with another definition")
+  }
 
   var suite = state.suite(suite_id)
   revision = @basis.revision + 1

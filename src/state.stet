@@ -84,8 +84,15 @@ pub fn State.was_run(self, key: CaseKey) -> Bool {
   @runs.count_under(key) > 0
 }
 
-// Returns true if the table has a follow-up of this case that has no result.
+// The case is in the table, was made as a follow-up of `failed_id`, and has no result.
+pub spec fn State.is_pending_follow_up(self, key: CaseKey, failed_id: Text) -> Bool {
+  case = @cases.row(key) else return false
+  @current.row(key) is not none and case.follow_up_of == failed_id and not @has_result(key)
+}
+
 pub fn State.has_pending_follow_ups(self, key: CaseKey) -> Bool {
+  claim result == any case_id: Text { @is_pending_follow_up((key.0, case_id), key.1) }
+
   @current.all().under(key.0).keys().any(other => {
     @cases.get(other)?.follow_up_of == key.1 and not @was_run(other)
   })

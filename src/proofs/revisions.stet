@@ -11,10 +11,21 @@ spec fn is_renumbered(numbered: Numbered, case: [Label], was_run: Bool, earlier:
     and (found.values.size == parameters.size) == numbered.model.is_whole(found.values)
 }
 
+// The planner isn't given a case that's withdrawn.
+spec fn is_passed_on(
+  basis: Basis,
+  numbered: Numbered,
+  candidate: Candidate,
+  earlier: Earlier?,
+) -> Bool {
+  if basis.withdraws(candidate) { return earlier is none }
+  is_renumbered(numbered, basis.labels_of(candidate), candidate.was_run, earlier)
+}
+
 spec fn are_renumbered(basis: Basis, numbered: Numbered, earlier: Map<Text, Earlier>) -> Bool {
   (every case_id, _ in earlier { basis.candidates.has(case_id) })
     and every case_id, candidate in basis.candidates {
-      is_renumbered(numbered, basis.labels_of(candidate), candidate.was_run, earlier.get(case_id))
+      is_passed_on(basis, numbered, candidate, earlier.get(case_id))
     }
 }
 
@@ -23,6 +34,11 @@ spec fn is_same_reason(verdict: Verdict, reason: Reason?) -> Bool {
     | (:unfit(:forbidden), some(:forbidden))
     | (:unfit(:impossible), some(:impossible))
     | (:unfit(:incomplete), some(:incomplete))
+}
+
+// The reason for a candidate that the planner wasn't given.
+spec fn reason_to_skip(basis: Basis, candidate: Candidate) -> Reason {
+  if basis.withdraws(candidate) { :withdrawn } else { :value_removed }
 }
 
 spec fn are_reasons(
@@ -35,8 +51,8 @@ spec fn are_reasons(
     and (every at, entry in earlier.entry_list() {
       is_same_reason(verdicts[at], reasons.get(entry.key))
     })
-    and every case_id, _ in basis.candidates {
-      earlier.has(case_id) or reasons.get(case_id) is some(:value_removed)
+    and every case_id, candidate in basis.candidates {
+      earlier.has(case_id) or reasons.get(case_id) == reason_to_skip(basis, candidate)
     }
 }
 
@@ -60,7 +76,7 @@ proof fn verdict_carries_over(
   require is_judged_fairly(
     numbered.model, earlier, verdict, judge, numbered.definition.search_budget,
   )
-  claim is_fair(numbered, case, earlier.was_run, reason, verdict is :unsettled, judge)
+  claim is_fair(numbered, case, earlier.was_run, false, reason, verdict is :unsettled, judge)
 
   numbered.forbids_alike(earlier.values, case)
   numbered.completes_alike(earlier.values, case)
@@ -92,6 +108,7 @@ proof fn verdicts_carry_over(
       numbered,
       basis.labels_of(candidate),
       candidate.was_run,
+      basis.withdraws(candidate),
       reasons.get(case_id),
       unsettled.has(case_id),
       judge,

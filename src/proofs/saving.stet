@@ -5,7 +5,7 @@ part of revisions
 spec fn Proposal.has_same_results(self, state: State, suite_id: Text) -> Bool {
   every case_id, candidate in @basis.candidates {
     candidate.was_run
-      or @reasons.get(case_id) is not some(:incomplete)
+      or @reasons.get(case_id) is not some(:incomplete | :withdrawn)
       or not state.has_result((suite_id, case_id))
   }
 }
@@ -70,6 +70,7 @@ proof fn Proposal.saved_well(
   require after.suites.row(suite_id)?.revision == revision, after.pairs.row(suite_id) == @pairs
   require after.suites.row(suite_id)?.unsettled == @unsettled
   require before.suites.row(suite_id) is some(was) and was.revision < revision
+  require @false_alarm() is none or is_latest(before, suite_id, @numbered.definition)
   require before.definitions.row((suite_id, revision)) is none
   require after.definitions.row((suite_id, revision)) is some(saved)
     and identical(saved, @numbered.definition)
@@ -94,7 +95,7 @@ proof fn Proposal.saved_well(
   }
 
   require are_added(moved, after, suite_id, revision, @added, @follow_up_of, ids)
-  claim is_well_revised(before, after, suite_id)
+  claim is_revised_for(before, after, suite_id, @false_alarm())
 
   spec definition = @numbered.definition
   prove every case_id, candidate in @basis.candidates {
@@ -116,7 +117,7 @@ proof fn Proposal.saved_well(
   }
 
   prove every case_id: Text {
-    is_rightly_placed(before, after, (suite_id, case_id), definition, revision)
+    is_rightly_placed(before, after, (suite_id, case_id), definition, revision, @false_alarm())
   }
 
   prove every entry in @pairs {
