@@ -106,7 +106,7 @@ pub proof fn Numbered.neighbors_alike(
   } by {
     // Each has just one of the parameter's values, so they share one just if those are the same.
     @only_value_for(failed, failed_names, index)
-    @only_value_for(values, case, index)
+    @only_value_for(values, case, index)  // and likewise for the other case
   }
 }
 
