@@ -43,9 +43,9 @@
 - Everyone with an account sees every suite.
 - A case that hasn't been run never changes either, since a tester may be running it. If it lacks a
   new parameter, it's retired, and new cases get new ids.
-- A case is retired for the first of these that applies: `value_removed`, `forbidden`, `incomplete` (it
-  lacks a parameter, and has no result or no pair left) or `impossible` (any values for the parameters
-  that it lacks would be forbidden). It keeps that reason for as long as it's retired.
+- A case is retired for the first of these that applies: `withdrawn`, `value_removed`, `forbidden`,
+  `incomplete` (it lacks a parameter, and has no result or no pair left) or `impossible` (any values for
+  the parameters that it lacks would be forbidden). It keeps that reason for as long as it's retired.
 - A case keeps its value for a parameter that's been removed, and stays in the table.
 - A retired case still takes results. If it has one, it comes back at the next revision that it's
   valid or unsettled for, and counts as `restored`. One that was never run doesn't come back.

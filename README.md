@@ -93,6 +93,35 @@ There are two limits to what a report can tell you:
 - A second fault or a flaky test can mislead the verdicts. A neighbor that fails for another reason
   rules out a value that matters, and one that passes by chance blames a value that doesn't.
 
+## Withdrawing the follow-ups of a false alarm
+
+If a failure turns out to be a false alarm, or is fixed, a lead can take back the follow-ups that nobody
+has run. Going on with the same suite:
+
+```sh
+# Debit/USD/web fails, and gets one follow-up, credit/USD/web. Then it passes a rerun.
+ALARM=$(api $SUITE/cases | grep -o '"id":"[^"]*' | sed -n 2p | cut -d'"' -f4)
+record $ALARM failed
+api $SUITE/cases/$ALARM/narrowing -X POST
+record $ALARM passed
+
+# Withdraw it. The reply has `"retired":1`, and the case's reason is `withdrawn`.
+api $SUITE/cases/$ALARM/narrowing -X DELETE
+api $SUITE/retired-cases
+```
+
+That retires each case in the table whose `follow_up_of` is the named case, and that has no result, even
+if another case's report is waiting on it. The named case may have any result or none, be retired, or
+lack a parameter. The reply is an edit's. If there's nothing to withdraw, nothing changes, and every case
+counts as `kept`. Otherwise it counts as sending the definition again, so the revision goes up. If it
+gets 409 `stale_revision` or `try_again`, send it again.
+
+Withdrawn cases aren't replaced, with one exception. If a pair was in no other case, as can happen after
+an edit, it's missing like any other, and gets an ordinary new case unless the search gives up.
+
+A withdrawn case keeps its `follow_up_of` and still takes results. It comes back at a later revision
+only if it has one.
+
 ## Routes
 
 | Route | Who | What it does |
@@ -108,6 +137,7 @@ There are two limits to what a report can tell you:
 | `GET /suites/:id/cases/:case/results` | all | Every result for the case, oldest first |
 | `GET /suites/:id/cases/:case/narrowing` | all | What a failed case's neighbors say about its values |
 | `POST /suites/:id/cases/:case/narrowing` | lead | Takes no body. Adds the follow-ups that are missing |
+| `DELETE /suites/:id/cases/:case/narrowing` | lead | Takes no body. Withdraws the case's follow-ups that have no result |
 | `GET /suites/:id/pairs` | all | Every pair, or with `?status=` those `covered`, `impossible` or `undecided` |
 | `GET /suites/:id/pairs-only-in-failures` | all | The pairs in a failed case and in no passed one |
 | `POST /people` | lead | Takes `name`, `password` and `role` (`tester`, `lead` or `admin`) |
@@ -163,22 +193,30 @@ own names, and src/revision_rules.stet says what a revision has to leave in the 
   - Every pair is listed exactly once. It's called covered just if a case in the saved table that
     isn't unsettled holds it. One that no allowed case could hold is never called covered, and no
     other is called impossible.
-  - Each valid case that was in the table, or has been run, is in the table. That's a whole case
+  - If it withdraws anything, that's just those follow-ups of one case that were in the table and had
+    no result. It then adds no follow-up, and the definition is the same as before.
+  - Each other valid case that was in the table, or has been run, is in the table. That's a whole case
     that's allowed, or one that was run, still has a pair, and could be completed to an allowed case.
   - No other earlier case is, except one that was run, still has a pair, and has no value that was
     removed and no forbidden combination, but can't be completed. That one is marked as unsettled.
-  - A case that leaves the table is saved with the first reason that applies (NOTES.md has them).
+  - A case that leaves the table is saved as `withdrawn`, if it was, or else with the first reason that
+    applies (NOTES.md has them).
 - A saved suite is never deleted, and a case, definition or result is never altered or deleted.
 - Only a lead or an admin saves a definition.
 - A result is saved only by the route that records one, for a case that already existed. It has the
   outcome and the note that were sent, and goes under the case in the request's path.
 
-**Of planning and saving a revision,** as the routes that take a definition or add follow-ups do:
+**Of planning and saving a revision,** as the routes that take a definition, or add or withdraw
+follow-ups, do:
 - A pair is undecided only if a search for that pair backed out of `search_budget` dead ends, or the
   revision's work limit was reached. Shortening the table loses no pair.
 - A case is marked as unsettled only if the search for its completion gave up in the same way.
-- Follow-ups are planned with a saved definition, unchanged, which is saved again as the revision right
-  after its own.
+- Follow-ups and withdrawals are planned with a saved definition, unchanged, which is saved again as
+  the revision right after its own.
+- A withdrawal is planned just if the case that it's given has a follow-up in the table with no result.
+  It withdraws only that case's, and none that has a result by the time it's saved. It leaves none for
+  a second request to withdraw.
+- An edit or a request for follow-ups withdraws nothing.
 - That the search counts its dead ends and its work fairly is only tested.
 
 **Of the functions that build replies:**
@@ -203,8 +241,8 @@ the definition, suite and case that were asked for, and the other counts in a re
 - Every case is either in its suite's table or retired. That's checked on every change, and isn't
   proved.
 - A plan is made from a snapshot. The change that saves it checks that the suite still has the cases
-  that were judged, and that none has gained a result that would alter the plan. The proofs rely on
-  that check.
+  that were judged, and that none has gained a result that would alter the plan. For a withdrawal, it
+  also checks that the definition is the suite's latest. The proofs rely on those checks.
 - The rules above on altering, deleting, who saves a definition and a result's case existing are
   checked on every change too.
 
@@ -216,10 +254,12 @@ the definition, suite and case that were asked for, and the other counts in a re
   large and small budgets. That includes retirement reasons, `changes` and a suite's counts.
 - Reports and follow-ups are compared with that model too. That includes which parameters get a
   follow-up, which value it tries, and that asking twice in a row adds nothing more.
+- So are withdrawals. That includes that a second request in a row changes nothing, and that a case is
+  added only for a pair that's missing.
 - A reader who follows `next` through a suite's cases, retired cases or pairs gets each row of one
   revision's list once, or is refused, whatever edits, results and restarts come in between.
 - Every list refuses a `next` that's mangled, or is another list's.
 - Tables are short. Five standard examples get the fewest cases possible, but that isn't promised.
 - Who may call each route, and that races, crashes and retries don't lose or repeat a write.
-- The built server handles the largest table, narrows a failure down in one, and gives up on the
-  hardest search (test/largest.stet).
+- The built server handles the largest table, narrows a failure down in one, withdraws those
+  follow-ups, and gives up on the hardest search (test/largest.stet).
