@@ -180,62 +180,67 @@ are three more limits:
 
 ## What's proved
 
-The proofs take the store's library on trust. src/meaning.stet says what a definition allows, in its
-own names, and src/revision_rules.stet says what a revision has to leave in the store.
+A case is *allowed* if it has one listed value for each parameter, and no forbidden combination. A case
+from an earlier definition is *valid* if it's still allowed, leaving aside any removed parameters. One
+that lacks a parameter is valid if it was run, has values for at least two parameters, and could be
+filled out to an allowed case.
 
-**Of every route,** including any that's added later:
-- A change either leaves a suite's definition, table and pairs alone, or raises its revision and
-  leaves all of this true of its latest definition:
-  - Each new case has one listed value for each parameter, holds no forbidden combination, and has
-    no result. (The search tests each case before it offers it, and goes on looking if that fails.)
-  - Each new follow-up differs from the case in its `follow_up_of` in exactly one of the definition's
-    parameters.
-  - Every pair is listed exactly once. It's called covered just if a case in the saved table that
-    isn't unsettled holds it. One that no allowed case could hold is never called covered, and no
-    other is called impossible.
-  - If it withdraws anything, that's just those follow-ups of one case that were in the table and had
-    no result. It then adds no follow-up, and the definition is the same as before.
-  - Each other valid case that was in the table, or has been run, is in the table. That's a whole case
-    that's allowed, or one that was run, still has a pair, and could be completed to an allowed case.
-  - No other earlier case is, except one that was run, still has a pair, and has no value that was
-    removed and no forbidden combination, but can't be completed. That one is marked as unsettled.
-  - A case that leaves the table is saved as `withdrawn`, if it was, or else with the first reason that
-    applies (NOTES.md has them).
-- A saved suite is never deleted, and a case, definition or result is never altered or deleted.
+**Saved work,** whichever route is called:
+- A suite is never deleted. A case, a saved definition or a result is never altered or deleted.
 - Only a lead or an admin saves a definition.
-- A result is saved only by the route that records one, for a case that already existed. It has the
-  outcome and the note that were sent, and goes under the case in the request's path.
+- A result is saved only by the route that records one. It has the outcome and the note that were sent,
+  and goes under the case that was named, which must already exist.
+- A suite's definition, table and pairs change only when its revision goes up.
 
-**Of planning and saving a revision,** as the routes that take a definition, or add or withdraw
-follow-ups, do:
-- A pair is undecided only if a search for that pair backed out of `search_budget` dead ends, or the
-  revision's work limit was reached. Shortening the table loses no pair.
-- A case is marked as unsettled only if the search for its completion gave up in the same way.
-- Follow-ups and withdrawals are planned with a saved definition, unchanged, which is saved again as
-  the revision right after its own.
-- A withdrawal is planned just if the case that it's given has a follow-up in the table with no result.
-  It withdraws only that case's, and none that has a result by the time it's saved. It leaves none for
-  a second request to withdraw.
-- An edit or a request for follow-ups withdraws nothing.
-- That the search counts its dead ends and its work fairly is only tested.
+**The table,** after every revision:
+- Each new case is allowed, and has no result. (The search checks each case before it offers it, and
+  goes on looking if that fails.)
+- Each valid case that was in the table, or has been run, is in the table, unless it's withdrawn.
+- A case that isn't valid is in the table only if it's marked as unsettled. Even then, it was run, lacks
+  a parameter, and holds no removed value or forbidden combination.
+- A case that leaves is saved with the first reason that applies (NOTES.md has them).
 
-**Of the functions that build replies:**
-- A case is shown with the names that it was made with, its `follow_up_of`, and its mark if it's
-  unsettled. Its outcome is that of one of its own results, or none if it has none. That it's the
-  latest is only tested.
-- A case's list of results has only its own.
-- A pair is shown with its own names and status, and the three counts of pairs add up to the total.
-- The pairs seen only in failures are exactly those in a case that counts as failed, and in none that
-  counts as passed.
-- A report has a row for each parameter of the latest definition, with the case's value and the first
-  verdict that applies to the saved table. A row's `case` is a neighbor that gives that verdict, and
-  `tried` is its value. `cause` is null just if a verdict is `waiting` or `missing`, and otherwise has
-  just the values that matter or are tied. That a neighbor counts by its latest result, that `case` is
-  the first in the table, and which cases are refused, are only tested.
+**The pairs,** after every revision:
+- Every pair is listed exactly once.
+- A pair is called covered exactly when a case in the table that isn't unsettled holds it.
+- A pair that no allowed case could hold is never called covered, and no other is called impossible.
+- A pair is left undecided, or a case unsettled, only if its search used up `search_budget`, or the
+  revision reached its work limit. That the search counts its effort fairly is only tested.
 
-A server that refused every definition would keep all of these rules, so accepting one is only
-tested. So are reading and writing JSON, paging and filtering, that a route passes these functions
-the definition, suite and case that were asked for, and the other counts in a reply.
+**Follow-ups:**
+- A new follow-up differs from the case in its `follow_up_of` in exactly one of the definition's
+  parameters. That this is the failed case that was named, which parameters get a follow-up, and which
+  value it tries, are only tested.
+- A withdrawal takes out all of the named case's follow-ups that are in the table and have no result,
+  and no other valid case. It adds no follow-up. No other route withdraws anything.
+- Asking for follow-ups or withdrawing them never changes the parameters, forbidden combinations or
+  budget.
+
+**Replies:**
+- A case is shown with the values that it was made with, its `follow_up_of`, and its mark if it's
+  unsettled. Its outcome is one of its own results, or none if it has none. The retirement reason that's
+  shown is only tested.
+- A case's list of results has only its own. That it has all of them is only tested.
+- A pair is shown with its own values and status. The counts of covered, impossible and undecided pairs
+  add up to the total. That each count is right is only tested.
+- The pairs seen only in failures are exactly the definition's pairs that are in a failed case and in
+  no passed one. Retired cases count too.
+- A report gives each parameter the case's value, and the first verdict that applies. A row's `case` is
+  a neighbor that gives that verdict, and `tried` is its value. That it's the first such neighbor, and
+  which cases get no report, are only tested.
+- `cause` is null while a verdict is `waiting` or `missing`, and otherwise has exactly the values that
+  matter or are tied. That doesn't prove that they caused the failure. For one thing, a neighbor may
+  also differ in a parameter that has since been removed.
+
+**Only tested, though the rules above depend on it:**
+- That a case counts by its *latest* result, wherever it's shown or taken as passed or failed.
+- That a good request is accepted. A server that refused every definition would keep all of these rules.
+- That a route passes on the definition, suite and case that were asked for.
+- Signing in, giving people their roles, reading and writing JSON, paging, filtering, and the other
+  counts in a reply.
+
+The proofs take the store's library on trust. For the exact rules, see src/meaning.stet (what a
+definition allows) and src/revision_rules.stet (what a revision has to leave in the store).
 
 ## What's checked as it runs
 - Every case is either in its suite's table or retired. That's checked on every change, and isn't
