@@ -1,11 +1,7 @@
 # Notes
 
 ## Open questions about the spec
-- What should happen to a pair that only a withdrawn follow-up held? That can be so after an edit has
-  retired the pair's other cases. The ticket says that withdrawn cases aren't replaced, but the pair
-  would then be neither covered, impossible nor undecided, against rules 2 and 3. I kept the rules: the
-  follow-up is withdrawn, and the pair gets an ordinary new case, which may even have the same values.
-  The other way to keep them is to leave such a follow-up in the table.
+None.
 
 ## Rules that must always hold
 1. I'm never given a case that contains a forbidden combination.
@@ -71,6 +67,8 @@
   withdraw, gets its first result meanwhile.
 - A withdrawal that retires something also does all else that an unchanged edit does. It brings back
   retired cases that have been run, tries the undecided pairs again, and can get 422 `too_many_cases`.
+- A follow-up is withdrawn even if it's a pair's only case. That pair is then missing like any other,
+  and its ordinary new case may have the same values.
 - Withdrawing a case's follow-ups leaves their own follow-ups in the table.
 - A `next` works only on its own list. Another suite's, case's or route's gets 400, even if it's also
   stale. `limit` and the pairs' `status` may change from page to page.
