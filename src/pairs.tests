@@ -1,7 +1,7 @@
-import server/scenarios { TestClient }
+import server/scenarios { Reply, TestClient, kill, start }
 import ./scenes {
-  add_suite, cases_at, hire, holds, pairs_at, payments, post_result, put_definition, sign_in,
-  spelled, with_server,
+  add_suite, cards_with, cases_at, channel, hire, holds, pairs_at, payments, post_result,
+  put_definition, sign_in, spelled, with_server,
 }
 
 with scenarios
@@ -54,5 +54,78 @@ test "a change of definition lists them, even if the case that failed is retired
     expect reply.json_at("only_in_failures.pairs")
       == `[{"values":{"currency":"EUR","channel":"atm"},"status":"covered"}]`
     expect suspects_of(lead, suite) == ["EUR atm"]
+  })
+}
+
+// Records a result for the case of the table that has these values.
+fn record(client: TestClient, suite: Str, values: Str, outcome: Str) {
+  ids = Map.of(cases_at(client, "{suite}/cases"), case => (spelled(case.values), case.id))
+  expect post_result(client, suite, ids[values], outcome).status() == 201
+}
+
+// The reply to a revision has these pairs, and so does the list that's read after it.
+fn expect_listed(client: TestClient, suite: Str, reply: Reply, pairs: [Text]) {
+  expect suspects_of(client, suite) == pairs
+  expect reply.json_at("only_in_failures") == client.get("{suite}/pairs-only-in-failures").body
+}
+
+const new_channels = `{"name": "channel", "values": ["app", "pos"]}`
+
+test "a retired case's pass doesn't hide a pair that only fails in the table" {
+  with_server(() => {
+    lead = sign_in("root")
+    suite = add_suite(lead, cards_with([channel]))
+    for case in cases_at(lead, "{suite}/cases") {
+      record(lead, suite, spelled(case.values), "passed")
+    }
+
+    expect put_definition(lead, suite, 1, cards_with([new_channels])).int_at("changes.retired") == 4
+    for values in cases_at(lead, "{suite}/cases").map(case => spelled(case.values)) {
+      record(lead, suite, values, if values == "debit EUR app" { "failed" } else { "passed" })
+    }
+
+    failing: List<Text> = ["debit EUR", "debit app", "EUR app"]
+    expect suspects_of(lead, suite) == failing
+    kill()
+    start([])
+    expect suspects_of(lead, suite) == failing
+    expect_listed(lead, suite, put_definition(lead, suite, 2, cards_with([new_channels])), failing)
+
+    record(lead, suite, "debit EUR app", "passed")
+    expect suspects_of(lead, suite) == []
+  })
+}
+
+test "an edit's reply goes by the table that it leaves" {
+  with_server(() => {
+    lead = sign_in("root")
+    suite = add_suite(lead, cards_with([channel]))
+    failed = cases_at(lead, "{suite}/cases")[0].id
+    record(lead, suite, "debit EUR atm", "failed")
+    expect lead.post("{suite}/cases/{failed}/narrowing", "").status() == 200
+    record(lead, suite, "debit EUR web", "passed")
+    expect suspects_of(lead, suite) == ["debit atm", "EUR atm"]
+
+    ban = `"forbidden": [{"card": "debit", "cur": "EUR", "channel": "web"}]`
+    banned = put_definition(lead, suite, 2, "{cards_with([channel])}, {ban}")
+    expect_listed(lead, suite, banned, ["debit EUR", "debit atm", "EUR atm"])
+
+    // Lifting the ban brings the pass back, unless new channels retire the failure too.
+    if each(false, true) {
+      expect_listed(lead, suite, put_definition(lead, suite, 3, cards_with([new_channels])), [])
+    } else {
+      lifted = put_definition(lead, suite, 3, cards_with([channel]))
+      expect_listed(lead, suite, lifted, ["debit atm", "EUR atm"])
+    }
+  })
+}
+
+test "a retired case's failure is listed while no case has passed the pair" {
+  with_server(() => {
+    lead = sign_in("root")
+    suite = add_suite(lead, cards_with([channel]))
+    record(lead, suite, "debit EUR atm", "failed")
+    reply = put_definition(lead, suite, 1, cards_with([new_channels]))
+    expect_listed(lead, suite, reply, ["debit EUR"])
   })
 }
