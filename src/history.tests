@@ -170,9 +170,13 @@ fn History.follow_revision(
   added
 }
 
-fn History.suspects(self, pair: Named) -> Bool {
-  outcomes = @known.filter(case => holds(case.values, pair)).filter_map(case => case.outcome)
+fn only_fails(pair: Named, cases: [SeenCase]) -> Bool {
+  outcomes = cases.filter(case => holds(case.values, pair)).filter_map(case => case.outcome)
   outcomes.has("failed") and not outcomes.has("passed")
+}
+
+fn History.suspects(self, pair: Named) -> Bool {
+  only_fails(pair, @known) or only_fails(pair, @table())
 }
 
 fn History.expect_right_cases(self, client: TestClient) {
@@ -207,6 +211,7 @@ fn History.expect_right_pairs(edit self, client: TestClient) {
     }
 
     if status == "undecided" { @met.add("undecided") }
+    if only_fails(pair, table) and not only_fails(pair, @known) { @met.add("only a retired pass") }
     if status != "covered" and not holders.is_empty() { @met.add("pair only in unsettled cases") }
   }
 
@@ -447,6 +452,7 @@ test "some fixed histories have every kind of event" with scenarios {
       "forbidden value",
       "impossible",
       "incomplete",
+      "only a retired pass",
       "pair only in unsettled cases",
       "restored",
       "undecided",

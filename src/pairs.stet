@@ -75,6 +75,17 @@ fn suspects(state: State, suite_id: Str, numbered: Numbered, entries: [Entry]) -
     }
   }
 
+  // No retired case hides a pair that only fails in the table.
+  claim every entry in entries {
+    outcomes = state.outcomes(suite_id)
+    pair = pair_of(numbered.definition, entry)
+    if numbered.model.is_pair(entry.first, entry.second)
+        and was_seen_in_table(state, suite_id, outcomes, :failed, pair)
+        and not was_seen_in_table(state, suite_id, outcomes, :passed, pair) {
+      result.has(entry)
+    }
+  }
+
   claim every entry in result { entries.has(entry) }
 
   outcomes = state.outcomes(suite_id)
@@ -98,6 +109,20 @@ spec fn was_seen(
 ) -> Bool {
   any case_id, outcome in outcomes {
     outcome == wanted and holds_pair(state.labels_of((suite_id, case_id)), pair)
+  }
+}
+
+spec fn was_seen_in_table(
+  state: State,
+  suite_id: Text,
+  outcomes: Map<Text, Outcome>,
+  wanted: Outcome,
+  pair: [Label],
+) -> Bool {
+  any case_id, outcome in outcomes {
+    state.current.row((suite_id, case_id)) is not none
+      and outcome == wanted
+      and holds_pair(state.labels_of((suite_id, case_id)), pair)
   }
 }
 
