@@ -25,6 +25,8 @@ None.
 12. A case is withdrawn only if it's a follow-up of the case that I named, and has no result.
 13. Withdrawing never changes my parameters, forbidden combinations or budget, and a second request in
     a row changes nothing more.
+14. A pair of my definition that's in a failed case of my table, and in no passed case of my table, is
+    always listed as seen only in failures.
 
 ## Other rules
 - A case that was run stays when a parameter is added. It has no value for the new parameter, since
@@ -45,9 +47,8 @@ None.
 - A case keeps its value for a parameter that's been removed, and stays in the table.
 - A retired case still takes results. If it has one, it comes back at the next revision that it's
   valid or unsettled for, and counts as `restored`. One that was never run doesn't come back.
-- Retired cases count toward the pairs seen only in failures, though not toward coverage. Only pairs
-  of the latest definition are listed.
-- An edit's reply lists the pairs seen only in failures as of when its planning began.
+- A revision's reply lists the pairs seen only in failures by the table that it leaves, and by the
+  results as of when its planning began.
 - Names are compared exactly, so a rename is a removal and an addition. Their order doesn't matter.
 - A forbidden combination that names an unknown parameter or value gets 400.
 - A definition that allows no case is accepted, with an empty table.

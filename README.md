@@ -139,7 +139,7 @@ only if it has one.
 | `POST /suites/:id/cases/:case/narrowing` | lead | Takes no body. Adds the follow-ups that are missing |
 | `DELETE /suites/:id/cases/:case/narrowing` | lead | Takes no body. Withdraws the case's follow-ups that have no result |
 | `GET /suites/:id/pairs` | all | Every pair, or with `?status=` those `covered`, `impossible` or `undecided` |
-| `GET /suites/:id/pairs-only-in-failures` | all | The pairs in a failed case and in no passed one |
+| `GET /suites/:id/pairs-only-in-failures` | all | The pairs seen only in failures (below) |
 | `POST /people` | lead | Takes `name`, `password` and `role` (`tester`, `lead` or `admin`) |
 | `GET /people`, `DELETE /people/:id` | lead | Lists people, or removes one of a lower role |
 | `POST /logout`, `PUT /password` | all | The second takes `password` and `new_password` |
@@ -149,6 +149,10 @@ only if it has one.
 page's `next`. A missing or empty `from` gives the first page, and one that isn't a `next` of that list
 gets 400 `bad_request` with `"field": "from"`. A write that repeats an `Idempotency-Key` header isn't
 done twice. An error has an `error` code and a `message`.
+
+A pair of the latest definition is *seen only in failures* if it's in a failed case of the table and in
+no passed case of the table, whatever the retired cases say. So is one that's in a failed case that's
+retired, and in no passed case at all.
 
 A page of cases, retired cases or pairs has the suite's `revision`. Once the definition is saved again,
 even unchanged, that page's `next` gets 409 `stale_revision`, so start from the first page. Results,
@@ -224,7 +228,8 @@ filled out to an allowed case.
 - A pair is shown with its own values and status. The counts of covered, impossible and undecided pairs
   add up to the total. That each count is right is only tested.
 - The pairs seen only in failures are exactly the definition's pairs that are in a failed case and in
-  no passed one. Retired cases count too.
+  no passed one, either among the table's cases or among all cases, including retired ones. In a
+  revision's reply, that's the table as the revision leaves it.
 - A report gives each parameter the case's value, and the first verdict that applies. A row's `case` is
   a neighbor that gives that verdict, and `tried` is its value. That it's the first such neighbor, and
   which cases get no report, are only tested.

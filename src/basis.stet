@@ -19,7 +19,7 @@ pub fn Basis.read(state: State, suite_id: Str) -> Basis {
   claim if succeeds { result.false_alarm is none }
 
   outcomes = state.outcomes(suite_id)
-  var case_ids = Set.of(state.current.all().under(suite_id).keys().map(key => key.1))
+  var case_ids = state.table_ids(suite_id)
   case_ids.extend(outcomes.keys())
 
   var basis = Basis { revision: state.suite(suite_id).revision }

@@ -53,7 +53,7 @@ fn plan_follow_ups(state: State, key: CaseKey) -> Planned<Narrowed> {
   if narrowing.parameters.any(row => row.verdict is :missing) {
     proposal = revisions.propose_follow_ups(state, key)
     revision = narrowing.revision + 1
-    suspects = planned_suspects(state, key.0, revision, proposal.numbered, proposal.pairs)
+    suspects = planned_suspects(state, key.0, revision, proposal)
     return :revised(proposal, suspects)
   }
 
@@ -96,6 +96,6 @@ fn plan_withdrawal(state: State, key: CaseKey) -> Planned<Redefined> {
 
   proposal = revisions.propose_withdrawal(state, key)
   revision = state.suite(key.0).revision + 1
-  suspects = planned_suspects(state, key.0, revision, proposal.numbered, proposal.pairs)
+  suspects = planned_suspects(state, key.0, revision, proposal)
   :revised(proposal, suspects)
 }

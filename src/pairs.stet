@@ -1,13 +1,16 @@
 // The routes that list a suite's pairs.
+part proofs/pairs
+
 import json { Json }
 import server/http { Request, SignedIn }
 import server/verbs { Verbs }
 import ./definition { Choices, Definition, Numbered, name_values }
 import ./meaning { Label, holds_pair, named, pair_of, spells }
 import ./paging { Listing, Paging, bad_from, first_page }
-import ./pairwise/ledger { Entry, Status, only_in_failures }
+import ./pairwise/ledger { Entry, Seen, Status, only_in_failures }
 import ./pairwise/model { Case, Value, covers }
 import ./pairwise/pair_set { PairSet }
+import ./revisions { Proposal }
 import ./state { database, Outcome, State }
 
 pub fn add_routes(edit router: http.Router<Text>) {
@@ -40,9 +43,16 @@ fn list_suspects(_: SignedIn<Text>, request: Request, id: Str, paging: Paging) -
 }
 
 pub fn saved_suspects(state: State, suite_id: Str, paging: Paging) -> PairPage {
+  claim before suspects(table: ids) {
+    every case_id: Text {
+      ids.has(case_id) == (state.current.row((suite_id, case_id)) is not none)
+    }
+  }
+
   revision = state.suite(suite_id).revision
   numbered = Numbered(state.definition(suite_id, revision))
-  entries = state.read_pairs(suite_id, all => suspects(state, suite_id, numbered, all))
+  table = state.table_ids(suite_id)
+  entries = state.read_pairs(suite_id, all => suspects(state, suite_id, numbered, all, table))
   page_of(entries, numbered.definition, suspects_listing(suite_id, revision), paging)
 }
 
@@ -55,49 +65,64 @@ pub fn planned_suspects(
   state: State,
   suite_id: Str,
   revision: Int,
-  numbered: Numbered,
-  entries: [Entry],
+  proposal: Proposal,
 ) -> PairPage {
-  found = suspects(state, suite_id, numbered, entries)
-  page_of(found, numbered.definition, suspects_listing(suite_id, revision), first_page)
+  claim before suspects(table: ids) {
+    every case_id: Text { ids.has(case_id) == proposal.keeps(case_id) }
+  }
+
+  found = suspects(state, suite_id, proposal.numbered, proposal.pairs, proposal.kept_ids())
+  page_of(found, proposal.numbered.definition, suspects_listing(suite_id, revision), first_page)
 }
 
-// Returns those of a definition's pairs that were seen only in failures. Retired cases count too,
-// since changing the definition doesn't undo what was seen.
-fn suspects(state: State, suite_id: Str, numbered: Numbered, entries: [Entry]) -> List<Entry> {
+// Returns those of a definition's pairs that were seen only in failures, either in its table or in
+// all of the suite's cases, since changing the definition doesn't undo what was seen. `table` has
+// the ids of the table's cases, though it needn't have new ones, which have no results.
+fn suspects(
+  state: State,
+  suite_id: Str,
+  numbered: Numbered,
+  entries: [Entry],
+  table: Set<Text>,
+) -> List<Entry> {
   claim every entry in entries {
     outcomes = state.outcomes(suite_id)
     pair = pair_of(numbered.definition, entry)
     if numbered.model.is_pair(entry.first, entry.second) {
-      result.has(entry)
-        == (was_seen(state, suite_id, outcomes, :failed, pair)
-          and not was_seen(state, suite_id, outcomes, :passed, pair))
-    }
-  }
-
-  // No retired case hides a pair that only fails in the table.
-  claim every entry in entries {
-    outcomes = state.outcomes(suite_id)
-    pair = pair_of(numbered.definition, entry)
-    if numbered.model.is_pair(entry.first, entry.second)
-        and was_seen_in_table(state, suite_id, outcomes, :failed, pair)
-        and not was_seen_in_table(state, suite_id, outcomes, :passed, pair) {
-      result.has(entry)
+      if was_seen_in(table, state, suite_id, outcomes, :failed, pair)
+          and not was_seen_in(table, state, suite_id, outcomes, :passed, pair) {
+        result.has(entry)  // whatever the retired cases say
+      } else {
+        result.has(entry)
+          == (was_seen(state, suite_id, outcomes, :failed, pair)
+            and not was_seen(state, suite_id, outcomes, :passed, pair))
+      }
     }
   }
 
   claim every entry in result { entries.has(entry) }
 
   outcomes = state.outcomes(suite_id)
-  failed = cases_with(state, suite_id, numbered, outcomes, :failed)
-  passed = cases_with(state, suite_id, numbered, outcomes, :passed)
-  only_in_failures(numbered.model, entries, failed, passed)
+  in_table = outcomes.filter((case_id, _) => table.has(case_id))
+  retired = outcomes.filter((case_id, _) => not table.has(case_id))
+  proof outcomes_split(state, suite_id, outcomes, table, in_table, retired)
+  only_in_failures(
+    entries,
+    in_table: seen_in(state, suite_id, numbered, in_table),
+    retired: seen_in(state, suite_id, numbered, retired),
+  )
+}
+
+fn seen_in(state: State, suite_id: Str, numbered: Numbered, outcomes: Map<Text, Outcome>) -> Seen {
+  Seen {
+    failed: pairs_with(state, suite_id, numbered, outcomes, :failed),
+    passed: pairs_with(state, suite_id, numbered, outcomes, :passed),
+  }
 }
 
 // The pairs that a passed case holds, even one that's retired.
 pub fn passed_pairs(state: State, suite_id: Str, numbered: Numbered) -> PairSet {
-  passed = cases_with(state, suite_id, numbered, state.outcomes(suite_id), :passed)
-  PairSet.of(numbered.model.value_count(), passed)
+  pairs_with(state, suite_id, numbered, state.outcomes(suite_id), :passed)
 }
 
 spec fn was_seen(
@@ -112,7 +137,8 @@ spec fn was_seen(
   }
 }
 
-spec fn was_seen_in_table(
+spec fn was_seen_in(
+  table: Set<Text>,
   state: State,
   suite_id: Text,
   outcomes: Map<Text, Outcome>,
@@ -120,22 +146,22 @@ spec fn was_seen_in_table(
   pair: [Label],
 ) -> Bool {
   any case_id, outcome in outcomes {
-    state.current.row((suite_id, case_id)) is not none
+    table.has(case_id)
       and outcome == wanted
       and holds_pair(state.labels_of((suite_id, case_id)), pair)
   }
 }
 
-fn cases_with(
+fn pairs_with(
   state: State,
   suite_id: Str,
   numbered: Numbered,
   outcomes: Map<Text, Outcome>,
   wanted: Outcome,
-) -> List<Case> {
+) -> PairSet {
   claim every a: Value, b: Value {
     if numbered.model.is_pair(a, b) {
-      covers(result, a, b)
+      result.holds(a, b)
         == was_seen(state, suite_id, outcomes, wanted, named(numbered.definition.parameters, [
           a,
           b,
@@ -163,7 +189,7 @@ fn cases_with(
     cases.push(values)
   }
 
-  cases
+  PairSet.of(numbered.model.value_count(), cases)
 }
 
 fn page_of(entries: [Entry], definition: Definition, listing: Listing, paging: Paging) -> PairPage {

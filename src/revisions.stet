@@ -115,6 +115,17 @@ spec fn keeps_pair(
 // The id of the case whose follow-ups it withdraws, if any.
 pub spec fn Proposal.false_alarm(self) -> Text? { @basis.false_alarm }
 
+// An earlier case is in the new table, whether it stays or comes back.
+pub spec fn Proposal.keeps(self, case_id: Text) -> Bool {
+  @basis.candidates.has(case_id) and not @reasons.has(case_id)
+}
+
+pub fn Proposal.kept_ids(self) -> Set<Text> {
+  claim every case_id: Text { result.has(case_id) == @keeps(case_id) }
+
+  Set.of(@basis.candidates.keys().filter(case_id => not @reasons.has(case_id)))
+}
+
 // What a revision did to the table. `restored` counts retired cases that are valid again.
 pub data Changes { kept: Int = 0, restored: Int = 0, added: Int = 0, retired: Int = 0 }
 
@@ -323,6 +334,14 @@ pub fn Proposal.save(self, edit state: State, edit tx: Tx, suite_id: Str) -> Cha
       and every case_id, _ in @basis.candidates {
         (state.current.row((suite_id, case_id)) is none) == @reasons.has(case_id)
       }
+  }
+
+  // The reply's pairs seen only in failures were worked out for just these cases.
+  claim if succeeds {
+    every case_id: Text {
+      key = (Text(suite_id), case_id)
+      if state.has_result(key) { (state.current.row(key) is not none) == @keeps(case_id) }
+    }
   }
 
   @basis.check(state, suite_id)

@@ -78,6 +78,14 @@ pub spec fn State.is_candidate(self, key: CaseKey) -> Bool {
   @current.row(key) is not none or @has_result(key)
 }
 
+pub fn State.table_ids(self, suite_id: Str) -> Set<Text> {
+  claim every case_id: Text {
+    result.has(case_id) == (@current.row((suite_id, case_id)) is not none)
+  }
+
+  Set.of(@current.all().under(suite_id).keys().map(key => key.1))
+}
+
 pub fn State.was_run(self, key: CaseKey) -> Bool {
   claim result == @has_result(key)
 

@@ -121,9 +121,8 @@ pub data Redefined is Json { suite: Flat<Summary>, changes: Changes, only_in_fai
 fn redefine(lead: Lead, request: Request, id: Str, sent: Revision) -> Response {
   planned: (Proposal, PairPage)? = database.read(request, state => {
     if state.suite(id).revision != sent.revision { return none }
-    numbered = Numbered(sent.definition.value)
-    proposal = revisions.propose_next(state, id, numbered)
-    (proposal, planned_suspects(state, id, sent.revision + 1, numbered, proposal.pairs))
+    proposal = revisions.propose_next(state, id, Numbered(sent.definition.value))
+    (proposal, planned_suspects(state, id, sent.revision + 1, proposal))
   })
 
   database.write(request, lead, (state, tx) => {
