@@ -1,5 +1,8 @@
-import server/scenarios { anonymous }
-import ./scenes { add_person, hire, sign_in, try_login, with_server }
+import tasks
+import server/scenarios { TestClient, anonymous, kill, start }
+import ./scenes {
+  add_person, add_suite, cases_at, hire, payments, post_result, sign_in, try_login, with_server,
+}
 
 with scenarios
 
@@ -35,5 +38,56 @@ test "a tester can replace the password that they were given" {
     expect tom.put("/password", change).status() == 200
     expect try_login("tom", "tom password").status() == 401
     expect try_login("tom", "known only to me").text_at("role") == "tester"
+  })
+}
+
+fn people_seen_by(lead: TestClient) -> List<Person> {
+  json.decode<People>(lead.get("/people").body).people
+}
+
+// Each person's path, by their name.
+fn paths_seen_by(lead: TestClient) -> Map<Text, Text> {
+  Map.of(people_seen_by(lead), seen => (seen.name, "/people/{seen.id}"))
+}
+
+test "an admin who removes the first one ends their access for good, and their results stay" {
+  with_server(() => {
+    (root, ada, lea) = (sign_in("root"), hire("ada", "admin"), hire("lea", "lead"))
+    paths = paths_seen_by(root)
+    expect lea.delete(paths["root"]).status() == 403 and lea.delete(paths["ada"]).status() == 403
+    expect root.delete(paths["root"]).status() == 403 and ada.delete(paths["ada"]).status() == 403
+    suite = add_suite(root, payments)
+    case_id = cases_at(root, "{suite}/cases")[0].id
+    expect post_result(root, suite, case_id, "passed").status() == 201
+
+    expect ada.delete(paths["root"]).status() == 204
+    if each(false, true) {
+      kill()
+      start(["ADMIN_NAME=root"])
+    }
+
+    expect root.get("/suites").status() == 401
+      and try_login("root", "root password").status() == 401
+    expect ada.get("{suite}/cases/{case_id}/results").text_at("results.0.tester") == "root"
+    expect ada.delete(paths["ada"]).status() == 403 and ada.delete(paths["root"]).status() == 404
+
+    start(["ADMIN_NAME=rescue", "ADMIN_PASSWORD=rescue password"])
+    expect sign_in("rescue").delete(paths["ada"]).status() == 204
+    expect ada.get("/suites").status() == 401
+  })
+}
+
+test "when the only two admins remove each other at once, one remains" {
+  with_server(() => {
+    (names, admins) = (["root", "ada"], [sign_in("root"), hire("ada", "admin")])
+    paths = paths_seen_by(admins[0])
+    statuses = simulate(only: [], () => {
+      tasks.map_index(2, n => admins[n].delete(paths[names[1 - n]]).status())
+    })
+
+    expect statuses.sorted() is [204, 401 | 403]
+    winner = names[if statuses[0] == 204 { 0 } else { 1 }]
+    left = people_seen_by(sign_in(winner))
+    expect left.size == 1 and left[0].name == winner and left[0].role is :admin
   })
 }
