@@ -91,3 +91,25 @@ test "when the only two admins remove each other at once, one remains" {
     expect left.size == 1 and left[0].name == winner and left[0].role is :admin
   })
 }
+
+// Whether someone may remove another person. A new role won't compile until it has a row.
+table may_remove(remover: Role, other: Role) -> Bool {
+  :admin           | _       => true
+  :lead            | :tester => true
+  :lead or :tester | _       => false
+}
+
+test "a person of any role can be removed, by just those who may, and never by themselves" {
+  with_server(() => {
+    (remover_role, other_role) = (each(Role.all), each(Role.all))
+    (ann, bob) = (hire("ann", remover_role.name), hire("bob", other_role.name))
+    paths = paths_seen_by(sign_in("root"))
+    expect ann.delete(paths["ann"]).status() == 403
+
+    (removal, access) = if may_remove(remover_role, other_role) { (204, 401) } else { (403, 200) }
+    expect ann.delete(paths["bob"]).status() == removal
+    expect bob.get("/suites").status() == access
+    expect try_login("bob", "bob password").status() == access
+    expect ann.get("/suites").status() == 200
+  })
+}
