@@ -27,6 +27,7 @@ None.
     a row changes nothing more.
 14. A pair of my definition that's in a failed case of my table, and in no passed case of my table, is
     always listed as seen only in failures.
+15. Only an admin can remove an admin, and one always remains.
 
 ## Other rules
 - A case that was run stays when a parameter is added. It has no value for the new parameter, since
@@ -77,6 +78,6 @@ None.
   `too_many_cases`.
 - A note has at most 4,000 bytes. There are no quotas, since only the bank's staff have accounts.
 - Suites can't be renamed or deleted.
-- An admin is a lead who can also remove leads. Nobody can give a role above their own. Whoever adds
-  a person chooses their first password, and so could sign in as them until they change it.
+- An admin can do all that a lead can. Nobody can give a role above their own. Whoever adds a person
+  chooses their first password, and so could sign in as them until they change it.
 - A result keeps its tester's name after their account is removed.

@@ -141,7 +141,7 @@ only if it has one.
 | `GET /suites/:id/pairs` | all | Every pair, or with `?status=` those `covered`, `impossible` or `undecided` |
 | `GET /suites/:id/pairs-only-in-failures` | all | The pairs seen only in failures (below) |
 | `POST /people` | lead | Takes `name`, `password` and `role` (`tester`, `lead` or `admin`) |
-| `GET /people`, `DELETE /people/:id` | lead | Lists people, or removes one of a lower role |
+| `GET /people`, `DELETE /people/:id` | lead | Lists people, or removes one (below) |
 | `POST /logout`, `PUT /password` | all | The second takes `password` and `new_password` |
 | `POST /login`, `GET /healthz` | anyone | The first takes `name` and `password`, and gives a `token` |
 
@@ -149,6 +149,11 @@ only if it has one.
 page's `next`. A missing or empty `from` gives the first page, and one that isn't a `next` of that list
 gets 400 `bad_request` with `"field": "from"`. A write that repeats an `Idempotency-Key` header isn't
 done twice. An error has an `error` code and a `message`.
+
+A lead can remove only testers, and an admin can remove anyone but themselves. That ends the person's
+sessions and password at once. **One admin could remove all of the others.** The way back in is to restart
+the server with a new `ADMIN_NAME` and an `ADMIN_PASSWORD`, which adds another admin. The name can't be
+an account's, or an earlier `ADMIN_NAME`, so a restart never brings back an admin who was removed.
 
 A pair of the latest definition is *seen only in failures* if it's in a failed case of the table and in
 no passed case of the table, whatever the retired cases say. So is one that's in a failed case that's
@@ -195,6 +200,9 @@ filled out to an allowed case.
 - A result is saved only by the route that records one. It has the outcome and the note that were sent,
   and goes under the case that was named, which must already exist.
 - A suite's definition, table and pairs change only when its revision goes up.
+
+**People:** the accounts library's check of who outranks whom is waived only for an admin who's removing
+someone else, and is still an admin when that's saved. What the library itself refuses is only tested.
 
 **The table,** after every revision:
 - Each new case is allowed, and has no result. (The search checks each case before it offers it, and
@@ -270,6 +278,7 @@ definition allows) and src/revision_rules.stet (what a revision has to leave in 
   revision's list once, or is refused, whatever edits, results and restarts come in between.
 - Every list refuses a `next` that's mangled, or is another list's.
 - Tables are short. Five standard examples get the fewest cases possible, but that isn't promised.
+- Who may remove whom, and that one admin remains when two remove each other at once.
 - Who may call each route, and that races, crashes and retries don't lose or repeat a write.
 - The built server handles the largest table, narrows a failure down in one, withdraws those
   follow-ups, and gives up on the hardest search (test/largest.stet).

@@ -3,6 +3,7 @@ import json { Json }
 import server/account
 import server/http { Anyone, Created, NoLimit, Reply, Request, Response, SignedIn, Staff }
 import server/members
+import server/saved_state { Tx }
 import server/verbs { Verbs }
 import ./paging { Listing, Paging }
 import ./state { database }
@@ -78,7 +79,30 @@ fn list(_: Lead, paging: Paging) -> People {
 
 fn remove(lead: Lead, request: Request, id: Str) -> Response {
   database.write(request, lead, (_, tx) => {
-    members.remove_account(edit tx, id, members.as_staff(lead), database)
+    remove_person(edit tx, lead, id)
     http.empty(204)
   })
+}
+
+// `as_staff` only covers lower roles, so it takes a rule of ours for one admin to remove another.
+fn remove_person(edit tx: Tx, lead: Lead, id: Str) {
+  // Whoever uses that rule is still an admin in this change, and stays, so one always remains.
+  claim before members.allowed_by_app() {
+    (old tx).members.get((old tx).user_id)?.role == Role.admin.rank and id != (old tx).user_id
+  }
+
+  permission = if is_fellow_admin(tx, id) {
+    members.allowed_by_app()
+  } else {
+    members.as_staff(lead)
+  }
+
+  members.remove_account(edit tx, id, permission, database)
+}
+
+// Returns true if this person and the caller are two different admins.
+fn is_fellow_admin(tx: Tx, id: Str) -> Bool {
+  caller = tx.members.get(tx.user_id) else return false
+  other = tx.members.get(id) else return false
+  caller.role == Role.admin.rank and other.role == Role.admin.rank and other.id != caller.id
 }

@@ -23,6 +23,9 @@ claim never uses State.add_run except [results.record]
 // No other route takes a valid case out of a table.
 claim never uses revisions.propose_withdrawal except [narrowing.withdraw]
 
+// Nothing else gets round the library's rule that staff can only edit people of a lower role.
+claim never uses members.allowed_by_app except [accounts.remove_person]
+
 fn add_routes(edit router: http.Router<Text>) {
   accounts.add_routes(edit router)
   suites.add_routes(edit router)
