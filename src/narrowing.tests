@@ -10,8 +10,8 @@ with scenarios
 // A suite, and the id of the failed case that's being narrowed down.
 data Scene { lead: TestClient, suite: Text, failed: Text }
 
-// Adds a suite of card, cur and channel, where debit EUR atm has failed and the rest have passed.
-fn the_start() -> Scene {
+// Adds a suite of card, cur and channel, where only debit EUR atm has been run, and it failed.
+fn one_failure() -> Scene {
   lead = sign_in("root")
   suite = add_suite(lead, cards_with([channel]))
   table = cases_at(lead, "{suite}/cases")
@@ -19,9 +19,14 @@ fn the_start() -> Scene {
     == ["debit EUR atm", "debit USD web", "credit USD atm", "credit EUR web"]
 
   scene = Scene { lead, suite, failed: table[0].id }
-  for index, case in table {
-    scene.record(spelled(case.values), if index == 0 { "failed" } else { "passed" })
-  }
+  scene.record("debit EUR atm", "failed")
+  scene
+}
+
+// The same, but the rest have passed.
+fn the_start() -> Scene {
+  scene = one_failure()
+  for case in scene.table()[1..] { scene.record(spelled(case.values), "passed") }
 
   scene
 }
@@ -93,6 +98,48 @@ test "the values of a removed parameter are ignored" {
     reply = scene.ask()
     expect reply.int_at("revision") == 2 and reply.int_at("changes.added") == 0
     expect scene.report().int_at("revision") == 2
+  })
+}
+
+test "a case that differs in a removed parameter too is no neighbor, so follow-ups are added" {
+  with_server(() => {
+    scene = the_start()
+    scene.record("credit USD atm", "failed")
+    scene.redefine(cards_with([]))
+    expect scene.column("verdict") == ["missing", "missing"]
+    expect scene.report().json_at("cause") == "null"
+
+    reply = scene.ask()
+    expect effect_of(reply) == Effect { revision: 3, kept: 4, added: 2 }
+    expect scene.follow_ups() == ["credit EUR", "debit USD"]
+    expect reply.json_at("narrowing") == scene.report().body
+    expect scene.column("verdict") == ["waiting", "waiting"]
+    expect effect_of(scene.ask()) == Effect { revision: 3, kept: 6 }
+
+    for values in scene.follow_ups() { scene.record(values, "failed") }
+
+    expect scene.column("verdict") == ["ruled_out", "ruled_out"]
+    expect scene.report().json_at("cause") == `{}`
+
+    // A follow-up has no channel, so that of its neighbors is ignored.
+    follow_up = scene.about("debit USD")
+    expect follow_up.column("verdict") == ["ruled_out", "ruled_out"]
+    expect follow_up.column("case") == [scene.id_of("credit USD atm"), scene.failed]
+  })
+}
+
+test "a case with the same value for a removed parameter is still a neighbor" {
+  with_server(() => {
+    scene = one_failure()
+    expect scene.ask().status() == 200
+    scene.record("credit EUR atm", "passed")
+    scene.record("debit USD web", "passed")
+    scene.record("debit USD atm", "failed")
+    scene.redefine(cards_with([]))
+    expect scene.column("verdict") == ["matters", "ruled_out"]
+    expect scene.column("case") == [scene.id_of("credit EUR atm"), scene.id_of("debit USD atm")]
+    expect scene.report().json_at("cause") == `{"card":"debit"}`
+    expect effect_of(scene.ask()) == Effect { revision: 3, kept: 7 }
   })
 }
 
