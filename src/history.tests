@@ -257,6 +257,13 @@ fn History.refusal(self, case: SeenCase) -> Text? {
 }
 
 fn Draft.is_neighbor(self, failed: SeenCase, values: Named, name: Str) -> Bool {
+  clashes =
+    values.count((other, value) => failed.values.has(other) and failed.values[other] != value)
+  clashes == 1 and @differs_only_in(failed, values, name)
+}
+
+// This leaves removed parameters aside.
+fn Draft.differs_only_in(self, failed: SeenCase, values: Named, name: Str) -> Bool {
   @parameters.all(column => {
     values.has(column.name)
       and (values.get(column.name) != failed.values.get(column.name)) == (column.name == name)
@@ -316,6 +323,10 @@ fn History.follow_ups(edit self, failed: SeenCase, missing: [Text]) -> List<Name
     if returning.any(case => @draft.is_neighbor(failed, case.values, name)) {
       @met.add("neighbor came back")
       continue
+    }
+
+    if returning.any(case => @draft.differs_only_in(failed, case.values, name)) {
+      @met.add("differed in a removed parameter")
     }
 
     options = @draft.options(failed, name)
@@ -485,6 +496,7 @@ test "some fixed histories have every kind of event in narrowing" with scenarios
       "first value tried",
       "later value tried",
       "neighbor came back",
+      "differed in a removed parameter",
       "follow-up narrowed",
       "other cases added too",
       "unsettled case",

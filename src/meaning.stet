@@ -97,6 +97,13 @@ pub spec fn differ_in_one(parameters: [Parameter], failed: [Label], case: [Label
   any changed in 0..parameters.size { is_neighbor(parameters, failed, case, changed) }
 }
 
+// Wherever both have a value, even for a removed parameter, it's the same one, except for `name`.
+pub spec fn agree_except(name: Text, one: [Label], other: [Label]) -> Bool {
+  every a in one {
+    every b in other { a.0 != b.0 or a.0 == name or a.1 == b.1 }
+  }
+}
+
 // No other value can take the place of the one at `changed`.
 pub spec fn is_tied(definition: Definition, failed: [Label], changed: Int) -> Bool {
   every case: List<Label> {

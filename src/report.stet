@@ -4,7 +4,7 @@ part proofs/report
 import error
 import json { Json }
 import ./definition { Choices, Definition, Numbered }
-import ./meaning { is_neighbor, is_tied }
+import ./meaning { agree_except, is_neighbor, is_tied }
 import ./pairwise/model { Case }
 import ./pairwise/neighbors { allowed_neighbors, changed_parameter, differs_only_in }
 import ./state { CaseKey, Outcome, State }
@@ -57,6 +57,11 @@ spec fn is_right(state: State, key: CaseKey, definition: Definition, index: Int,
     and state.labels_of((key.0, case_id)).has((row.parameter, tried))
 }
 
+spec fn is_fair_test(state: State, key: CaseKey, row: Row) -> Bool {
+  case_id = row.case else return true
+  agree_except(row.parameter, state.labels_of(key), state.labels_of((key.0, case_id)))
+}
+
 spec fn is_cause(cause: Choices?, rows: [Row]) -> Bool {
   is_open = any row in rows { row.verdict is :waiting | :missing }
   values = cause else return is_open
@@ -76,6 +81,11 @@ pub fn report_on(state: State, key: CaseKey) -> Report {
       and state.definitions.row((key.0, result.revision)) is some(definition)
       and result.parameters.size == definition.parameters.size
       and every index, row in result.parameters { is_right(state, key, definition, index, row) }
+  }
+
+  // No verdict rests on a case whose result a second parameter could explain.
+  claim if succeeds {
+    every row in result.parameters { is_fair_test(state, key, row) }
   }
 
   claim if succeeds { is_cause(result.cause, result.parameters) }
