@@ -28,6 +28,8 @@ None.
 14. A pair of my definition that's in a failed case of my table, and in no passed case of my table, is
     always listed as seen only in failures.
 15. Only an admin can remove an admin, and one always remains.
+16. No verdict rests on a case that has a different value from the failed case for a second parameter,
+    even a removed one.
 
 ## Other rules
 - A case that was run stays when a parameter is added. It has no value for the new parameter, since

@@ -39,8 +39,9 @@ api $SUITE/definition -X PUT --json "$(api $SUITE/definition | sed 's/"USD"]/"US
 ## Narrowing a failure down
 
 A failed case's *neighbor* for a parameter is a case in the table that has a value for every parameter,
-and differs from it in that one alone. A lead asks for the neighbors that are missing, as *follow-ups*,
-and testers run them like any other case. Going on in the same shell:
+and differs from it in that one alone. A removed parameter counts too, if both have a value for it. A
+lead asks for the neighbors that are missing, as *follow-ups*, and testers run them like any other case.
+Going on in the same shell:
 
 ```sh
 # The first case of this suite is debit/EUR/atm, and it fails.
@@ -241,9 +242,10 @@ someone else, and is still an admin when that's saved. What the library itself r
 - A report gives each parameter the case's value, and the first verdict that applies. A row's `case` is
   a neighbor that gives that verdict, and `tried` is its value. That it's the first such neighbor, and
   which cases get no report, are only tested.
+- A row's `case` never has a different value from the failed case for a second parameter, even a removed
+  one.
 - `cause` is null while a verdict is `waiting` or `missing`, and otherwise has exactly the values that
-  matter or are tied. That doesn't prove that they caused the failure. For one thing, a neighbor may
-  also differ in a parameter that has since been removed.
+  matter or are tied. That doesn't prove that they caused the failure.
 
 **Only tested, though the rules above depend on it:**
 - That a case counts by its *latest* result, wherever it's shown or taken as passed or failed.

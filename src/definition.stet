@@ -5,7 +5,7 @@ import error
 import json { Json }
 import ./meaning {
   Label, allows, can_complete, forbids, has_value_for, holds_choices, labels, lists, loses_value,
-  named, spells, width, is_neighbor, is_tied, share_value,
+  named, spells, width, differ_only_at, is_tied, share_value, is_removed,
 }
 import ./pairwise/model { Case, Model, Value, holds_all }
 import ./pairwise/neighbors { differs_only_in }
@@ -276,6 +276,25 @@ pub fn Numbered.has_lost_value(self, choices: Choices) -> Bool {
   choices.any(
     (parameter, value) => @numbers.get(parameter) is some(values) and not values.has(value)
   )
+}
+
+// Returns the choices that are for parameters that this definition doesn't have.
+pub fn Numbered.removed_values(self, choices: Choices) -> Choices {
+  claim every name: Text {
+    result.get(name)
+      == if is_removed(@definition.parameters, name) { choices.get(name) } else { none }
+  }
+
+  choices.filter((parameter, _) => not @numbers.has(parameter))
+}
+
+// Returns true if both have a value for some parameter, and it isn't the same one.
+pub fn clash(one: Choices, other: Choices) -> Bool {
+  claim result == any name: Text {
+    one.has(name) and other.has(name) and one.get(name) != other.get(name)
+  }
+
+  one.any((parameter, value) => other.get(parameter) is some(theirs) and theirs != value)
 }
 
 fn invalid(field: Str, reason: error.Sentence) -> error.Error {

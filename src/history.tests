@@ -483,7 +483,7 @@ test "some fixed histories have every kind of event in narrowing" with scenarios
   with_server(() => {
     lead = sign_in("root")
     var met = Set<Text>()
-    for seed in [u32(12), 20, 44, 143] { met.add_all(check_history(lead, seed, narrows: true)) }
+    for seed in [u32(5), 12, 20, 44, 143] { met.add_all(check_history(lead, seed, narrows: true)) }
     expect met.has_all(Set.of([
       "retired_case",
       "not_failed",

@@ -76,7 +76,7 @@ pub spec fn width(parameters: [Parameter], case: [Label]) -> Int {
 }
 
 // Both have a listed value for every parameter, and the same one for all but the one at `changed`.
-pub spec fn is_neighbor(
+pub spec fn differ_only_at(
   parameters: [Parameter],
   failed: [Label],
   case: [Label],
@@ -94,7 +94,27 @@ pub spec fn share_value(parameter: Parameter, one: [Label], other: [Label]) -> B
 }
 
 pub spec fn differ_in_one(parameters: [Parameter], failed: [Label], case: [Label]) -> Bool {
-  any changed in 0..parameters.size { is_neighbor(parameters, failed, case, changed) }
+  any changed in 0..parameters.size { differ_only_at(parameters, failed, case, changed) }
+}
+
+// Whichever removed parameters they both have a value for, they have the same one.
+pub spec fn agree_on_removed(parameters: [Parameter], one: [Label], other: [Label]) -> Bool {
+  every a in one {
+    every b in other { a.0 != b.0 or not is_removed(parameters, a.0) or a.1 == b.1 }
+  }
+}
+
+pub spec fn is_removed(parameters: [Parameter], name: Text) -> Bool {
+  every parameter in parameters { parameter.name != name }
+}
+
+pub spec fn is_neighbor(
+  parameters: [Parameter],
+  failed: [Label],
+  case: [Label],
+  changed: Int,
+) -> Bool {
+  differ_only_at(parameters, failed, case, changed) and agree_on_removed(parameters, failed, case)
 }
 
 // Wherever both have a value, even for a removed parameter, it's the same one, except for `name`.
@@ -107,7 +127,7 @@ pub spec fn agree_except(name: Text, one: [Label], other: [Label]) -> Bool {
 // No other value can take the place of the one at `changed`.
 pub spec fn is_tied(definition: Definition, failed: [Label], changed: Int) -> Bool {
   every case: List<Label> {
-    not (allows(definition, case) and is_neighbor(definition.parameters, failed, case, changed))
+    not (allows(definition, case) and differ_only_at(definition.parameters, failed, case, changed))
   }
 }
 

@@ -86,21 +86,6 @@ test "a failed case with no neighbors has every verdict missing, and no cause" {
   })
 }
 
-test "the values of a removed parameter are ignored" {
-  with_server(() => {
-    scene = the_start()
-    scene.redefine(cards_with([]))
-    expect scene.column("verdict") == ["matters", "matters"]
-    expect scene.column("case") == [scene.id_of("credit EUR web"), scene.id_of("debit USD web")]
-    expect scene.column("tried") == ["credit", "USD"]
-    expect scene.report().json_at("cause") == `{"card":"debit","cur":"EUR"}`
-
-    reply = scene.ask()
-    expect reply.int_at("revision") == 2 and reply.int_at("changes.added") == 0
-    expect scene.report().int_at("revision") == 2
-  })
-}
-
 test "a case that differs in a removed parameter too is no neighbor, so follow-ups are added" {
   with_server(() => {
     scene = the_start()
@@ -138,6 +123,7 @@ test "a case with the same value for a removed parameter is still a neighbor" {
     scene.redefine(cards_with([]))
     expect scene.column("verdict") == ["matters", "ruled_out"]
     expect scene.column("case") == [scene.id_of("credit EUR atm"), scene.id_of("debit USD atm")]
+    expect scene.column("tried") == ["credit", "USD"]
     expect scene.report().json_at("cause") == `{"card":"debit"}`
     expect effect_of(scene.ask()) == Effect { revision: 3, kept: 7 }
   })

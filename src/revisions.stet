@@ -5,7 +5,7 @@ part proofs/revisions, proofs/saving
 import error
 import server/saved_state { Tx }
 import ./basis { Basis, Candidate, try_again }
-import ./definition { Definition, Numbered }
+import ./definition { Definition, Numbered, clash }
 import ./meaning {
   Label, accounts_for_pairs, allows, can_complete, differ_in_one, holds_pair, labels, loses_value,
   named, objection, pair_of, width,
@@ -182,7 +182,7 @@ fn propose(take basis: Basis, numbered: Numbered, failure: Failure? = none) -> P
   earlier = renumber(basis, numbered)
   var follow_ups = List<Case>(), follow_up_of = List<Text>()
   if failure is some(Failure { id, passed }) {
-    cases = earlier.values().map(case => case.values)
+    cases = comparable_cases(basis, numbered, earlier, id)
     follow_ups = choose_follow_ups(numbered.model, earlier[id].values, cases, passed)
     follow_up_of = List.filled(follow_ups.size, id)
     proof follow_ups_carry_over(basis, numbered, earlier, id, follow_ups)
@@ -236,6 +236,25 @@ fn renumber(basis: Basis, numbered: Numbered) -> Map<Text, Earlier> {
   }
 
   earlier
+}
+
+// The planner can't see removed parameters, so this leaves out the earlier cases that differ from
+// the failed one in any of those. They can't be its neighbors.
+fn comparable_cases(
+  basis: Basis,
+  numbered: Numbered,
+  earlier: Map<Text, Earlier>,
+  failed_id: Str,
+) -> List<Case> {
+  untried = numbered.removed_values(basis.case_values(basis.candidates[failed_id]))
+  var cases = List<Case>()
+  for case_id, case in earlier {
+    if untried.is_empty() or not clash(untried, basis.case_values(basis.candidates[case_id])) {
+      cases.push(case.values)
+    }
+  }
+
+  cases
 }
 
 // `verdicts` has the planner's answer for each of `earlier`, in order.

@@ -1,4 +1,5 @@
 // A failed case's neighbors, which are the whole cases that differ from it in just one parameter.
+// A model has no removed parameters, so it's for callers to leave out a case that differs in one.
 import ./model { Case, Model, Value }
 import ./pair_set { PairSet }
 

@@ -96,7 +96,7 @@ pub proof fn Numbered.neighbors_alike(
   require @model.is_whole(failed), @model.is_whole(values)
   claim every changed: Int {
     differs_only_in(failed, values, changed)
-      == is_neighbor(@definition.parameters, failed_names, case, changed)
+      == differ_only_at(@definition.parameters, failed_names, case, changed)
   }
 
   prove every index, parameter in @definition.parameters {
@@ -132,7 +132,7 @@ pub proof fn Numbered.known_neighbors_alike(
   require (values.size == @definition.parameters.size) == @model.is_whole(values)
   claim every changed: Int {
     differs_only_in(failed, values, changed)
-      == is_neighbor(@definition.parameters, failed_names, case, changed)
+      == differ_only_at(@definition.parameters, failed_names, case, changed)
   }
 
   if @model.is_whole(values) { @neighbors_alike(failed, failed_names, values, case) }
@@ -156,7 +156,7 @@ pub proof fn Numbered.tied_alike(self, failed: [Value], failed_names: [Label], c
 
   prove every names: List<Label> {
     if allows(@definition, names)
-        and is_neighbor(@definition.parameters, failed_names, names, changed) {
+        and differ_only_at(@definition.parameters, failed_names, names, changed) {
       any values: Case {
         @model.is_allowed(values) and differs_only_in(failed, values, changed)
       }

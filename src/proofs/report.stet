@@ -5,6 +5,7 @@ spec fn is_found(state: State, key: CaseKey, definition: Definition, found: Neig
   parameter = definition.parameters.get(found.parameter) else return false
   is_witness(state, key, definition, found.parameter, found.id, found.outcome)
     and state.labels_of((key.0, found.id)).has((parameter.name, found.tried))
+    and agree_except(parameter.name, state.labels_of(key), state.labels_of((key.0, found.id)))
 }
 
 spec fn has_found(neighbors: [Neighbor], index: Int, outcome: Outcome?) -> Bool {
@@ -75,7 +76,41 @@ proof fn row_is_right(
   require are_all_found(state, key, numbered.definition, neighbors)
   require follows_from(numbered, failed, index, neighbors, row)
   require state.labels_of(key).has((row.parameter, row.value))
-  claim is_right(state, key, numbered.definition, index, row)
+  claim is_right(state, key, numbered.definition, index, row) and is_fair_test(state, key, row)
 
   numbered.tied_alike(failed, state.labels_of(key), index)
+}
+
+proof fn clash_is_disagreement(
+  definition: Definition,
+  failed: Choices,
+  failed_names: [Label],
+  untried: Choices,
+  choices: Choices,
+  case: [Label],
+) {
+  require spells(failed, failed_names), spells(choices, case)
+  require every name: Text {
+    untried.get(name)
+      == if is_removed(definition.parameters, name) { failed.get(name) } else { none }
+  }
+
+  claim agree_on_removed(definition.parameters, failed_names, case) == not any name: Text {
+    untried.has(name) and choices.has(name) and untried.get(name) != choices.get(name)
+  }
+}
+
+// Each parameter is either the definition's or a removed one, so a neighbor has no second
+// difference.
+proof fn neighbor_agrees(
+  definition: Definition,
+  failed: Choices,
+  failed_names: [Label],
+  choices: Choices,
+  case: [Label],
+  changed: Int,
+) {
+  require spells(failed, failed_names), spells(choices, case)
+  require is_neighbor(definition.parameters, failed_names, case, changed)
+  claim agree_except(definition.parameters[changed].name, failed_names, case)
 }
