@@ -63,7 +63,7 @@ record $3 failed  # debit/EUR/web
 api $SUITE/cases/$FAILED/narrowing
 ```
 
-The report has the suite's `revision`, a row in `parameters` for each, and `cause`. A row has
+The report has the suite's `revision`, a row in `parameters` for each, `cause` and `untried`. A row has
 `parameter`, the failed case's `value`, and the first `verdict` that applies, by the latest results:
 
 | Verdict | When |
@@ -76,7 +76,8 @@ The report has the suite's `revision`, a row in `parameters` for each, and `caus
 
 Its `case` is the first neighbor in the table that gives that verdict, and `tried` is that neighbor's
 value. Both are null for the last two. `cause` is null while any verdict is `waiting` or `missing`, and
-then has the values that matter or are tied, which may be none.
+then has the values that matter or are tied, which may be none. `untried` has the failed case's values for
+removed parameters, and is usually empty.
 
 If no verdict is `missing`, a `POST` changes nothing. Otherwise it counts as sending the definition
 again, so the revision goes up. Each `missing` parameter gets one follow-up, unless a retired neighbor
@@ -89,10 +90,11 @@ isn't in the table, didn't fail its latest run, or lacks a parameter. A `POST` g
 if the table would pass 10,000 cases. If it gets 409 `stale_revision` or `try_again`, the suite changed
 while it was being planned, so send it again.
 
-There are two limits to what a report can tell you:
+There are three limits to what a report can tell you:
 - A tied value may be innocent. It's in `cause` only because it couldn't be changed by itself.
 - A second fault or a flaky test can mislead the verdicts. A neighbor that fails for another reason
   rules out a value that matters, and one that passes by chance blames a value that doesn't.
+- The values in `untried` can no longer be varied, so one of them may be the real cause.
 
 ## Withdrawing the follow-ups of a false alarm
 
@@ -246,6 +248,7 @@ someone else, and is still an admin when that's saved. What the library itself r
   one.
 - `cause` is null while a verdict is `waiting` or `missing`, and otherwise has exactly the values that
   matter or are tied. That doesn't prove that they caused the failure.
+- `untried` has exactly the case's values for removed parameters.
 
 **Only tested, though the rules above depend on it:**
 - That a case counts by its *latest* result, wherever it's shown or taken as passed or failed.

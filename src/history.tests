@@ -244,7 +244,7 @@ fn History.expect_no_hidden_doubt(self, client: TestClient) {
 }
 
 data SeenRow { parameter: Text, value: Text, verdict: Text, case: Text?, tried: Text? }
-data SeenReport is Json { revision: Int, parameters: List<SeenRow>, cause: Named? }
+data SeenReport is Json { revision: Int, parameters: List<SeenRow>, cause: Named?, untried: Named }
 
 fn History.refusal(self, case: SeenCase) -> Text? {
   if @retired.has(case.id) { return "retired_case" }
@@ -292,7 +292,8 @@ fn History.report(self, failed: SeenCase) -> SeenReport {
   guilty = rows.filter(row => row.verdict is "matters" | "tied")
   is_open = rows.any(row => row.verdict is "waiting" | "missing")
   cause: Named? = if is_open { none } else { Map.of(guilty, row => (row.parameter, row.value)) }
-  SeenReport { revision: @revision, parameters: rows, cause }
+  untried = failed.values.filter((name, _) => rows.all(row => row.parameter != name))
+  SeenReport { revision: @revision, parameters: rows, cause, untried }
 }
 
 fn History.expect_right_reports(edit self, client: TestClient) {

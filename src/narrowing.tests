@@ -93,11 +93,13 @@ test "a case that differs in a removed parameter too is no neighbor, so follow-u
     scene.redefine(cards_with([]))
     expect scene.column("verdict") == ["missing", "missing"]
     expect scene.report().json_at("cause") == "null"
+    expect scene.report().json_at("untried") == `{"channel":"atm"}`
 
     reply = scene.ask()
     expect effect_of(reply) == Effect { revision: 3, kept: 4, added: 2 }
     expect scene.follow_ups() == ["credit EUR", "debit USD"]
     expect reply.json_at("narrowing") == scene.report().body
+    expect reply.json_at("narrowing.untried") == `{"channel":"atm"}`
     expect scene.column("verdict") == ["waiting", "waiting"]
     expect effect_of(scene.ask()) == Effect { revision: 3, kept: 6 }
 
@@ -110,13 +112,14 @@ test "a case that differs in a removed parameter too is no neighbor, so follow-u
     follow_up = scene.about("debit USD")
     expect follow_up.column("verdict") == ["ruled_out", "ruled_out"]
     expect follow_up.column("case") == [scene.id_of("credit USD atm"), scene.failed]
+    expect follow_up.report().json_at("untried") == `{}`
   })
 }
 
 test "a case with the same value for a removed parameter is still a neighbor" {
   with_server(() => {
     scene = one_failure()
-    expect scene.ask().status() == 200
+    expect scene.ask().json_at("narrowing.untried") == `{}`
     scene.record("credit EUR atm", "passed")
     scene.record("debit USD web", "passed")
     scene.record("debit USD atm", "failed")
@@ -125,6 +128,7 @@ test "a case with the same value for a removed parameter is still a neighbor" {
     expect scene.column("case") == [scene.id_of("credit EUR atm"), scene.id_of("debit USD atm")]
     expect scene.column("tried") == ["credit", "USD"]
     expect scene.report().json_at("cause") == `{"card":"debit"}`
+    expect scene.report().json_at("untried") == `{"channel":"atm"}`
     expect effect_of(scene.ask()) == Effect { revision: 3, kept: 7 }
   })
 }

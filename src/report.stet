@@ -15,7 +15,8 @@ pub type Verdict = matters | ruled_out | waiting | tied | missing
 pub data Row { parameter: Text, value: Text, verdict: Verdict, case: Text?, tried: Text? }
 pub Row is Json { writes_null = true }
 
-pub data Report { revision: Int, parameters: List<Row>, cause: Choices? }
+// `untried` has the case's values for removed parameters, which can no longer be varied.
+pub data Report { revision: Int, parameters: List<Row>, cause: Choices?, untried: Choices }
 pub Report is Json { writes_null = true }
 
 // A neighbor that's in the table, and whose result is `outcome`.
@@ -89,6 +90,12 @@ pub fn report_on(state: State, key: CaseKey) -> Report {
   }
 
   claim if succeeds { is_cause(result.cause, result.parameters) }
+  claim if succeeds and state.definitions.row((key.0, result.revision)) is some(definition) {
+    every name: Text, value: Text {
+      (result.untried.get(name) == value)
+        == (state.labels_of(key).has((name, value)) and is_removed(definition.parameters, name))
+    }
+  }
 
   if not state.cases.has(key) { fail error.not_found() }
   if not state.current.has(key) {
@@ -119,7 +126,12 @@ pub fn report_on(state: State, key: CaseKey) -> Report {
     rows.push(row)
   }
 
-  Report { revision, parameters: rows, cause: cause_of(rows) }
+  Report {
+    revision,
+    parameters: rows,
+    cause: cause_of(rows),
+    untried: numbered.removed_values(choices),
+  }
 }
 
 fn row_for(
