@@ -1,73 +1,12 @@
 // Takes the built server through the largest table and the hardest search that its limits allow,
 // on real sockets and files. Tests of behavior are in src/.
-import error
 import exec
-import json { Json }
+import json
 import random
-import settings
 import web
-
-data Parameter { name: Text, values: List<Text> }
-
-data Definition is Json {
-  name: Text? = none,
-  revision: Int? = none,
-  parameters: List<Parameter>,
-  forbidden: List<Map<Text, Text>> = [],
-  search_budget: Int = 1_000_000,
-}
-
-data Counts { total: Int, covered: Int, impossible: Int, undecided: Int }
-data Progress { failed: Int }
-data Suite is Json { id: Text, cases: Int, pairs: Counts, results: Progress }
-data Case { id: Text }
-data Cases is Json { cases: List<Case>, next: Text? }
-data Pairs is Json { total: Int }
-data Changes { added: Int, retired: Int }
-data Revised is Json { revision: Int, cases: Int, changes: Changes }
-data Row { verdict: Text }
-data Report is Json { parameters: List<Row> }
-data Narrowed is Json { revision: Int, cases: Int, changes: Changes, narrowing: Report }
-data Session is Json { token: Text }
-
-// Starts the server, and waits until it says that it's ready.
-fn start() -> exec.Child {
-  program = settings.program("PROGRAM") else panic("PROGRAM isn't set")
-  options = exec.Start {
-    output: :pipe,
-    error: :inherit,
-    overrides: exec.any_environment(),
-    env: [
-      exec.Variable { name: "ADMIN_NAME", value: "root" },
-      exec.Variable { name: "ADMIN_PASSWORD", value: "a long password" },
-    ],
-  }
-
-  :started(server) = exec.start(program, options) else panic("the server didn't start")
-  if Exec.stream(server, :output)?.next() is none { panic("the server didn't start") }
-  server
-}
-
-fn parameters(sizes: [Int], name_size: Size) -> List<Parameter> {
-  List.filled_by(sizes.size, index => Parameter {
-    name: "p{index}".pad_end(name_size, '.'),
-    values: List.filled_by(sizes[index], value => "v{value}".pad_end(name_size, '.')),
-  })
-}
-
-fn ensure(holds: Bool, what: Literal) {
-  if not holds { fail error.other("expected that {what}") }
-}
-
-// Follows `next` to the end of a suite's table.
-fn case_ids(api: web.Client, suite: Suite) -> List<Text> {
-  var ids = List<Text>(), from = ""
-  loop {
-    page = api.get_json<Cases>("/suites/{suite.id}/cases?limit=1000&from={from}")
-    ids.extend(page.cases.map(case => case.id))
-    ensure(ids.size <= suite.cases, "the list ends")
-    from = page.next else return ids
-  }
+import ./client {
+  Changes, Definition, Narrowed, Pairs, Progress, Report, Revised, Suite, case_ids, ensure,
+  parameters, sign_in, start,
 }
 
 // It has 100 parameters, 1,000 values, 10,000 cases and names of 200 bytes.
@@ -137,10 +76,8 @@ fn hardest_search(api: web.Client) {
 }
 
 fn main() {
-  url = settings.url("URL") else panic("URL isn't set")
-  var api = web.Client { site: web.site(url), timeout: 120s }, server = start()
-  session = api.post_json<Session>("/login", `{"name":"root","password":"a long password"}`)
-  api.auth = web.bearer_from_secret(copy session.token, url)
+  var server = start()
+  api = sign_in()
   suite = largest_table(api)
   largest_narrowing(api)
   hardest_search(api)
