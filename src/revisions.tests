@@ -1,6 +1,10 @@
 import json
+import tasks
 import server/saved_state
 import server/scenarios { TestClient }
+import ./definition { Parameter }
+import ./pairs { planned_suspects }
+import ./report { report_on }
 import ./state { Run, Suite }
 import ./scenes {
   SeenCase, add_suite, cases_at, pairs_at, payments, post_result, put_definition, sign_in, spelled,
@@ -199,4 +203,57 @@ test "a plan can't be saved to another suite" {
   for suite_id in ["s", "t"] { add_payments(edit state, edit tx, suite_id) }
   proposal = propose_next(state, "s", numbered(payments))
   expect proposal.save(edit state, edit tx, "t") fails error.Error { status: 500, .. }
+}
+
+type Revising = by_edit | by_follow_ups | by_withdrawal
+
+// Its names take 40 KB, and the first merchant has a new one for each `round`.
+fn merchants(round: Int) -> Definition {
+  names =
+    List<definition.Name>.filled_by(200, n => "{if n == 0 { -round } else { n }}".pad_end(200, '.'))
+  Definition {
+    parameters: [
+      Parameter { name: "merchant", values: names },
+      Parameter { name: "card", values: ["debit", "credit"] },
+      Parameter { name: "cur", values: ["EUR", "USD"] },
+    ],
+  }
+}
+
+// Does all that the route does, and has to save a revision.
+fn revise(edit state: State, edit tx: Tx, kind: Revising, failed: CaseKey) {
+  revision = state.suite("s").revision + 1
+  proposal = match kind {
+    :by_edit => propose_next(state, "s", Numbered(merchants(revision)))
+    :by_follow_ups => propose_follow_ups(state, failed)
+    :by_withdrawal => propose_withdrawal(state, failed)
+  }
+
+  expect planned_suspects(state, "s", revision, proposal).total > 0
+  changes = proposal.save(edit state, edit tx, "s")
+  expect changes.added + changes.retired > 0 and report_on(state, failed).revision == revision
+}
+
+// Each revision leaves cases for later ones to judge, in the table or retired. Their definitions
+// take 6 MB in all.
+test "no kind of revision needs memory for the definitions of a long history" {
+  set_time_limit(120s)
+  var state = State.empty(), tx = saved_state.fake_tx("ann", Moment.epoch())
+  state.suites.insert("s", Suite { name: "Merchants", revision: 0 })
+  _ = propose_first(merchants(1)).save(edit state, edit tx, "s")
+  (history, cases) = (each(Revising.by_edit, :by_follow_ups), state.current.all().keys()[10..160])
+  for failed in cases {
+    state.add_run(failed, "r", Run { ..passed(), outcome: :failed })
+    revise(edit state, edit tx, history, failed)
+    if history is :by_edit {
+      state.add_run(state.current.all().reversed().keys()[0], "r", passed())
+    }
+  }
+
+  last = state.current.all().keys()[200]
+  state.add_run(last, "r", Run { ..passed(), outcome: :failed })
+  tasks.isolated(limits: tasks.Limits { memory: 2 << 20 }, () => {
+    var draft = copy state, change = copy tx
+    for kind in Revising.all { revise(edit draft, edit change, kind, last) }
+  })
 }
