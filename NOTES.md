@@ -30,6 +30,7 @@ None.
 15. Only an admin can remove an admin, and one always remains.
 16. No verdict rests on a case that has a different value from the failed case for a second parameter,
     even a removed one.
+17. Having many revisions never by itself makes an edit, a request for follow-ups or a withdrawal fail.
 
 ## Other rules
 - A case that was run stays when a parameter is added. It has no value for the new parameter, since

@@ -287,3 +287,10 @@ definition allows) and src/revision_rules.stet (what a revision has to leave in 
 - Who may call each route, and that races, crashes and retries don't lose or repeat a write.
 - The built server handles the largest table, narrows a failure down in one, withdraws those
   follow-ups, and gives up on the hardest search (test/largest.stet).
+- An edit, a request for follow-ups or a withdrawal needs no memory for the suite's past definitions.
+  The built server takes 1,500 revisions of a large one, and an edit with 85,500 run cases of 100
+  parameters. That takes minutes, so it isn't run with the other tests:
+
+      stet build
+      PROGRAM=$PWD/tmp/main PORT=8181 URL=http://127.0.0.1:8181 DATA=$(mktemp -d) \
+        stet run slow/long_history.stet

@@ -11,7 +11,7 @@ pub data Candidate { stored: StoredCase, was_run: Bool }
 pub data Basis {
   revision: Int = 0,
   candidates: Map<Text, Candidate> = Map(),  // by id
-  parameters: Map<Int, Parameters> = Map(),  // of each revision that a candidate was made for
+  parameters: Map<Int, Frozen<Parameters>> = Map(),  // of each candidate's own revision
   false_alarm: Text? = none,  // the id of the case whose follow-ups are to be withdrawn
 }
 

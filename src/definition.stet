@@ -28,7 +28,8 @@ pub type Forbidden = List<Choices> where it.size <= 5_000, "must have at most 5,
 pub type SearchBudget = Int where 0 <= it <= 1_000_000
 
 pub data Definition {
-  parameters: Parameters,
+  // These are shared and not copied, since a plan may need those of thousands of revisions.
+  parameters: Frozen<Parameters>,
   forbidden: Forbidden = [],
   search_budget: SearchBudget = 10_000,
 }

@@ -212,11 +212,11 @@ fn merchants(round: Int) -> Definition {
   names =
     List<definition.Name>.filled_by(200, n => "{if n == 0 { -round } else { n }}".pad_end(200, '.'))
   Definition {
-    parameters: [
+    parameters: Frozen.of([
       Parameter { name: "merchant", values: names },
       Parameter { name: "card", values: ["debit", "credit"] },
       Parameter { name: "cur", values: ["EUR", "USD"] },
-    ],
+    ]),
   }
 }
 

@@ -4,10 +4,10 @@ import ./definition { Parameter }
 
 fn sample(value: Name) -> Definition {
   Definition {
-    parameters: [
+    parameters: Frozen.of([
       Parameter { name: "a", values: [value] },
       Parameter { name: "b", values: [value] },
-    ],
+    ]),
   }
 }
 
