@@ -182,8 +182,9 @@ unsettled case's pairs as covered until its next edit, so send its definition ag
 A definition may have 2 to 100 parameters, 1,000 values in all, 5,000 forbidden combinations of any
 size, names of 200 bytes, and 2 MB of JSON. A table may have 10,000 cases, which take about three
 seconds to build. An edit reads every case that was ever run, including retired ones. With 100
-parameters, about 100,000 of those are too many for a request's memory, and edits get 500. There
-are three more limits:
+parameters, about 58,000 of those are too many for a request's memory, and edits get 500. If most of them
+hold a value that's been removed, over 125,000 fit. Revisions have no limit of their own, though the server
+keeps each one's definition in memory, like all of its data. There are three more limits:
 - Removing a parameter can get 422 `too_many_cases`, even if the new definition needs only a few,
   because the run cases that are valid again all come back.
 - A definition that only just fits in 10,000 cases can get 422 too, as three parameters of 100 values

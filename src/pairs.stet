@@ -8,7 +8,7 @@ import ./definition { Choices, Definition, Numbered, name_values }
 import ./meaning { Label, holds_pair, named, pair_of, spells }
 import ./paging { Listing, Paging, bad_from, first_page }
 import ./pairwise/ledger { Entry, Seen, Status, only_in_failures }
-import ./pairwise/model { Case, Value, covers }
+import ./pairwise/model { Value }
 import ./pairwise/pair_set { PairSet }
 import ./revisions { Proposal }
 import ./state { database, Outcome, State }
@@ -169,11 +169,11 @@ fn pairs_with(
     }
   }
 
-  var cases = List<Case>()
+  var pairs = PairSet(numbered.model.value_count())
   for case_id, outcome in outcomes {
     invariant every a: Value, b: Value {
       if numbered.model.is_pair(a, b) {
-        covers(cases, a, b) == any id, seen in outcomes {
+        pairs.holds(a, b) == any id, seen in outcomes {
           not _rest.has(id)
             and seen == wanted
             and holds_pair(
@@ -186,10 +186,10 @@ fn pairs_with(
 
     if outcome != wanted { continue }
     values = numbered.known_values(state.case_values((suite_id, case_id)))
-    cases.push(values)
+    pairs.add_case(values)
   }
 
-  PairSet.of(numbered.model.value_count(), cases)
+  pairs
 }
 
 fn page_of(entries: [Entry], definition: Definition, listing: Listing, paging: Paging) -> PairPage {

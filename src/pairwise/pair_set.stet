@@ -25,7 +25,7 @@ pub fn PairSet.of(value_count: Size, cases: [Case]) -> PairSet {
   pairs
 }
 
-fn PairSet.add_case(edit self, case: Case) {
+pub fn PairSet.add_case(edit self, case: Case) {
   claim every first: Value, second: Value {
     @holds(first, second)
       == ((old self).holds(first, second) or (case.has(first) and case.has(second)))
