@@ -181,10 +181,11 @@ unsettled case's pairs as covered until its next edit, so send its definition ag
 
 A definition may have 2 to 100 parameters, 1,000 values in all, 5,000 forbidden combinations of any
 size, names of 200 bytes, and 2 MB of JSON. A table may have 10,000 cases, which take about three
-seconds to build. An edit reads every case that was ever run, including retired ones. With 100
-parameters, about 58,000 of those are too many for a request's memory, and edits get 500. If most of them
-hold a value that's been removed, over 125,000 fit. Revisions have no limit of their own, though the server
-keeps each one's definition in memory, like all of its data. There are three more limits:
+seconds to build. An edit reads every case that was ever run, including retired ones, and gets 500 if
+they're too many for a request's memory. With 100 parameters, over 125,000 fit if the retired ones left
+as `value_removed`, but only about 57,000 if they left as `forbidden`. Revisions have no limit of their
+own, though the server keeps each one's definition in memory, like all of its data. There are three more
+limits:
 - Removing a parameter can get 422 `too_many_cases`, even if the new definition needs only a few,
   because the run cases that are valid again all come back.
 - A definition that only just fits in 10,000 cases can get 422 too, as three parameters of 100 values
@@ -289,7 +290,7 @@ definition allows) and src/revision_rules.stet (what a revision has to leave in 
 - The built server handles the largest table, narrows a failure down in one, withdraws those
   follow-ups, and gives up on the hardest search (test/largest.stet).
 - An edit, a request for follow-ups or a withdrawal needs no memory for the suite's past definitions.
-  The built server takes 1,500 revisions of a large one, and an edit with 85,500 run cases of 100
+- The built server takes 1,500 revisions of a large suite, and an edit with 85,500 run cases of 100
   parameters. That takes minutes, so it isn't run with the other tests:
 
       stet build
