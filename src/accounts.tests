@@ -41,6 +41,14 @@ test "a tester can replace the password that they were given" {
   })
 }
 
+test "logging out ends that session, and not the person's others" {
+  with_server(() => {
+    (first, second) = (hire("tom", "tester"), sign_in("tom"))
+    expect first.post("/logout", "").status() == 204
+    expect first.get("/suites").status() == 401 and second.get("/suites").status() == 200
+  })
+}
+
 fn people_seen_by(lead: TestClient) -> List<Person> {
   json.decode<People>(lead.get("/people").body).people
 }

@@ -133,6 +133,22 @@ test "a case with the same value for a removed parameter is still a neighbor" {
   })
 }
 
+test "putting a parameter back leaves no neighbor among the follow-ups that lack it" {
+  with_server(() => {
+    scene = one_failure()
+    scene.redefine(cards_with([]))
+    expect scene.ask().status() == 200
+    scene.record("credit EUR", "passed")
+    expect scene.column("verdict")[0] == "matters"
+
+    expect effect_of(put_definition(scene.lead, scene.suite, 3, cards_with([channel])))
+      == Effect { revision: 4, kept: 5, retired: 1 }
+    expect scene.retirement("debit USD") == `{"revision":4,"reason":"incomplete"}`
+    expect scene.column("verdict") == ["missing", "missing", "missing"]
+    expect scene.report().json_at("untried") == `{}`
+  })
+}
+
 test "a pass comes before a failure, a failure before no result, and then the table's order" {
   with_server(() => {
     lead = sign_in("root")
@@ -257,6 +273,25 @@ test "a value that can't be changed alone is tied, and stays in the cause" {
     scene.record("credit EUR atm", "passed")
     scene.record("debit USD atm", "failed")
     expect scene.report().json_at("cause") == `{"card":"debit","channel":"atm"}`
+  })
+}
+
+test "rows and follow-ups are in the order of the latest definition's parameters" {
+  reversed = `
+    "parameters": [
+      {"name": "channel", "values": ["web", "atm"]},
+      {"name": "cur", "values": ["USD", "EUR"]},
+      {"name": "card", "values": ["credit", "debit"]}
+    ]
+    `
+  with_server(() => {
+    scene = one_failure()
+    expect effect_of(put_definition(scene.lead, scene.suite, 1, reversed))
+      == Effect { revision: 2, kept: 4 }
+    expect scene.ask().status() == 200
+    expect scene.column("parameter") == ["channel", "cur", "card"]
+    expect scene.table()[4..].map(case => spelled(case.values))
+      == ["web EUR debit", "atm USD debit", "atm EUR credit"]
   })
 }
 
@@ -510,6 +545,26 @@ test "a withdrawn case takes a result, and only then comes back" {
   })
 }
 
+test "a withdrawal brings back a case that was run since, and its reply counts that result" {
+  with_server(() => {
+    scene = one_failure()
+    expect [scene.ask(), scene.withdraw(), scene.ask()].all(reply => reply.status() == 200)
+    withdrawn = cases_at(scene.lead, "{scene.suite}/retired-cases")[2]
+    expect spelled(withdrawn.values) == "debit EUR web"
+    expect post_result(scene.lead, scene.suite, withdrawn.id, "passed").status() == 201
+    listed = "{scene.suite}/pairs-only-in-failures"
+    expect scenes.pairs_at(scene.lead, listed).map(pair => spelled(pair.values))
+      == ["debit EUR", "debit atm", "EUR atm"]
+
+    reply = scene.withdraw()
+    expect effect_of(reply) == Effect { revision: 5, kept: 4, restored: 1, retired: 3 }
+    expect reply.int_at("only_in_failures.revision") == 5
+    expect reply.json_at("only_in_failures") == scene.lead.get(listed).body
+    expect scenes.pairs_at(scene.lead, listed).map(pair => spelled(pair.values))
+      == ["debit atm", "EUR atm"]
+  })
+}
+
 test "a follow-up is withdrawn even if another case waits on it, but that case's own stay" {
   with_server(() => {
     scene = after_asking()
@@ -602,6 +657,26 @@ test "a repeated withdrawal gets its first reply, and leaves later follow-ups al
     expect first.status() == 200 and keyed.withdraw().body == first.body
     expect scene.ask().int_at("changes.added") == 3
     expect keyed.withdraw().body == first.body and scene.follow_ups().size == 3
+  })
+}
+
+test "a refusal doesn't use up a key, and only a withdrawal's 404 comes before key_reused" {
+  with_server(() => {
+    lead = sign_in("root")
+    suite = add_suite(lead, cards_with([channel]))
+    scene = Scene { lead, suite, failed: cases_at(lead, "{suite}/cases")[0].id }
+    keyed = Scene { ..scene, lead: lead.with_header("idempotency-key", "k") }
+    early = keyed.ask()
+    expect early.status() == 409 and error_of(early) == "not_failed"
+    scene.record("debit EUR atm", "failed")
+    expect effect_of(keyed.ask()) == Effect { revision: 2, kept: 4, added: 3 }
+
+    unknown = Scene { ..keyed, failed: "unknown" }
+    for reply in [keyed.withdraw(), unknown.ask()] {
+      expect reply.status() == 409 and error_of(reply) == "key_reused"
+    }
+
+    expect unknown.withdraw().status() == 404 and lead.get(suite).int_at("revision") == 2
   })
 }
 

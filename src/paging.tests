@@ -1,9 +1,9 @@
 import json
 import random { Rng }
-import server/scenarios { Reply, TestClient, kill, start }
+import server/scenarios { TestClient, kill, start }
 import ./scenes {
-  add_person, add_suite, cards_with, cases_at, channel, post_result, put_definition, sign_in,
-  with_server,
+  add_person, add_suite, cards_with, cases_at, channel, post_result, put_definition, refuses_field,
+  sign_in, with_server,
 }
 
 with scenarios
@@ -108,16 +108,12 @@ fn with_lists(scene: fn(TestClient, List<Text>)) {
   })
 }
 
-fn refuses_from(reply: Reply) -> Bool {
-  reply.status() == 400
-    and reply.text_at("error") == "bad_request"
-    and reply.text_at("field") == "from"
-}
-
 test "every list refuses a bad `from`, and starts at an empty one" {
   with_lists((lead, paths) => {
     for path in paths {
-      for from in ["nonsense", "999999"] { expect refuses_from(lead.get("{path}?from={from}")) }
+      for from in ["nonsense", "999999"] {
+        expect refuses_field(lead.get("{path}?from={from}"), "from")
+      }
 
       first = lead.get("{path}?from=")
       expect first.status() == 200 and first.body == lead.get(path).body
@@ -149,9 +145,33 @@ test "a list goes on from its own `next`, and refuses a mangled one or another l
       expect page_at(lead, path, 1_000, own) == SeenPage { rows: whole[1..], next: none }
 
       for from in List.filled_by(5, _ => mangled(own, edit rng)) + nexts {
-        if from != own { expect refuses_from(lead.get("{path}?from={from}")) }
+        if from != own { expect refuses_field(lead.get("{path}?from={from}"), "from") }
       }
     }
+  })
+}
+
+test "a list of pairs may go on with another limit and status, but not with a bad one" {
+  bans = `"forbidden": [{"card": "debit", "cur": "EUR"}, {"cur": "USD", "channel": "atm"}]`
+  with_server(() => {
+    lead = sign_in("root")
+    path = add_suite(lead, "{cards_with([channel])}, {bans}") + "/pairs"
+    first = lead.get("{path}?limit=2")
+    expect first.int_at("total") == 12 and first.int_at("pairs.size") == 2
+    expect first.json_at("pairs.0.values") == `{"card":"debit","cur":"EUR"}`
+    expect first.json_at("pairs.1.values") == `{"card":"debit","cur":"USD"}`
+
+    rest = lead.get("{path}?status=impossible&limit=5&from={first.text_at("next")}")
+    expect rest.int_at("total") == 3 and rest.int_at("pairs.size") == 2
+    expect rest.json_at("pairs.0.values") == `{"card":"debit","channel":"atm"}`
+    expect rest.json_at("pairs.1.values") == `{"cur":"USD","channel":"atm"}`
+    expect rest.json_at("next") == "null"
+
+    for limit in [0, 1_001] {
+      expect refuses_field(lead.get("{path}?limit={limit}"), "limit")
+    }
+
+    expect refuses_field(lead.get("{path}?status=open"), "status")
   })
 }
 

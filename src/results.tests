@@ -1,6 +1,8 @@
 import tasks
 import server/scenarios { TestClient }
-import ./scenes { add_suite, cases_at, hire, payments, post_result, sign_in, with_server }
+import ./scenes {
+  add_suite, cases_at, hire, payments, post_result, refuses_field, sign_in, with_server,
+}
 
 with scenarios
 
@@ -29,6 +31,17 @@ test "a result needs an outcome, and a case of that suite" {
     expect post_result(lea, suite, id, "maybe").status() == 400
     expect post_result(lea, other, id, "passed").status() == 404
     expect lea.get("{other}/cases/{id}/results").status() == 404
+  })
+}
+
+test "a note has at most 4,000 bytes, however few characters that is" {
+  with_server(() => {
+    root = sign_in("root")
+    suite = add_suite(root, payments)
+    path = "{suite}/cases/{cases_at(root, "{suite}/cases")[0].id}/results"
+    longest = json.object().put("outcome", "passed").put("note", "é".repeat(2_000)).finish()
+    expect root.post(path, longest).status() == 201
+    expect refuses_field(root.post(path, longest.replace(`é"`, `éx"`)), "note")
   })
 }
 

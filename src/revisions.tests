@@ -7,8 +7,8 @@ import ./pairs { planned_suspects }
 import ./report { report_on }
 import ./state { Run, Suite }
 import ./scenes {
-  SeenCase, add_suite, cases_at, pairs_at, payments, post_result, put_definition, sign_in, spelled,
-  with_server, with_status,
+  SeenCase, add_suite, cards_with, cases_at, channel, pairs_at, payments, post_result,
+  put_definition, sign_in, spelled, with_server, with_status,
 }
 
 with scenarios
@@ -141,6 +141,34 @@ test "an edit or a page of an old revision is refused, but a repeat gets its fir
     expect lead.put("{suite}/definition", lead.get("{suite}/definition").body)
         .int_at("changes.added")
       == 0
+  })
+}
+
+test "an edit that leaves out the forbidden combinations and the budget resets them" {
+  with_server(() => {
+    lead = sign_in("root")
+    extras = `"forbidden": [{"cur": "USD", "channel": "atm"}], "search_budget": 5`
+    suite = add_suite(lead, "{cards_with([channel])}, {extras}")
+    expect put_definition(lead, suite, 1, cards_with([channel])).json_at("pairs")
+      == `{"total":12,"covered":12,"impossible":0,"undecided":0}`
+    saved = lead.get("{suite}/definition")
+    expect saved.json_at("forbidden") == "[]" and saved.int_at("search_budget") == 10_000
+  })
+}
+
+test "an edit's suite and revision are checked before its names" {
+  with_server(() => {
+    lead = sign_in("root")
+    suite = add_suite(lead, cards_with([channel]))
+    expect put_definition(lead, suite, 1, cards_with([channel])).status() == 200
+    debit_twice = cards_with([channel]).replace(`"debit"`, `"debit", "debit"`)
+    expect put_definition(lead, suite, 2, debit_twice).status() == 400
+    for revision in [1, 3] {
+      stale = put_definition(lead, suite, revision, debit_twice)
+      expect stale.status() == 409 and stale.text_at("error") == "stale_revision"
+    }
+
+    expect put_definition(lead, "/suites/unknown", 2, debit_twice).status() == 404
   })
 }
 

@@ -52,8 +52,8 @@ pub fn cards_with(others: [Str]) -> Text {
 
 pub const channel = `{"name": "channel", "values": ["atm", "web"]}`
 
-pub fn post_suite(lead: TestClient, definition: Str) -> Reply {
-  lead.post("/suites", "\{\"name\": \"Payments\", {definition}}")
+pub fn post_suite(lead: TestClient, definition: Str, name: Str = "Payments") -> Reply {
+  lead.post("/suites", "\{\"name\": {json.quote(name)}, {definition}}")
 }
 
 // Returns the new suite's path.
@@ -75,6 +75,13 @@ pub fn with_status() -> Text {
 
 pub fn post_result(tester: TestClient, suite: Str, case_id: Str, outcome: Str) -> Reply {
   tester.post("{suite}/cases/{case_id}/results", json.object().put("outcome", outcome).finish())
+}
+
+// The request was refused for what it had in this field.
+pub fn refuses_field(reply: Reply, field: Str) -> Bool {
+  reply.status() == 400
+    and reply.text_at("error") == "bad_request"
+    and reply.text_at("field") == field
 }
 
 pub type Named = Map<Text, Text>

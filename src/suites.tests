@@ -1,5 +1,5 @@
 import server/scenarios { anonymous, kill, start }
-import ./scenes { add_suite, hire, payments, post_suite, with_server }
+import ./scenes { add_suite, hire, payments, post_suite, refuses_field, with_server }
 
 with scenarios
 
@@ -44,6 +44,15 @@ test "a mistake in a definition is refused, and not ignored" {
     expect post_suite(lea, payments.replace("forbidden", "forbiden")).status() == 400
     expect post_suite(lea, payments + `, "search_budget": -1`).status() == 400
     expect lea.get("/suites").int_at("suites.size") == 0
+  })
+}
+
+test "a suite's name has 1 to 200 bytes, however few characters that is" {
+  with_server(() => {
+    (lea, longest) = (hire("lea", "lead"), "é".repeat(100))
+    expect post_suite(lea, payments, name: longest).status() == 201
+    expect refuses_field(post_suite(lea, payments, name: longest + "x"), "name")
+    expect refuses_field(post_suite(lea, payments, name: ""), "name")
   })
 }
 
