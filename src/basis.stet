@@ -10,14 +10,11 @@ pub data Candidate { stored: StoredCase, was_run: Bool }
 
 pub data Basis {
   revision: Int = 0,
-  candidates: Map<Text, Candidate> = Map(),  // by id
+  candidates: Map<Text, Candidate> = Map(),          // by id
   parameters: Map<Int, Frozen<Parameters>> = Map(),  // of each candidate's own revision
-  false_alarm: Text? = none,  // the id of the case whose follow-ups are to be withdrawn
 }
 
 pub fn Basis.read(state: State, suite_id: Str) -> Basis {
-  claim if succeeds { result.false_alarm is none }
-
   outcomes = state.outcomes(suite_id)
   var case_ids = state.table_ids(suite_id)
   case_ids.extend(outcomes.keys())
@@ -33,12 +30,6 @@ pub fn Basis.read(state: State, suite_id: Str) -> Basis {
   }
 
   basis
-}
-
-pub fn Basis.withdraws(self, candidate: Candidate) -> Bool {
-  @false_alarm is not none
-    and candidate.stored.follow_up_of == @false_alarm
-    and not candidate.was_run
 }
 
 pub spec fn Basis.labels_of(self, candidate: Candidate) -> [Label] {

@@ -89,7 +89,7 @@ fn plan_withdrawal(state: State, key: CaseKey) -> Planned<Redefined> {
       == any case_id: Text { state.is_pending_follow_up((key.0, case_id), key.1) }
   }
 
-  claim if succeeds and result is :revised(planned, _) { planned.false_alarm() == key.1 }
+  claim if succeeds and result is :revised(planned, _) { planned.kind.false_alarm() == key.1 }
 
   if not state.cases.has(key) { fail error.not_found() }
   if not state.has_pending_follow_ups(key) { return :unchanged(unchanged_reply(state, key.0)) }

@@ -26,36 +26,49 @@ import ./revision_rules {
 }
 import ./state { CaseKey, Reason, Retirement, State, StoredCase }
 
+// What a revision is for. The last two plan the suite's own definition again.
+pub type Kind =
+  | new_definition
+  | follow_ups(Failure)
+  | withdrawal(Text)  // the id of the false alarm, whose follow-ups are to be withdrawn
+
+// A case that's to get follow-ups, and the pairs that have passed.
+pub data Failure { id: Text, passed: PairSet }
+
+pub spec fn Kind.false_alarm(self) -> Text? {
+  if self is :withdrawal(case_id) { case_id } else { none }
+}
+
+fn Kind.withdraws(self, candidate: Candidate) -> Bool {
+  self is :withdrawal(false_alarm)
+    and candidate.stored.follow_up_of == false_alarm
+    and not candidate.was_run
+}
+
 // Its claims are the planner's, in the definition's own names.
 pub type Proposal {
+  pub readonly kind: Kind,
   basis: Basis,
   pub readonly numbered: Numbered,
   reasons: Map<Text, Reason>,  // for the candidates that can't be in the new table, by id
   unsettled: Set<Text>,        // the ids of those that stay because their search gave up
-  added: List<Case>,
-  follow_up_of: List<Text>,  // for each follow-up, its failed case's id. They're first in `added`.
+  added: List<StoredCase>,
   pub readonly pairs: List<Entry>,
   judge: ProofOnly<Search>,
   search: ProofOnly<Search>,
 }
-  claim every case in @added {
-    allows(@numbered.definition, named(@numbered.definition.parameters, case))
-  }
+  claim every case in @added { is_fit_to_add(@kind, @basis, @numbered.definition, case) }
   claim every case_id, candidate in @basis.candidates {
     is_fair(
       @numbered,
       @basis.labels_of(candidate),
       candidate.was_run,
-      @basis.withdraws(candidate),
+      @kind.withdraws(candidate),
       @reasons.get(case_id),
       @unsettled.has(case_id),
       @judge,
     )
   }
-  claim @follow_up_of.size <= @added.size and every index, failed_id in @follow_up_of {
-    is_follow_up(@basis, @numbered.definition, failed_id, @added[index])
-  }
-  claim @basis.false_alarm is none or @follow_up_of.is_empty()
   claim every case_id in @unsettled { @basis.candidates.has(case_id) }
   claim accounts_for_pairs(@numbered.definition, @pairs)
   claim every entry in @pairs {
@@ -90,13 +103,25 @@ spec fn is_fair(
   }
 }
 
+// A new case is allowed, and is numbered by the new revision. If it's a follow-up, it's of the case
+// that follow-ups were asked for.
+spec fn is_fit_to_add(kind: Kind, basis: Basis, definition: Definition, case: StoredCase) -> Bool {
+  case.revision == basis.revision + 1
+    and allows(definition, named(definition.parameters, case.values))
+    and if case.follow_up_of is some(failed_id) {
+      kind is :follow_ups(failure)
+        and failure.id == failed_id
+        and is_follow_up(basis, definition, failed_id, case.values)
+    }
+}
+
 spec fn is_follow_up(basis: Basis, definition: Definition, failed_id: Text, case: [Value]) -> Bool {
   failed = basis.candidates.get(failed_id) else return false
   differ_in_one(definition.parameters, basis.labels_of(failed), named(definition.parameters, case))
 }
 
-spec fn adds_pair(definition: Definition, added: [Case], pair: [Label]) -> Bool {
-  any case in added { holds_pair(named(definition.parameters, case), pair) }
+spec fn adds_pair(definition: Definition, added: [StoredCase], pair: [Label]) -> Bool {
+  any case in added { holds_pair(named(definition.parameters, case.values), pair) }
 }
 
 spec fn keeps_pair(
@@ -112,8 +137,8 @@ spec fn keeps_pair(
   }
 }
 
-// The id of the case whose follow-ups it withdraws, if any.
-pub spec fn Proposal.false_alarm(self) -> Text? { @basis.false_alarm }
+// The number that the new revision will have.
+pub fn Proposal.revision(self) -> Int { @basis.revision + 1 }
 
 // An earlier case is in the new table, whether it stays or comes back.
 pub spec fn Proposal.keeps(self, case_id: Text) -> Bool {
@@ -129,12 +154,14 @@ pub fn Proposal.kept_ids(self) -> Set<Text> {
 // What a revision did to the table. `restored` counts retired cases that are valid again.
 pub data Changes { kept: Int = 0, restored: Int = 0, added: Int = 0, retired: Int = 0 }
 
-pub fn propose_first(definition: Definition) -> Proposal { propose(Basis {}, Numbered(definition)) }
+pub fn propose_first(definition: Definition) -> Proposal {
+  propose(:new_definition, Basis {}, Numbered(definition))
+}
 
 pub fn propose_next(state: State, suite_id: Str, numbered: Numbered) -> Proposal {
-  claim if succeeds { result.false_alarm() is none }
+  claim if succeeds { result.kind is :new_definition }
 
-  propose(Basis.read(state, suite_id), numbered)
+  propose(:new_definition, Basis.read(state, suite_id), numbered)
 }
 
 // Plans the suite's own definition again, with follow-ups for a whole case of its table.
@@ -146,11 +173,12 @@ pub fn propose_follow_ups(state: State, key: CaseKey) -> Proposal {
     )
   }
 
-  claim if succeeds { result.false_alarm() is none }
+  claim if succeeds { result.kind is :follow_ups(failure) and failure.id == key.1 }
 
   basis = Basis.read(state, key.0)
   numbered = Numbered(state.definition(key.0, basis.revision))
-  propose(basis, numbered, Failure { id: key.1, passed: passed_pairs(state, key.0, numbered) })
+  failure = Failure { id: key.1, passed: passed_pairs(state, key.0, numbered) }
+  propose(:follow_ups(failure), basis, numbered)
 }
 
 // Plans the suite's own definition again, without a case's follow-ups that have no result. A pair
@@ -163,70 +191,93 @@ pub fn propose_withdrawal(state: State, key: CaseKey) -> Proposal {
     )
   }
 
-  claim if succeeds { result.false_alarm() == key.1 }
+  claim if succeeds { result.kind.false_alarm() == key.1 }
 
-  basis = Basis { ..Basis.read(state, key.0), false_alarm: key.1 }
+  basis = Basis.read(state, key.0)
   numbered = Numbered(state.definition(key.0, basis.revision))
-  propose(basis, numbered)
+  propose(:withdrawal(key.1), basis, numbered)
 }
 
-// A case that's to get follow-ups, and the pairs that have passed.
-data Failure { id: Text, passed: PairSet }
-
-fn propose(take basis: Basis, numbered: Numbered, failure: Failure? = none) -> Proposal {
-  proved require failure is none or basis.false_alarm is none
+fn propose(take kind: Kind, take basis: Basis, numbered: Numbered) -> Proposal {
   claim if succeeds { identical(result.numbered.definition, numbered.definition) }
   claim if succeeds { result.basis.revision == (old basis).revision }
-  claim if succeeds { result.false_alarm() == (old basis).false_alarm }
+  claim if succeeds { identical(result.kind, old kind) }
 
-  earlier = renumber(basis, numbered)
-  var follow_ups = List<Case>(), follow_up_of = List<Text>()
-  if failure is some(Failure { id, passed }) {
-    cases = comparable_cases(basis, numbered, earlier, id)
-    follow_ups = choose_follow_ups(numbered.model, earlier[id].values, cases, passed)
-    follow_up_of = List.filled(follow_ups.size, id)
-    proof follow_ups_carry_over(basis, numbered, earlier, id, follow_ups)
-  }
-
+  earlier = renumber(kind, basis, numbered)
+  follow_ups = follow_ups_for(kind, basis, numbered, earlier)
   limits = Limits { dead_ends: numbered.definition.search_budget }
   plan = make_plan(numbered.model, earlier.values(), limits, follow_ups) catch TooManyCases(_) {
     fail error.new(422, "the table would need over {limits.cases} cases", code: "too_many_cases")
   }
 
-  reasons = reasons_by_id(basis, earlier, plan.verdicts)
-  unsettled = unsettled_ids(earlier, plan.verdicts)
+  Plan { added: new_values, pairs, judge, search, verdicts } = take plan
+  added = as_stored(kind, basis.revision + 1, new_values, follow_ups.size)
+  reasons = reasons_by_id(kind, basis, earlier, verdicts)
+  unsettled = unsettled_ids(earlier, verdicts)
 
-  proof verdicts_carry_over(basis, numbered, earlier, plan.verdicts, reasons, unsettled, plan.judge)
+  proof verdicts_carry_over(kind, basis, numbered, earlier, verdicts, reasons, unsettled, judge)
 
   // A pair is impossible for the planner just if no case that the definition allows holds it.
-  proof pairs_carry_over(numbered, plan.pairs)
-  prove every entry in plan.pairs {
+  proof pairs_carry_over(numbered, pairs)
+  prove every entry in pairs {
     pair = pair_of(numbered.definition, entry)
     (entry.status is :covered)
-      == (adds_pair(numbered.definition, plan.added, pair)
+      == (adds_pair(numbered.definition, added, pair)
         or keeps_pair(basis, reasons, unsettled, pair))
   } by {
-    added_pair_carries_over(numbered, plan.added, entry)
-    kept_pair_carries_over(basis, numbered, earlier, plan.verdicts, reasons, unsettled, entry)
+    added_pair_carries_over(numbered, new_values, added, entry)
+    kept_pair_carries_over(kind, basis, numbered, earlier, verdicts, reasons, unsettled, entry)
   }
 
-  Plan { added, pairs, judge, search, verdicts: _ } = take plan
-  Proposal { basis, numbered, reasons, unsettled, added, follow_up_of, pairs, judge, search }
+  Proposal { kind, basis, numbered, reasons, unsettled, added, pairs, judge, search }
+}
+
+// The planner puts the follow-ups first among the cases that it adds.
+fn as_stored(kind: Kind, revision: Int, added: [Case], follow_up_count: Size) -> List<StoredCase> {
+  List.filled_by(added.size, index => {
+    follow_up_of: Text? = if kind is :follow_ups(failure) and index < follow_up_count {
+      failure.id
+    } else {
+      none
+    }
+
+    StoredCase { revision, values: added[index], follow_up_of }
+  })
+}
+
+fn follow_ups_for(
+  kind: Kind,
+  basis: Basis,
+  numbered: Numbered,
+  earlier: Map<Text, Earlier>,
+) -> List<Case> {
+  proved require are_renumbered(kind, basis, numbered, earlier)
+  claim every case in result {
+    numbered.model.is_allowed(case)
+      and kind is :follow_ups(failure)
+      and is_follow_up(basis, numbered.definition, failure.id, case)
+  }
+
+  :follow_ups(Failure { id, passed }) = kind else return []
+  cases = comparable_cases(basis, numbered, earlier, id)
+  follow_ups = choose_follow_ups(numbered.model, earlier[id].values, cases, passed)
+  proof follow_ups_carry_over(kind, basis, numbered, earlier, id, follow_ups)
+  follow_ups
 }
 
 // Returns the candidates as the planner takes them, without those that are withdrawn or have lost
 // a value.
-fn renumber(basis: Basis, numbered: Numbered) -> Map<Text, Earlier> {
-  claim are_renumbered(basis, numbered, result)
+fn renumber(kind: Kind, basis: Basis, numbered: Numbered) -> Map<Text, Earlier> {
+  claim are_renumbered(kind, basis, numbered, result)
 
   var earlier = Map<Text, Earlier>()
   for case_id, candidate in basis.candidates {
     invariant every id, _ in earlier { basis.candidates.has(id) and not _rest.has(id) }
     invariant every id, done in basis.candidates {
-      _rest.has(id) or is_passed_on(basis, numbered, done, earlier.get(id))
+      _rest.has(id) or is_passed_on(kind, basis, numbered, done, earlier.get(id))
     }
 
-    if basis.withdraws(candidate) { continue }
+    if kind.withdraws(candidate) { continue }
     choices = basis.case_values(candidate)
     if numbered.has_lost_value(choices) { continue }
     earlier[case_id] = Earlier {
@@ -259,25 +310,26 @@ fn comparable_cases(
 
 // `verdicts` has the planner's answer for each of `earlier`, in order.
 fn reasons_by_id(
+  kind: Kind,
   basis: Basis,
   earlier: Map<Text, Earlier>,
   verdicts: [Verdict],
 ) -> Map<Text, Reason> {
-  claim are_reasons(basis, earlier, verdicts, result)
+  claim are_reasons(kind, basis, earlier, verdicts, result)
 
   var reasons = Map<Text, Reason>()
   for case_id, candidate in basis.candidates {
     invariant every id, done in basis.candidates {
-      _rest.has(id) or earlier.has(id) or reasons.get(id) == reason_to_skip(basis, done)
+      _rest.has(id) or earlier.has(id) or reasons.get(id) == reason_to_skip(kind, done)
     }
 
     if earlier.has(case_id) { continue }
-    reasons[case_id] = if basis.withdraws(candidate) { :withdrawn } else { :value_removed }
+    reasons[case_id] = if kind.withdraws(candidate) { :withdrawn } else { :value_removed }
   }
 
   for index, case_id in earlier.keys() {
     invariant every id, candidate in basis.candidates {
-      earlier.has(id) or reasons.get(id) == reason_to_skip(basis, candidate)
+      earlier.has(id) or reasons.get(id) == reason_to_skip(kind, candidate)
     }
 
     invariant index <= verdicts.size and every at, entry in earlier.entry_list() {
@@ -318,14 +370,17 @@ table reason_for(unfit: Unfit) -> Reason {
 
 // Fails with 409 if the suite has since changed in a way that could alter the plan.
 pub fn Proposal.save(self, edit state: State, edit tx: Tx, suite_id: Str) -> Changes {
-  claim if succeeds { is_revised_for(old state, state, suite_id, @false_alarm()) }
+  claim if succeeds {
+    is_revised_for(old state, state, suite_id, @kind.false_alarm())
+  }
+
   claim if succeeds { is_well_revised(old state, state, suite_id) }
   claim if succeeds {
     every other: Text { other == suite_id or is_untouched(old state, state, other) }
   }
 
   // A withdrawal leaves nothing for a second one to do.
-  claim if succeeds and @false_alarm() is some(failed_id) {
+  claim if succeeds and @kind.false_alarm() is some(failed_id) {
     every case_id: Text {
       not state.is_pending_follow_up((suite_id, case_id), failed_id)
     }
@@ -338,7 +393,7 @@ pub fn Proposal.save(self, edit state: State, edit tx: Tx, suite_id: Str) -> Cha
       has_left = (old state).current.row(key) is not none and state.current.row(key) is none
       if has_left and state.retired.row(key)?.reason is some(:withdrawn) {
         not state.has_result(key)
-          and @false_alarm() is some(failed_id)
+          and @kind.false_alarm() is some(failed_id)
           and state.cases.row(key)?.follow_up_of == failed_id
       }
     }
@@ -367,13 +422,13 @@ pub fn Proposal.save(self, edit state: State, edit tx: Tx, suite_id: Str) -> Cha
   if @is_overtaken(state, suite_id) { fail try_again() }
 
   // No request can cause this, but the proof can't tell that the plan was read from this state.
-  if @basis.false_alarm is not none
+  if @kind is :withdrawal(_)
       and state.definition(suite_id, @basis.revision) != @numbered.definition {
     fail error.other("a withdrawal was planned with another definition")
   }
 
   var suite = state.suite(suite_id)
-  revision = @basis.revision + 1
+  revision = @revision()
   suite.revision = revision
   suite.unsettled = @unsettled
   state.suites.put(suite_id, suite)
@@ -382,7 +437,7 @@ pub fn Proposal.save(self, edit state: State, edit tx: Tx, suite_id: Str) -> Cha
 
   changes = @move_cases(edit state, suite_id, revision)
   spec moved = state
-  ids = add_cases(edit state, edit tx, suite_id, revision, @added, @follow_up_of)
+  ids = add_cases(edit state, edit tx, suite_id, @added)
   proof @saved_well(old state, moved, state, suite_id, ids, revision)
   Changes { ..changes, added: ids.size }
 }
@@ -428,22 +483,14 @@ fn Proposal.move_cases(self, edit state: State, suite_id: Str, revision: Int) ->
 }
 
 // Puts new cases in the table, and returns their ids.
-fn add_cases(
-  edit state: State,
-  edit tx: Tx,
-  suite_id: Str,
-  revision: Int,
-  added: [Case],
-  follow_up_of: [Text],
-) -> List<Text> {
-  claim are_added(old state, state, suite_id, revision, added, follow_up_of, result)
+fn add_cases(edit state: State, edit tx: Tx, suite_id: Str, added: [StoredCase]) -> List<Text> {
+  claim are_added(old state, state, suite_id, added, result)
 
   var ids = List<Text>()
-  for index, values in added {
+  for case in added {
     case_id = tx.new_id()
-    case = StoredCase { revision, values, follow_up_of: follow_up_of.get(index) }
     state.cases.insert((suite_id, case_id), case)
-    state.current.insert((suite_id, case_id), revision)
+    state.current.insert((suite_id, case_id), case.revision)
     ids.push(case_id)
   }
 

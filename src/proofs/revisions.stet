@@ -13,19 +13,25 @@ spec fn is_renumbered(numbered: Numbered, case: [Label], was_run: Bool, earlier:
 
 // The planner isn't given a case that's withdrawn.
 spec fn is_passed_on(
+  kind: Kind,
   basis: Basis,
   numbered: Numbered,
   candidate: Candidate,
   earlier: Earlier?,
 ) -> Bool {
-  if basis.withdraws(candidate) { return earlier is none }
+  if kind.withdraws(candidate) { return earlier is none }
   is_renumbered(numbered, basis.labels_of(candidate), candidate.was_run, earlier)
 }
 
-spec fn are_renumbered(basis: Basis, numbered: Numbered, earlier: Map<Text, Earlier>) -> Bool {
+spec fn are_renumbered(
+  kind: Kind,
+  basis: Basis,
+  numbered: Numbered,
+  earlier: Map<Text, Earlier>,
+) -> Bool {
   (every case_id, _ in earlier { basis.candidates.has(case_id) })
     and every case_id, candidate in basis.candidates {
-      is_passed_on(basis, numbered, candidate, earlier.get(case_id))
+      is_passed_on(kind, basis, numbered, candidate, earlier.get(case_id))
     }
 }
 
@@ -37,11 +43,12 @@ spec fn is_same_reason(verdict: Verdict, reason: Reason?) -> Bool {
 }
 
 // The reason for a candidate that the planner wasn't given.
-spec fn reason_to_skip(basis: Basis, candidate: Candidate) -> Reason {
-  if basis.withdraws(candidate) { :withdrawn } else { :value_removed }
+spec fn reason_to_skip(kind: Kind, candidate: Candidate) -> Reason {
+  if kind.withdraws(candidate) { :withdrawn } else { :value_removed }
 }
 
 spec fn are_reasons(
+  kind: Kind,
   basis: Basis,
   earlier: Map<Text, Earlier>,
   verdicts: [Verdict],
@@ -52,7 +59,7 @@ spec fn are_reasons(
       is_same_reason(verdicts[at], reasons.get(entry.key))
     })
     and every case_id, candidate in basis.candidates {
-      earlier.has(case_id) or reasons.get(case_id) == reason_to_skip(basis, candidate)
+      earlier.has(case_id) or reasons.get(case_id) == reason_to_skip(kind, candidate)
     }
 }
 
@@ -83,6 +90,7 @@ proof fn verdict_carries_over(
 }
 
 proof fn verdicts_carry_over(
+  kind: Kind,
   basis: Basis,
   numbered: Numbered,
   earlier: Map<Text, Earlier>,
@@ -92,7 +100,8 @@ proof fn verdicts_carry_over(
   judge: Search,
 ) {
   require are_unsettled(earlier, verdicts, unsettled)
-  require are_renumbered(basis, numbered, earlier), are_reasons(basis, earlier, verdicts, reasons)
+  require are_renumbered(kind, basis, numbered, earlier),
+    are_reasons(kind, basis, earlier, verdicts, reasons)
   require every at, entry in earlier.entry_list() {
     is_judged_fairly(
       numbered.model,
@@ -108,7 +117,7 @@ proof fn verdicts_carry_over(
       numbered,
       basis.labels_of(candidate),
       candidate.was_run,
-      basis.withdraws(candidate),
+      kind.withdraws(candidate),
       reasons.get(case_id),
       unsettled.has(case_id),
       judge,
@@ -158,19 +167,27 @@ proof fn holds_alike(numbered: Numbered, values: [Value], case: [Label], entry: 
     == (values.has(entry.first) and values.has(entry.second))
 }
 
-proof fn added_pair_carries_over(numbered: Numbered, added: [Case], entry: Entry) {
+proof fn added_pair_carries_over(
+  numbered: Numbered,
+  new_values: [Case],
+  added: [StoredCase],
+  entry: Entry,
+) {
   require numbered.model.is_pair(entry.first, entry.second),
-    every case in added { numbered.model.is_allowed(case) }
+    every case in new_values { numbered.model.is_allowed(case) }
+  require added.size == new_values.size
+    and every index, case in added { case.values == new_values[index] }
   claim adds_pair(numbered.definition, added, pair_of(numbered.definition, entry))
-    == covers(added, entry.first, entry.second)
+    == covers(new_values, entry.first, entry.second)
 
-  prove every case in added {
+  prove every case in new_values {
     holds_pair(named(numbered.definition.parameters, case), pair_of(numbered.definition, entry))
       == (case.has(entry.first) and case.has(entry.second))
   }
 }
 
 proof fn kept_pair_carries_over(
+  kind: Kind,
   basis: Basis,
   numbered: Numbered,
   earlier: Map<Text, Earlier>,
@@ -180,7 +197,8 @@ proof fn kept_pair_carries_over(
   entry: Entry,
 ) {
   require are_unsettled(earlier, verdicts, unsettled)
-  require are_renumbered(basis, numbered, earlier), are_reasons(basis, earlier, verdicts, reasons)
+  require are_renumbered(kind, basis, numbered, earlier),
+    are_reasons(kind, basis, earlier, verdicts, reasons)
   require numbered.model.is_pair(entry.first, entry.second)
   claim keeps_pair(basis, reasons, unsettled, pair_of(numbered.definition, entry))
     == any at, kept in earlier.entry_list() {
@@ -201,13 +219,14 @@ proof fn kept_pair_carries_over(
 }
 
 proof fn follow_ups_carry_over(
+  kind: Kind,
   basis: Basis,
   numbered: Numbered,
   earlier: Map<Text, Earlier>,
   failed_id: Text,
   follow_ups: [Case],
 ) {
-  require are_renumbered(basis, numbered, earlier)
+  require are_renumbered(kind, basis, numbered, earlier)
   require earlier.get(failed_id) is some(failed) and every case in follow_ups {
     numbered.model.is_allowed(case)
       and any changed in 0..failed.values.size { differs_only_in(failed.values, case, changed) }

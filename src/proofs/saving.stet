@@ -34,9 +34,7 @@ spec fn are_added(
   before: State,
   after: State,
   suite_id: Text,
-  revision: Int,
-  added: [Case],
-  follow_up_of: [Text],
+  added: [StoredCase],
   ids: [Text],
 ) -> Bool {
   ids.size == added.size
@@ -44,10 +42,7 @@ spec fn are_added(
       key = (suite_id, case_id)
       before.cases.row(key) is none
         and after.current.row(key) is not none
-        and after.cases.row(key) is some(case)
-        and case.revision == revision
-        and case.values == added[index]
-        and case.follow_up_of == follow_up_of.get(index)
+        and after.cases.row(key) == added[index]
     })
     and every key: CaseKey {
       (key.0 == suite_id and ids.has(key.1))
@@ -66,11 +61,12 @@ proof fn Proposal.saved_well(
   ids: [Text],
   revision: Int,
 ) {
+  require revision == @basis.revision + 1
   require @basis.is_true_of(before, suite_id), @has_same_results(before, suite_id)
   require after.suites.row(suite_id)?.revision == revision, after.pairs.row(suite_id) == @pairs
   require after.suites.row(suite_id)?.unsettled == @unsettled
   require before.suites.row(suite_id) is some(was) and was.revision < revision
-  require @false_alarm() is none or is_latest(before, suite_id, @numbered.definition)
+  require @kind.false_alarm() is none or is_latest(before, suite_id, @numbered.definition)
   require before.definitions.row((suite_id, revision)) is none
   require after.definitions.row((suite_id, revision)) is some(saved)
     and identical(saved, @numbered.definition)
@@ -94,8 +90,8 @@ proof fn Proposal.saved_well(
     }
   }
 
-  require are_added(moved, after, suite_id, revision, @added, @follow_up_of, ids)
-  claim is_revised_for(before, after, suite_id, @false_alarm())
+  require are_added(moved, after, suite_id, @added, ids)
+  claim is_revised_for(before, after, suite_id, @kind.false_alarm())
 
   spec definition = @numbered.definition
   prove every case_id, candidate in @basis.candidates {
@@ -106,7 +102,7 @@ proof fn Proposal.saved_well(
   }
 
   prove every index, case_id in ids {
-    after.labels_of((suite_id, case_id)) == named(definition.parameters, @added[index])
+    after.labels_of((suite_id, case_id)) == named(definition.parameters, @added[index].values)
       and not after.is_unsettled((suite_id, case_id))
   }
 
@@ -117,7 +113,7 @@ proof fn Proposal.saved_well(
   }
 
   prove every case_id: Text {
-    is_rightly_placed(before, after, (suite_id, case_id), definition, revision, @false_alarm())
+    is_rightly_placed(before, after, (suite_id, case_id), definition, revision, @kind.false_alarm())
   }
 
   prove every entry in @pairs {
