@@ -203,7 +203,7 @@ fn propose(take kind: Kind, take basis: Basis, numbered: Numbered) -> Proposal {
   claim if succeeds { result.basis.revision == (old basis).revision }
   claim if succeeds { identical(result.kind, old kind) }
 
-  earlier = renumber(kind, basis, numbered)
+  Sifted { earlier, dropped } = sift(kind, basis, numbered)
   follow_ups = follow_ups_for(kind, basis, numbered, earlier)
   limits = Limits { dead_ends: numbered.definition.search_budget }
   plan = make_plan(numbered.model, earlier.values(), limits, follow_ups) catch TooManyCases(_) {
@@ -212,7 +212,7 @@ fn propose(take kind: Kind, take basis: Basis, numbered: Numbered) -> Proposal {
 
   Plan { added: new_values, pairs, judge, search, verdicts } = take plan
   added = as_stored(kind, basis.revision + 1, new_values, follow_ups.size)
-  reasons = reasons_by_id(kind, basis, earlier, verdicts)
+  reasons = with_unfit(dropped, earlier, verdicts)
   unsettled = unsettled_ids(earlier, verdicts)
 
   proof verdicts_carry_over(kind, basis, numbered, earlier, verdicts, reasons, unsettled, judge)
@@ -265,28 +265,47 @@ fn follow_ups_for(
   follow_ups
 }
 
-// Returns the candidates as the planner takes them, without those that are withdrawn or have lost
-// a value.
-fn renumber(kind: Kind, basis: Basis, numbered: Numbered) -> Map<Text, Earlier> {
-  claim are_renumbered(kind, basis, numbered, result)
+// The candidates by id. `earlier` has those that the planner has to judge, in its numbers, and
+// `dropped` says why each of the others can't be in the table.
+data Sifted { earlier: Map<Text, Earlier>, dropped: Map<Text, Reason> }
 
-  var earlier = Map<Text, Earlier>()
+fn sift(kind: Kind, basis: Basis, numbered: Numbered) -> Sifted {
+  claim are_renumbered(kind, basis, numbered, result.earlier)
+  claim are_dropped(kind, basis, result.earlier, result.dropped)
+  claim every id, _ in result.earlier { not result.dropped.has(id) }
+
+  var earlier = Map<Text, Earlier>(), dropped = Map<Text, Reason>()
   for case_id, candidate in basis.candidates {
-    invariant every id, _ in earlier { basis.candidates.has(id) and not _rest.has(id) }
+    invariant every id, _ in earlier {
+      basis.candidates.has(id) and not _rest.has(id) and not dropped.has(id)
+    }
+
+    invariant every id, _ in dropped { not _rest.has(id) }
     invariant every id, done in basis.candidates {
       _rest.has(id) or is_passed_on(kind, basis, numbered, done, earlier.get(id))
     }
 
-    if kind.withdraws(candidate) { continue }
+    invariant every id, done in basis.candidates {
+      _rest.has(id) or earlier.has(id) or dropped.get(id) == reason_to_drop(kind, done)
+    }
+
+    if kind.withdraws(candidate) {
+      dropped[case_id] = :withdrawn
+      continue
+    }
+
     choices = basis.case_values(candidate)
-    if numbered.has_lost_value(choices) { continue }
-    earlier[case_id] = Earlier {
-      values: numbered.known_values(choices),
-      was_run: candidate.was_run,
+    if numbered.has_lost_value(choices) {
+      dropped[case_id] = :value_removed
+    } else {
+      earlier[case_id] = Earlier {
+        values: numbered.known_values(choices),
+        was_run: candidate.was_run,
+      }
     }
   }
 
-  earlier
+  Sifted { earlier, dropped }
 }
 
 // The planner can't see removed parameters, so this leaves out the earlier cases that differ from
@@ -308,30 +327,20 @@ fn comparable_cases(
   cases
 }
 
-// `verdicts` has the planner's answer for each of `earlier`, in order.
-fn reasons_by_id(
-  kind: Kind,
-  basis: Basis,
+// Adds the reason for each case that the planner found unfit. `verdicts` has its answer for each of
+// `earlier`, in order.
+fn with_unfit(
+  take dropped: Map<Text, Reason>,
   earlier: Map<Text, Earlier>,
   verdicts: [Verdict],
 ) -> Map<Text, Reason> {
-  claim are_reasons(kind, basis, earlier, verdicts, result)
+  proved require every id, _ in earlier { not dropped.has(id) }
+  claim are_reasons(earlier, verdicts, result)
+  claim every id: Text { earlier.has(id) or result.get(id) == (old dropped).get(id) }
 
-  var reasons = Map<Text, Reason>()
-  for case_id, candidate in basis.candidates {
-    invariant every id, done in basis.candidates {
-      _rest.has(id) or earlier.has(id) or reasons.get(id) == reason_to_skip(kind, done)
-    }
-
-    if earlier.has(case_id) { continue }
-    reasons[case_id] = if kind.withdraws(candidate) { :withdrawn } else { :value_removed }
-  }
-
+  var reasons = dropped
   for index, case_id in earlier.keys() {
-    invariant every id, candidate in basis.candidates {
-      earlier.has(id) or reasons.get(id) == reason_to_skip(kind, candidate)
-    }
-
+    invariant every id: Text { earlier.has(id) or reasons.get(id) == (old dropped).get(id) }
     invariant index <= verdicts.size and every at, entry in earlier.entry_list() {
       if at < index {
         is_same_reason(verdicts[at], reasons.get(entry.key))

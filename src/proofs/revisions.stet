@@ -43,24 +43,29 @@ spec fn is_same_reason(verdict: Verdict, reason: Reason?) -> Bool {
 }
 
 // The reason for a candidate that the planner wasn't given.
-spec fn reason_to_skip(kind: Kind, candidate: Candidate) -> Reason {
+spec fn reason_to_drop(kind: Kind, candidate: Candidate) -> Reason {
   if kind.withdraws(candidate) { :withdrawn } else { :value_removed }
 }
 
-spec fn are_reasons(
+spec fn are_dropped(
   kind: Kind,
   basis: Basis,
+  earlier: Map<Text, Earlier>,
+  reasons: Map<Text, Reason>,
+) -> Bool {
+  every case_id, candidate in basis.candidates {
+    earlier.has(case_id) or reasons.get(case_id) == reason_to_drop(kind, candidate)
+  }
+}
+
+spec fn are_reasons(
   earlier: Map<Text, Earlier>,
   verdicts: [Verdict],
   reasons: Map<Text, Reason>,
 ) -> Bool {
-  earlier.size <= verdicts.size
-    and (every at, entry in earlier.entry_list() {
-      is_same_reason(verdicts[at], reasons.get(entry.key))
-    })
-    and every case_id, candidate in basis.candidates {
-      earlier.has(case_id) or reasons.get(case_id) == reason_to_skip(kind, candidate)
-    }
+  earlier.size <= verdicts.size and every at, entry in earlier.entry_list() {
+    is_same_reason(verdicts[at], reasons.get(entry.key))
+  }
 }
 
 spec fn are_unsettled(earlier: Map<Text, Earlier>, verdicts: [Verdict], ids: Set<Text>) -> Bool {
@@ -99,9 +104,8 @@ proof fn verdicts_carry_over(
   unsettled: Set<Text>,
   judge: Search,
 ) {
-  require are_unsettled(earlier, verdicts, unsettled)
-  require are_renumbered(kind, basis, numbered, earlier),
-    are_reasons(kind, basis, earlier, verdicts, reasons)
+  require are_reasons(earlier, verdicts, reasons), are_unsettled(earlier, verdicts, unsettled)
+  require are_renumbered(kind, basis, numbered, earlier), are_dropped(kind, basis, earlier, reasons)
   require every at, entry in earlier.entry_list() {
     is_judged_fairly(
       numbered.model,
@@ -196,9 +200,8 @@ proof fn kept_pair_carries_over(
   unsettled: Set<Text>,
   entry: Entry,
 ) {
-  require are_unsettled(earlier, verdicts, unsettled)
-  require are_renumbered(kind, basis, numbered, earlier),
-    are_reasons(kind, basis, earlier, verdicts, reasons)
+  require are_reasons(earlier, verdicts, reasons), are_unsettled(earlier, verdicts, unsettled)
+  require are_renumbered(kind, basis, numbered, earlier), are_dropped(kind, basis, earlier, reasons)
   require numbered.model.is_pair(entry.first, entry.second)
   claim keeps_pair(basis, reasons, unsettled, pair_of(numbered.definition, entry))
     == any at, kept in earlier.entry_list() {
