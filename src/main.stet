@@ -12,8 +12,8 @@ import ./accounts { Role }
 import ./cases
 import ./narrowing
 import ./pairs
+import ./proposals
 import ./results
-import ./revisions
 import ./state { database, State }
 import ./suites
 
@@ -21,7 +21,7 @@ import ./suites
 claim never uses State.add_run except [results.record]
 
 // No other route takes a valid case out of a table.
-claim never uses revisions.propose_withdrawal except [narrowing.withdraw]
+claim never uses proposals.propose_withdrawal except [narrowing.withdraw]
 
 // Nothing else gets round the library's rule that staff can only edit people of a lower role.
 claim never uses members.allowed_by_app except [accounts.remove_person]

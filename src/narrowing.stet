@@ -7,8 +7,9 @@ import server/verbs { Verbs }
 import ./accounts { Lead }
 import ./paging { first_page }
 import ./pairs { PairPage, planned_suspects, saved_suspects }
+import ./proposals { Proposal }
 import ./report { Report, report_on }
-import ./revisions { Changes, Proposal }
+import ./saving { Changes, save }
 import ./state { CaseKey, database, State }
 import ./suites { Redefined, planning, summary }
 
@@ -38,7 +39,7 @@ fn follow_up(lead: Lead, request: Request, id: Str, case_id: Str) -> Response {
   database.write(request, lead, (state, tx) => match planned {
     :unchanged(reply) => http.json_of(200, reply)
     :revised(proposal, only_in_failures) => {
-      changes = proposal.save(edit state, edit tx, id)
+      changes = save(proposal, edit state, edit tx, id)
 
       // This fails if the case has passed a rerun since it was planned for, which saves nothing.
       narrowing = report_on(state, (id, case_id))
@@ -51,7 +52,7 @@ fn follow_up(lead: Lead, request: Request, id: Str, case_id: Str) -> Response {
 fn plan_follow_ups(state: State, key: CaseKey) -> Planned<Narrowed> {
   narrowing = report_on(state, key)
   if narrowing.parameters.any(row => row.verdict is :missing) {
-    proposal = revisions.propose_follow_ups(state, key)
+    proposal = proposals.propose_follow_ups(state, key)
     revision = narrowing.revision + 1
     suspects = planned_suspects(state, key.0, revision, proposal)
     return :revised(proposal, suspects)
@@ -77,7 +78,7 @@ fn withdraw(lead: Lead, request: Request, id: Str, case_id: Str) -> Response {
   database.write(request, lead, (state, tx) => match planned {
     :unchanged(reply) => http.json_of(200, reply)
     :revised(proposal, only_in_failures) => {
-      changes = proposal.save(edit state, edit tx, id)
+      changes = save(proposal, edit state, edit tx, id)
       http.json_of(200, Redefined { suite: Flat(summary(state, id)), changes, only_in_failures })
     }
   })
@@ -94,7 +95,7 @@ fn plan_withdrawal(state: State, key: CaseKey) -> Planned<Redefined> {
   if not state.cases.has(key) { fail error.not_found() }
   if not state.has_pending_follow_ups(key) { return :unchanged(unchanged_reply(state, key.0)) }
 
-  proposal = revisions.propose_withdrawal(state, key)
+  proposal = proposals.propose_withdrawal(state, key)
   revision = state.suite(key.0).revision + 1
   suspects = planned_suspects(state, key.0, revision, proposal)
   :revised(proposal, suspects)

@@ -706,7 +706,7 @@ test "a withdrawal that races with an edit doesn't undo it" {
   })
 }
 
-// Which was saved first can't be told from here, so revisions.tests fixes the order.
+// Which was saved first can't be told from here, so saving.tests fixes the order.
 test "a withdrawal that races with a follow-up's result is saved whole or refused" {
   with_server(() => {
     scene = after_asking()

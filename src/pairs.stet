@@ -10,7 +10,7 @@ import ./paging { Listing, Paging, bad_from, first_page }
 import ./pairwise/ledger { Entry, Seen, Status, only_in_failures }
 import ./pairwise/model { Value }
 import ./pairwise/pair_set { PairSet }
-import ./revisions { Proposal }
+import ./proposals { Proposal }
 import ./state { database, Outcome, State }
 
 pub fn add_routes(edit router: http.Router<Text>) {

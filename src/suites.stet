@@ -9,7 +9,8 @@ import ./definition { Definition, Name, Numbered }
 import ./paging { Listing, Paging }
 import ./pairs { PairPage, planned_suspects }
 import ./pairwise/ledger { Entry }
-import ./revisions { Changes, Proposal }
+import ./proposals { Proposal }
+import ./saving { Changes, save }
 import ./state { database, State, Suite }
 
 pub const planning = http.Options { max_body: 2_000_000, cpu: 60s, time_limit: 120s }
@@ -78,11 +79,11 @@ pub fn summary(state: State, id: Str) -> Summary {
 data NewSuite is Json { name: Name, definition: Flat<Definition> }
 
 fn create(lead: Lead, request: Request, new: NewSuite) -> Response {
-  proposal = request.compute(() => revisions.propose_first(new.definition.value))
+  proposal = request.compute(() => proposals.propose_first(new.definition.value))
   database.write(request, lead, (state, tx) => {
     id = tx.new_id()
     state.suites.insert(id, Suite { name: new.name, revision: 0 })
-    _ = proposal.save(edit state, edit tx, id)
+    _ = save(proposal, edit state, edit tx, id)
     Created(summary(state, id)).respond()
   })
 }
@@ -121,14 +122,14 @@ pub data Redefined is Json { suite: Flat<Summary>, changes: Changes, only_in_fai
 fn redefine(lead: Lead, request: Request, id: Str, sent: Revision) -> Response {
   planned: (Proposal, PairPage)? = database.read(request, state => {
     if state.suite(id).revision != sent.revision { return none }
-    proposal = revisions.propose_next(state, id, Numbered(sent.definition.value))
+    proposal = proposals.propose_next(state, id, Numbered(sent.definition.value))
     (proposal, planned_suspects(state, id, sent.revision + 1, proposal))
   })
 
   database.write(request, lead, (state, tx) => {
     // This is refused here and not above, so that a repeated request gets its first reply.
     (proposal, only_in_failures) = planned else fail stale_revision()
-    changes = proposal.save(edit state, edit tx, id)
+    changes = save(proposal, edit state, edit tx, id)
     http.json_of(200, Redefined { suite: Flat(summary(state, id)), changes, only_in_failures })
   })
 }

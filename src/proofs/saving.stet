@@ -1,11 +1,11 @@
 // The proof that saving a proposal leaves a suite as revision_rules.stet says.
-part of revisions
+part of saving
 
 // No result has arrived that would alter a verdict.
-spec fn Proposal.has_same_results(self, state: State, suite_id: Text) -> Bool {
-  every case_id, candidate in @basis.candidates {
+spec fn has_same_results(proposal: Proposal, state: State, suite_id: Text) -> Bool {
+  every case_id, candidate in proposal.basis.candidates {
     candidate.was_run
-      or @reasons.get(case_id) is not some(:incomplete | :withdrawn)
+      or proposal.reasons.get(case_id) is not some(:incomplete | :withdrawn)
       or not state.has_result((suite_id, case_id))
   }
 }
@@ -52,8 +52,8 @@ spec fn are_added(
 }
 
 // `moved` is the state after the candidates were moved, and before the new cases were added.
-proof fn Proposal.saved_well(
-  self,
+proof fn saved_well(
+  proposal: Proposal,
   before: State,
   moved: State,
   after: State,
@@ -61,15 +61,17 @@ proof fn Proposal.saved_well(
   ids: [Text],
   revision: Int,
 ) {
-  require revision == @basis.revision + 1
-  require @basis.is_true_of(before, suite_id), @has_same_results(before, suite_id)
-  require after.suites.row(suite_id)?.revision == revision, after.pairs.row(suite_id) == @pairs
-  require after.suites.row(suite_id)?.unsettled == @unsettled
+  require revision == proposal.basis.revision + 1
+  require proposal.basis.is_true_of(before, suite_id), has_same_results(proposal, before, suite_id)
+  require after.suites.row(suite_id)?.revision == revision,
+    after.pairs.row(suite_id) == proposal.pairs
+  require after.suites.row(suite_id)?.unsettled == proposal.unsettled
   require before.suites.row(suite_id) is some(was) and was.revision < revision
-  require @kind.false_alarm() is none or is_latest(before, suite_id, @numbered.definition)
+  require proposal.kind.false_alarm() is none
+    or is_latest(before, suite_id, proposal.numbered.definition)
   require before.definitions.row((suite_id, revision)) is none
   require after.definitions.row((suite_id, revision)) is some(saved)
-    and identical(saved, @numbered.definition)
+    and identical(saved, proposal.numbered.definition)
   require every other: Int {
     other == revision
       or identical(
@@ -83,46 +85,55 @@ proof fn Proposal.saved_well(
     identical(after.runs, before.runs)
   require every case_id: Text {
     key = (suite_id, case_id)
-    if @basis.candidates.has(case_id) {
-      is_moved(before, moved, key, @reasons.get(case_id), revision)
+    if proposal.basis.candidates.has(case_id) {
+      is_moved(before, moved, key, proposal.reasons.get(case_id), revision)
     } else {
       is_left(before, moved, key)
     }
   }
 
-  require are_added(moved, after, suite_id, @added, ids)
-  claim is_revised_for(before, after, suite_id, @kind.false_alarm())
+  require are_added(moved, after, suite_id, proposal.added, ids)
+  claim is_revised_for(before, after, suite_id, proposal.kind.false_alarm())
 
-  spec definition = @numbered.definition
-  prove every case_id, candidate in @basis.candidates {
+  spec definition = proposal.numbered.definition
+  prove every case_id, candidate in proposal.basis.candidates {
     not ids.has(case_id)
-      and after.labels_of((suite_id, case_id)) == @basis.labels_of(candidate)
-      and (after.current.row((suite_id, case_id)) is none) == @reasons.has(case_id)
-      and after.is_unsettled((suite_id, case_id)) == @unsettled.has(case_id)
+      and after.labels_of((suite_id, case_id)) == proposal.basis.labels_of(candidate)
+      and (after.current.row((suite_id, case_id)) is none) == proposal.reasons.has(case_id)
+      and after.is_unsettled((suite_id, case_id)) == proposal.unsettled.has(case_id)
   }
 
   prove every index, case_id in ids {
-    after.labels_of((suite_id, case_id)) == named(definition.parameters, @added[index].values)
+    after.labels_of((suite_id, case_id))
+        == named(definition.parameters, proposal.added[index].values)
       and not after.is_unsettled((suite_id, case_id))
   }
 
   prove every case_id: Text {
     if after.current.row((suite_id, case_id)) is not none {
-      ids.has(case_id) or @basis.candidates.has(case_id)
+      ids.has(case_id) or proposal.basis.candidates.has(case_id)
     }
   }
 
   prove every case_id: Text {
-    is_rightly_placed(before, after, (suite_id, case_id), definition, revision, @kind.false_alarm())
+    is_rightly_placed(
+      before,
+      after,
+      (suite_id, case_id),
+      definition,
+      revision,
+      proposal.kind.false_alarm(),
+    )
   }
 
-  prove every entry in @pairs {
+  prove every entry in proposal.pairs {
     (entry.status is :covered) == table_covers(after, suite_id, pair_of(definition, entry))
   } by {
     spec pair = pair_of(definition, entry)
 
     prove if table_covers(after, suite_id, pair) {
-      adds_pair(definition, @added, pair) or keeps_pair(@basis, @reasons, @unsettled, pair)
+      adds_pair(definition, proposal.added, pair)
+        or keeps_pair(proposal.basis, proposal.reasons, proposal.unsettled, pair)
     }
   }
 }

@@ -1,5 +1,5 @@
 // Proofs that what the planner says of numbers is true of the names that they stand for.
-part of revisions
+part of proposals
 
 spec fn is_renumbered(numbered: Numbered, case: [Label], was_run: Bool, earlier: Earlier?) -> Bool {
   parameters = numbered.definition.parameters

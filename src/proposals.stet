@@ -1,14 +1,13 @@
-// Turns a definition into a suite's next revision. Planning can take seconds, so it works from a
-// snapshot, and the change that saves it checks that what it relied on still holds.
-part proofs/revisions, proofs/saving
+// Plans a suite's next revision. That can take seconds, so it works from a snapshot, and saves
+// nothing: saving.stet does that.
+part proofs/proposals
 
 import error
-import server/saved_state { Tx }
-import ./basis { Basis, Candidate, try_again }
+import ./basis { Basis, Candidate }
 import ./definition { Definition, Numbered, clash }
 import ./meaning {
-  Label, accounts_for_pairs, allows, can_complete, differ_in_one, holds_pair, labels, loses_value,
-  named, objection, pair_of, width,
+  Label, accounts_for_pairs, allows, can_complete, differ_in_one, holds_pair, loses_value, named,
+  objection, pair_of, width,
 }
 import ./pairs { passed_pairs }
 import ./pairwise/grow { TooManyCases }
@@ -20,11 +19,7 @@ import ./pairwise/plan {
   Earlier, Limits, Plan, Unfit, Verdict, is_excused, is_judged_fairly, make_plan,
 }
 import ./pairwise/search { Search }
-import ./revision_rules {
-  has_right_pairs, is_latest, is_revised_for, is_rightly_placed, is_untouched, is_well_revised,
-  table_covers,
-}
-import ./state { CaseKey, Reason, Retirement, State, StoredCase }
+import ./state { CaseKey, Reason, State, StoredCase }
 
 // What a revision is for. The last two plan the suite's own definition again.
 pub type Kind =
@@ -48,11 +43,11 @@ fn Kind.withdraws(self, candidate: Candidate) -> Bool {
 // Its claims are the planner's, in the definition's own names.
 pub type Proposal {
   pub readonly kind: Kind,
-  basis: Basis,
+  pub readonly basis: Basis,
   pub readonly numbered: Numbered,
-  reasons: Map<Text, Reason>,  // for the candidates that can't be in the new table, by id
-  unsettled: Set<Text>,        // the ids of those that stay because their search gave up
-  added: List<StoredCase>,
+  pub readonly reasons: Map<Text, Reason>,  // for the candidates that can't be in the table, by id
+  pub readonly unsettled: Set<Text>,  // the ids of those that stay because their search gave up
+  pub readonly added: List<StoredCase>,
   pub readonly pairs: List<Entry>,
   judge: ProofOnly<Search>,
   search: ProofOnly<Search>,
@@ -120,11 +115,11 @@ spec fn is_follow_up(basis: Basis, definition: Definition, failed_id: Text, case
   differ_in_one(definition.parameters, basis.labels_of(failed), named(definition.parameters, case))
 }
 
-spec fn adds_pair(definition: Definition, added: [StoredCase], pair: [Label]) -> Bool {
+pub spec fn adds_pair(definition: Definition, added: [StoredCase], pair: [Label]) -> Bool {
   any case in added { holds_pair(named(definition.parameters, case.values), pair) }
 }
 
-spec fn keeps_pair(
+pub spec fn keeps_pair(
   basis: Basis,
   reasons: Map<Text, Reason>,
   unsettled: Set<Text>,
@@ -150,9 +145,6 @@ pub fn Proposal.kept_ids(self) -> Set<Text> {
 
   Set.of(@basis.candidates.keys().filter(case_id => not @reasons.has(case_id)))
 }
-
-// What a revision did to the table. `restored` counts retired cases that are valid again.
-pub data Changes { kept: Int = 0, restored: Int = 0, added: Int = 0, retired: Int = 0 }
 
 pub fn propose_first(definition: Definition) -> Proposal {
   propose(:new_definition, Basis {}, Numbered(definition))
@@ -375,144 +367,4 @@ table reason_for(unfit: Unfit) -> Reason {
   :forbidden  => :forbidden
   :impossible => :impossible
   :incomplete => :incomplete
-}
-
-// Fails with 409 if the suite has since changed in a way that could alter the plan.
-pub fn Proposal.save(self, edit state: State, edit tx: Tx, suite_id: Str) -> Changes {
-  claim if succeeds {
-    is_revised_for(old state, state, suite_id, @kind.false_alarm())
-  }
-
-  claim if succeeds { is_well_revised(old state, state, suite_id) }
-  claim if succeeds {
-    every other: Text { other == suite_id or is_untouched(old state, state, other) }
-  }
-
-  // A withdrawal leaves nothing for a second one to do.
-  claim if succeeds and @kind.false_alarm() is some(failed_id) {
-    every case_id: Text {
-      not state.is_pending_follow_up((suite_id, case_id), failed_id)
-    }
-  }
-
-  // Nobody's result is withdrawn, nor is an ordinary case, or another failure's follow-up.
-  claim if succeeds {
-    every case_id: Text {
-      key = (Text(suite_id), case_id)
-      has_left = (old state).current.row(key) is not none and state.current.row(key) is none
-      if has_left and state.retired.row(key)?.reason is some(:withdrawn) {
-        not state.has_result(key)
-          and @kind.false_alarm() is some(failed_id)
-          and state.cases.row(key)?.follow_up_of == failed_id
-      }
-    }
-  }
-
-  // What's saved is what was proposed.
-  claim if succeeds {
-    identical(state.definitions.row((suite_id, @basis.revision + 1)), some(@numbered.definition))
-      and state.suites.row(suite_id)?.revision == @basis.revision + 1
-      and state.suites.row(suite_id)?.unsettled == @unsettled
-      and state.pairs.row(suite_id) == @pairs
-      and every case_id, _ in @basis.candidates {
-        (state.current.row((suite_id, case_id)) is none) == @reasons.has(case_id)
-      }
-  }
-
-  // The reply's pairs seen only in failures were worked out for just these cases.
-  claim if succeeds {
-    every case_id: Text {
-      key = (Text(suite_id), case_id)
-      if state.has_result(key) { (state.current.row(key) is not none) == @keeps(case_id) }
-    }
-  }
-
-  @basis.check(state, suite_id)
-  if @is_overtaken(state, suite_id) { fail try_again() }
-
-  // No request can cause this, but the proof can't tell that the plan was read from this state.
-  if @kind is :withdrawal(_)
-      and state.definition(suite_id, @basis.revision) != @numbered.definition {
-    fail error.other("a withdrawal was planned with another definition")
-  }
-
-  var suite = state.suite(suite_id)
-  revision = @revision()
-  suite.revision = revision
-  suite.unsettled = @unsettled
-  state.suites.put(suite_id, suite)
-  state.definitions.insert((suite_id, revision), @numbered.definition)
-  state.pairs.put(suite_id, @pairs)
-
-  changes = @move_cases(edit state, suite_id, revision)
-  spec moved = state
-  ids = add_cases(edit state, edit tx, suite_id, @added)
-  proof @saved_well(old state, moved, state, suite_id, ids, revision)
-  Changes { ..changes, added: ids.size }
-}
-
-// Retires or restores each candidate that isn't where it belongs.
-fn Proposal.move_cases(self, edit state: State, suite_id: Str, revision: Int) -> Changes {
-  claim every key: CaseKey {
-    if key.0 == suite_id and @basis.candidates.has(key.1) {
-      is_moved(old state, state, key, @reasons.get(key.1), revision)
-    } else {
-      is_left(old state, state, key)
-    }
-  }
-
-  var changes = Changes {}
-  for case_id, _ in @basis.candidates {
-    invariant every key: CaseKey {
-      if key.0 == suite_id and @basis.candidates.has(key.1) and not _rest.has(key.1) {
-        is_moved(old state, state, key, @reasons.get(key.1), revision)
-      } else {
-        is_left(old state, state, key)
-      }
-    }
-
-    key = (suite_id, case_id)
-    match (state.current.has(key), @reasons.get(case_id)) {
-      (true, none) => changes.kept += 1
-      (true, some(reason)) => {
-        state.current.remove(key)
-        state.retired.insert(key, Retirement { revision, reason })
-        changes.retired += 1
-      }
-      (false, none) => {
-        state.retired.remove(key)
-        state.current.insert(key, revision)
-        changes.restored += 1
-      }
-      (false, some(_)) => {}
-    }
-  }
-
-  changes
-}
-
-// Puts new cases in the table, and returns their ids.
-fn add_cases(edit state: State, edit tx: Tx, suite_id: Str, added: [StoredCase]) -> List<Text> {
-  claim are_added(old state, state, suite_id, added, result)
-
-  var ids = List<Text>()
-  for case in added {
-    case_id = tx.new_id()
-    state.cases.insert((suite_id, case_id), case)
-    state.current.insert((suite_id, case_id), case.revision)
-    ids.push(case_id)
-  }
-
-  ids
-}
-
-// Returns true if a case is to leave for lack of a result, and now has one.
-fn Proposal.is_overtaken(self, state: State, suite_id: Str) -> Bool {
-  claim result or @has_same_results(state, suite_id)
-
-  @basis.candidates.any((case_id, candidate) => {
-    @reasons.get(case_id) is some(:incomplete | :withdrawn)
-      and not candidate.was_run
-      and state.was_run((suite_id, case_id))
-  })
 }
