@@ -61,18 +61,14 @@ fn suspects_listing(suite_id: Str, revision: Int) -> Listing {
 }
 
 // An edit's reply has the first page of that list, for a revision that isn't saved yet.
-pub fn planned_suspects(
-  state: State,
-  suite_id: Str,
-  revision: Int,
-  proposal: Proposal,
-) -> PairPage {
+pub fn planned_suspects(state: State, suite_id: Str, proposal: Proposal) -> PairPage {
   claim before suspects(table: ids) {
     every case_id: Text { ids.has(case_id) == proposal.keeps(case_id) }
   }
 
   found = suspects(state, suite_id, proposal.numbered, proposal.pairs, proposal.kept_ids())
-  page_of(found, proposal.numbered.definition, suspects_listing(suite_id, revision), first_page)
+  listing = suspects_listing(suite_id, proposal.revision())
+  page_of(found, proposal.numbered.definition, listing, first_page)
 }
 
 // Returns those of a definition's pairs that were seen only in failures, either in its table or in

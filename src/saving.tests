@@ -94,7 +94,7 @@ fn revise(edit state: State, edit tx: Tx, kind: Revising, failed: CaseKey) {
     :by_withdrawal => propose_withdrawal(state, failed)
   }
 
-  expect planned_suspects(state, "s", revision, proposal).total > 0
+  expect planned_suspects(state, "s", proposal).total > 0
   changes = save(proposal, edit state, edit tx, "s")
   expect changes.added + changes.retired > 0 and report_on(state, failed).revision == revision
 }

@@ -1,19 +1,17 @@
 // The routes that create, show and redefine suites.
 import format { Flat }
 import json { Json }
-import server/http { Created, Reply, Request, Response, SignedIn }
+import server/http { Created, Request, Response, SignedIn }
 import server/verbs { Verbs }
 import ./accounts { Lead }
 import ./basis { stale_revision }
 import ./definition { Definition, Name, Numbered }
 import ./paging { Listing, Paging }
-import ./pairs { PairPage, planned_suspects }
-import ./pairwise/ledger { Entry }
-import ./proposals { Proposal }
-import ./saving { Changes, save }
-import ./state { database, State, Suite }
-
-pub const planning = http.Options { max_body: 2_000_000, cpu: 60s, time_limit: 120s }
+import ./proposals { propose_first, propose_next }
+import ./revisions { Planned, planning }
+import ./saving { save }
+import ./state { State, Suite, database }
+import ./summary { Summary, summary }
 
 pub fn add_routes(edit router: http.Router<Text>) {
   router.read("GET /suites", list)
@@ -29,57 +27,10 @@ pub fn add_routes(edit router: http.Router<Text>) {
   })
 }
 
-pub data PairCounts { total: Int, covered: Int, impossible: Int, undecided: Int }
-pub data Progress { passed: Int, failed: Int, not_run: Int }
-
-pub data Summary is Json {
-  id: Text,
-  name: Text,
-  revision: Int,
-  cases: Int,
-  unsettled_cases: Int,
-  pairs: PairCounts,
-  results: Progress,
-}
-
-fn count_pairs(entries: [Entry]) -> PairCounts {
-  // Each pair is in exactly one of the counts.
-  claim result.total == entries.size
-    and result.covered + result.impossible + result.undecided == result.total
-
-  PairCounts {
-    total: entries.size,
-    covered: entries.count(entry => entry.status is :covered),
-    impossible: entries.count(entry => entry.status is :impossible),
-    undecided: entries.count(entry => entry.status is :undecided),
-  }
-}
-
-pub fn summary(state: State, id: Str) -> Summary {
-  suite = state.suite(id)
-  pairs = state.read_pairs(id, count_pairs)
-  outcomes = state.current.all().under(id).keys().map(key => state.outcome(key))
-  results = Progress {
-    passed: outcomes.count(outcome => outcome is some(:passed)),
-    failed: outcomes.count(outcome => outcome is some(:failed)),
-    not_run: outcomes.count(outcome => outcome is none),
-  }
-
-  Summary {
-    id,
-    name: suite.name,
-    revision: suite.revision,
-    cases: outcomes.size,
-    unsettled_cases: suite.unsettled.size,
-    pairs,
-    results,
-  }
-}
-
 data NewSuite is Json { name: Name, definition: Flat<Definition> }
 
 fn create(lead: Lead, request: Request, new: NewSuite) -> Response {
-  proposal = request.compute(() => proposals.propose_first(new.definition.value))
+  proposal = request.compute(() => propose_first(new.definition.value))
   database.write(request, lead, (state, tx) => {
     id = tx.new_id()
     state.suites.insert(id, Suite { name: new.name, revision: 0 })
@@ -116,20 +67,18 @@ fn show_definition(_: SignedIn<Text>, request: Request, id: Str) -> Revision {
   })
 }
 
-pub data Redefined is Json { suite: Flat<Summary>, changes: Changes, only_in_failures: PairPage }
-
 // `sent.revision` is the one that the lead edited, so that two leads can't undo each other's work.
 fn redefine(lead: Lead, request: Request, id: Str, sent: Revision) -> Response {
-  planned: (Proposal, PairPage)? = database.read(request, state => {
-    if state.suite(id).revision != sent.revision { return none }
-    proposal = proposals.propose_next(state, id, Numbered(sent.definition.value))
-    (proposal, planned_suspects(state, id, sent.revision + 1, proposal))
-  })
+  planned = database.read(request, state => plan_edit(state, id, sent))
+  planned.save_and_reply(lead, request, id)
+}
 
-  database.write(request, lead, (state, tx) => {
-    // This is refused here and not above, so that a repeated request gets its first reply.
-    (proposal, only_in_failures) = planned else fail stale_revision()
-    changes = save(proposal, edit state, edit tx, id)
-    http.json_of(200, Redefined { suite: Flat(summary(state, id)), changes, only_in_failures })
-  })
+fn plan_edit(state: State, suite_id: Str, sent: Revision) -> Planned {
+  // A repeat of an edit that was saved is always stale.
+  if state.suite(suite_id).revision != sent.revision { return :refused(stale_revision()) }
+  Planned.from_proposal(
+    state,
+    suite_id,
+    propose_next(state, suite_id, Numbered(sent.definition.value)),
+  )
 }
