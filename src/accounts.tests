@@ -1,7 +1,7 @@
-import tasks
 import server/scenarios { TestClient, anonymous, kill, start }
 import ./scenes {
-  add_person, add_suite, cases_at, hire, payments, post_result, sign_in, try_login, with_server,
+  add_person, add_suite, cases_at, hire, payments, post_result, race, sign_in, try_login,
+  with_server,
 }
 
 with scenarios
@@ -87,14 +87,11 @@ test "an admin who removes the first one ends their access for good, and their r
 
 test "when the only two admins remove each other at once, one remains" {
   with_server(() => {
-    (names, admins) = (["root", "ada"], [sign_in("root"), hire("ada", "admin")])
-    paths = paths_seen_by(admins[0])
-    statuses = simulate(only: [], () => {
-      tasks.map_index(2, n => admins[n].delete(paths[names[1 - n]]).status())
-    })
-
-    expect statuses.sorted() is [204, 401 | 403]
-    winner = names[if statuses[0] == 204 { 0 } else { 1 }]
+    (root, ada) = (sign_in("root"), hire("ada", "admin"))
+    paths = paths_seen_by(root)
+    replies = race(() => root.delete(paths["ada"]), () => ada.delete(paths["root"]))
+    expect replies.map(reply => reply.status()).sorted() is [204, 401 | 403]
+    winner = if replies[0].status() == 204 { "root" } else { "ada" }
     left = people_seen_by(sign_in(winner))
     expect left.size == 1 and left[0].name == winner and left[0].role is :admin
   })

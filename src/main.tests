@@ -1,25 +1,24 @@
 // Tests of the whole service: races, failures, and who may do what.
-import tasks
 import server/access_test { Customer }
 import server/request_search
 import server/scenarios
 import ./scenes {
-  add_person, add_suite, cases_at, hire, payments, post_result, put_definition, with_server,
+  add_person, add_suite, cases_at, hire, payments, post_result, put_definition, race, with_server,
   with_status,
 }
 
 with scenarios
 
-// With `only: []` there are no faults, and just the order of the server's tasks changes.
 test "when two leads edit the same revision, only one succeeds" {
   with_server(() => {
-    leads = [scenes.sign_in("root"), hire("lea", "lead")]
-    suite = add_suite(leads[0], payments)
-    statuses = simulate(only: [], () => {
-      tasks.map_index(2, n => put_definition(leads[n], suite, 1, with_status()).status())
-    })
-
-    expect statuses.sorted() == [200, 409] and leads[0].get(suite).int_at("revision") == 2
+    (root, lea) = (scenes.sign_in("root"), hire("lea", "lead"))
+    suite = add_suite(root, payments)
+    replies = race(
+      () => put_definition(root, suite, 1, with_status()),
+      () => put_definition(lea, suite, 1, with_status()),
+    )
+    expect replies.map(reply => reply.status()).sorted() == [200, 409]
+    expect root.get(suite).int_at("revision") == 2
   })
 }
 
@@ -28,14 +27,10 @@ test "a result that races with a change of definition stays with its case" {
     (lead, tom) = (scenes.sign_in("root"), hire("tom", "tester"))
     suite = add_suite(lead, payments)
     case = cases_at(tom, "{suite}/cases")[0]
-    replies = simulate(only: [], () => tasks.map_index(2, n => {
-      if n == 0 {
-        put_definition(lead, suite, 1, with_status())
-      } else {
-        post_result(tom, suite, case.id, "failed")
-      }
-    }))
-
+    replies = race(
+      () => put_definition(lead, suite, 1, with_status()),
+      () => post_result(tom, suite, case.id, "failed"),
+    )
     expect replies[1].status() == 201
     expect replies[0].status() == 200 or replies[0].text_at("error") == "try_again"
     all = cases_at(tom, "{suite}/cases") + cases_at(tom, "{suite}/retired-cases")

@@ -1,81 +1,16 @@
 import json
-import tasks
-import server/scenarios { Reply, TestClient, kill, start }
+import server/scenarios { kill, start }
 import ./scenes {
-  SeenCase, add_suite, cards_with, cases_at, channel, hire, post_result, put_definition, sign_in,
-  spelled, with_server,
+  SeenCase, cards_with, channel, error_of, hire, post_result, put_definition, race, spelled,
+  with_server,
 }
+import ./suite_scene { Effect, Scene, effect_of, forbidding, one_failure, rest_passed, the_start }
 
 with scenarios
 
-// A suite, and the id of the failed case that's being narrowed down.
-data Scene { lead: TestClient, suite: Text, failed: Text }
-
-// Adds a suite of card, cur and channel, where only debit EUR atm has been run, and it failed.
-fn one_failure() -> Scene {
-  lead = sign_in("root")
-  suite = add_suite(lead, cards_with([channel]))
-  table = cases_at(lead, "{suite}/cases")
-  expect table.map(case => spelled(case.values))
-    == ["debit EUR atm", "debit USD web", "credit USD atm", "credit EUR web"]
-
-  scene = Scene { lead, suite, failed: table[0].id }
-  scene.record("debit EUR atm", "failed")
-  scene
-}
-
-// The same, but the rest have passed.
-fn the_start() -> Scene {
-  scene = one_failure()
-  for case in scene.table()[1..] { scene.record(spelled(case.values), "passed") }
-
-  scene
-}
-
-fn Scene.path(self) -> Text { "{@suite}/cases/{@failed}/narrowing" }
-fn Scene.report(self) -> Reply { @lead.get(@path()) }
-fn Scene.ask(self) -> Reply { @lead.post(@path(), "") }
-fn Scene.table(self) -> List<SeenCase> { cases_at(@lead, "{@suite}/cases") }
-
-// Finds a case, which may be retired, by its values.
-fn Scene.id_of(self, values: Str) -> Text {
-  all = @table() + cases_at(@lead, "{@suite}/retired-cases")
-  all.first_where(case => spelled(case.values) == values)?.id else panic("there's no such case")
-}
-
-fn Scene.record(self, values: Str, outcome: Str) {
-  expect post_result(@lead, @suite, @id_of(values), outcome).status() == 201
-}
-
-fn Scene.redefine(self, definition: Str) {
-  revision = @lead.get(@suite).int_at("revision")
-  expect put_definition(@lead, @suite, revision, definition).status() == 200
-}
-
-fn Scene.follow_ups(self) -> List<Text> {
-  @table().filter(case => case.follow_up_of == @failed).map(case => spelled(case.values))
-}
-
-fn forbidding(combination: Str, definition: Str = cards_with([channel])) -> Text {
-  "{definition}, \"forbidden\": [{combination}]"
-}
-
-// One field of each of the report's rows, as JSON without its quotes.
-fn Scene.column(self, field: Str) -> List<Text> {
-  report = @report()
-  List.filled_by(Size(report.int_at("parameters.size")), n => {
-    report.json_at("parameters.{n}.{field}").replace(`"`, "")
-  })
-}
-
-// Both routes give this error.
-fn Scene.is_refused(self, status: Int, code: Str) -> Bool {
-  [@report(), @ask()].all(reply => reply.status() == status and reply.text_at("error") == code)
-}
-
 test "a failed case with no neighbors has every verdict missing, and no cause" {
   with_server(() => {
-    scene = the_start()
+    scene = rest_passed()
     report = hire("tom", "tester").get(scene.path())
     expect report.status() == 200 and report.int_at("revision") == 1
     expect report.json_at("parameters.0")
@@ -89,7 +24,7 @@ test "a failed case with no neighbors has every verdict missing, and no cause" {
 
 test "a case that differs in a removed parameter too is no neighbor, so follow-ups are added" {
   with_server(() => {
-    scene = the_start()
+    scene = rest_passed()
     scene.record("credit USD atm", "failed")
     scene.redefine(cards_with([]))
     expect scene.column("verdict") == ["missing", "missing"]
@@ -112,7 +47,7 @@ test "a case that differs in a removed parameter too is no neighbor, so follow-u
     // A follow-up has no channel, so that of its neighbors is ignored.
     follow_up = scene.about("debit USD")
     expect follow_up.column("verdict") == ["ruled_out", "ruled_out"]
-    expect follow_up.column("case") == [scene.id_of("credit USD atm"), scene.failed]
+    expect follow_up.column("case") == [scene.id_of("credit USD atm"), scene.case_id]
     expect follow_up.report().json_at("untried") == `{}`
   })
 }
@@ -142,7 +77,7 @@ test "putting a parameter back leaves no neighbor among the follow-ups that lack
     scene.record("credit EUR", "passed")
     expect scene.column("verdict")[0] == "matters"
 
-    expect effect_of(put_definition(scene.lead, scene.suite, 3, cards_with([channel])))
+    expect effect_of(scene.put(cards_with([channel])))
       == Effect { revision: 4, kept: 5, retired: 1 }
     expect scene.retirement("debit USD") == `{"revision":4,"reason":"incomplete"}`
     expect scene.column("verdict") == ["missing", "missing", "missing"]
@@ -152,13 +87,10 @@ test "putting a parameter back leaves no neighbor among the follow-ups that lack
 
 test "a pass comes before a failure, a failure before no result, and then the table's order" {
   with_server(() => {
-    lead = sign_in("root")
-    suite = add_suite(
-      lead,
-      `"parameters": [{"name": "a", "values": ["0", "1", "2", "3"]}, {"name": "b", "values": ["x"]}]`,
+    scene = Scene(
+      `"parameters": [{"name": "a", "values": ["0", "1", "2", "3"]}, {"name": "b", "values": ["x"]}]`
     )
-    table = cases_at(lead, "{suite}/cases")
-    scene = Scene { lead, suite, failed: table[0].id }
+    table = scene.table()
     scene.record(spelled(table[0].values), "failed")
     expect scene.column("verdict") == ["waiting", "tied"]
     expect scene.column("case") == [table[1].id, "null"]
@@ -182,27 +114,27 @@ test "a pass comes before a failure, a failure before no result, and then the ta
 
 test "only a whole case of the table that has failed can be narrowed down" {
   with_server(() => {
-    scene = the_start()
-    expect Scene { ..scene, failed: "unknown" }.is_refused(404, "not_found")
+    scene = rest_passed()
+    expect Scene { ..scene, case_id: "unknown" }.is_refused(404, "not_found")
     expect Scene { ..scene, suite: "/suites/unknown" }.is_refused(404, "not_found")
-    expect Scene { ..scene, suite: the_start().suite }.is_refused(404, "not_found")
-    passed = Scene { ..scene, failed: scene.id_of("debit USD web") }
+    expect Scene { ..scene, suite: rest_passed().suite }.is_refused(404, "not_found")
+    passed = scene.about("debit USD web")
     expect passed.is_refused(409, "not_failed")
 
     with_auth = cards_with([channel, `{"name": "auth", "values": ["pin", "3ds"]}`])
     scene.redefine(with_auth)
     expect scene.is_refused(409, "incomplete_case") and passed.is_refused(409, "not_failed")
-    expect Scene { ..scene, failed: scene.table()[4].id }.is_refused(409, "not_failed")
+    expect Scene { ..scene, case_id: scene.table()[4].id }.is_refused(409, "not_failed")
 
     scene.redefine(with_auth.replace(`"atm", `, ""))
     expect scene.is_refused(409, "retired_case")
-    expect Scene { ..scene, failed: scene.id_of("credit USD atm") }.is_refused(409, "retired_case")
+    expect scene.about("credit USD atm").is_refused(409, "retired_case")
   })
 }
 
 test "a tester can't ask for follow-ups" {
   with_server(() => {
-    scene = the_start()
+    scene = rest_passed()
     expect hire("tom", "tester").post(scene.path(), "").status() == 403
     expect scene.table().size == 4
   })
@@ -210,14 +142,14 @@ test "a tester can't ask for follow-ups" {
 
 test "asking adds a neighbor for each missing parameter, as a new revision, and only once" {
   with_server(() => {
-    scene = the_start()
+    scene = rest_passed()
     (lead, suite) = (scene.lead, scene.suite)
     next = lead.get("{suite}/cases?limit=2").text_at("next")
     reply = scene.ask()
     expect reply.status() == 200 and reply.int_at("revision") == 2 and reply.int_at("cases") == 7
     expect reply.json_at("changes") == `{"kept":4,"restored":0,"added":3,"retired":0}`
     expect reply.json_at("narrowing") == scene.report().body
-    expect reply.json_at("only_in_failures") == lead.get("{suite}/pairs-only-in-failures").body
+    expect scene.lists_same_pairs(reply)
 
     table = scene.table()
     expect scene.follow_ups() == ["credit EUR atm", "debit USD atm", "debit EUR web"]
@@ -239,7 +171,7 @@ test "asking adds a neighbor for each missing parameter, as a new revision, and 
 
 test "the cause follows the follow-ups' latest results, and outlasts a restart" {
   with_server(() => {
-    scene = the_start()
+    scene = rest_passed()
     expect scene.ask().status() == 200
     scene.record("credit EUR atm", "passed")
     scene.record("debit USD atm", "passed")
@@ -247,8 +179,7 @@ test "the cause follows the follow-ups' latest results, and outlasts a restart" 
     (report, table) = (scene.report(), scene.table())
     expect scene.column("verdict") == ["matters", "matters", "ruled_out"]
     expect report.json_at("cause") == `{"card":"debit","cur":"EUR"}`
-    suspects = scenes.pairs_at(scene.lead, "{scene.suite}/pairs-only-in-failures")
-    expect suspects.map(pair => spelled(pair.values)) == ["debit EUR"]
+    expect scene.only_in_failures() == ["debit EUR"]
 
     kill()
     start([])
@@ -264,7 +195,7 @@ test "the cause follows the follow-ups' latest results, and outlasts a restart" 
 
 test "a value that can't be changed alone is tied, and stays in the cause" {
   with_server(() => {
-    scene = the_start()
+    scene = rest_passed()
     scene.redefine(forbidding(`{"card": "debit", "cur": "EUR", "channel": "web"}`))
     expect scene.ask().int_at("changes.added") == 2
     expect scene.follow_ups() == ["credit EUR atm", "debit USD atm"]
@@ -287,8 +218,7 @@ test "rows and follow-ups are in the order of the latest definition's parameters
     `
   with_server(() => {
     scene = one_failure()
-    expect effect_of(put_definition(scene.lead, scene.suite, 1, reversed))
-      == Effect { revision: 2, kept: 4 }
+    expect effect_of(scene.put(reversed)) == Effect { revision: 2, kept: 4 }
     expect scene.ask().status() == 200
     expect scene.column("parameter") == ["channel", "cur", "card"]
     expect scene.table()[4..].map(case => spelled(case.values))
@@ -303,7 +233,7 @@ fn with_pounds() -> Text {
 
 test "a follow-up tries the value whose pairs have passed, or else the first" {
   with_server(() => {
-    scene = the_start()
+    scene = rest_passed()
     scene.redefine(with_pounds())
     pounds = scene.table()[4..].map(case => spelled(case.values))
     expect pounds == ["debit GBP web", "credit GBP atm"]
@@ -320,12 +250,12 @@ test "a follow-up tries the value whose pairs have passed, or else the first" {
 
 test "a retired case's pairs count as passed too, by its latest result" {
   with_server(() => {
-    scene = the_start()
+    scene = rest_passed()
     for definition in [with_pounds(), cards_with([channel]), with_pounds()] {
       scene.redefine(definition)
     }
 
-    retired = cases_at(scene.lead, "{scene.suite}/retired-cases")
+    retired = scene.retired()
     expect retired.map(case => spelled(case.values)) == ["debit GBP web", "credit GBP atm"]
     (latest, tried) = each(("passed", "GBP"), ("failed", "USD"))
     for case in retired {
@@ -340,13 +270,13 @@ test "a retired case's pairs count as passed too, by its latest result" {
 
 test "a retired follow-up is no neighbor until it comes back, and then takes a new one's place" {
   with_server(() => {
-    scene = the_start()
+    scene = rest_passed()
     expect scene.ask().status() == 200
     id = scene.id_of("debit USD atm")
     scene.redefine(forbidding(`{"card": "debit", "cur": "USD", "channel": "atm"}`))
     retired = scene.lead.get("{scene.suite}/cases/{id}")
     expect retired.text_at("retired.reason") == "forbidden"
-    expect retired.text_at("follow_up_of") == scene.failed
+    expect retired.text_at("follow_up_of") == scene.case_id
     expect scene.column("verdict")[1] == "tied"
 
     scene.redefine(cards_with([channel]))
@@ -370,10 +300,9 @@ test "follow-ups that don't fit in the table are refused" {
     ]
     `
   with_server(() => {
-    lead = sign_in("root")
-    suite = add_suite(lead, definition.replace("MANY", hundred))
-    scene = Scene { lead, suite, failed: lead.get("{suite}/cases?limit=1").text_at("cases.0.id") }
-    expect post_result(lead, suite, scene.failed, "failed").status() == 201
+    scene = Scene(definition.replace("MANY", hundred))
+    (lead, suite) = (scene.lead, scene.suite)
+    expect post_result(lead, suite, scene.case_id, "failed").status() == 201
     expect scene.column("verdict")[2] == "missing"
 
     reply = scene.ask()
@@ -384,8 +313,8 @@ test "follow-ups that don't fit in the table are refused" {
 
 test "a repeated request gets its first reply, even once the case can't be narrowed down" {
   with_server(() => {
-    scene = the_start()
-    keyed = Scene { ..scene, lead: scene.lead.with_header("idempotency-key", "k") }
+    scene = rest_passed()
+    keyed = scene.keyed()
     first = keyed.ask()
     expect first.int_at("changes.added") == 3 and keyed.ask().body == first.body
     scene.record("debit EUR atm", "passed")
@@ -393,18 +322,9 @@ test "a repeated request gets its first reply, even once the case can't be narro
   })
 }
 
-// Sends two requests at once, with the server's tasks in every order.
-fn race(first: fn() -> Reply, second: fn() -> Reply) -> List<Reply> {
-  simulate(only: [], () => tasks.map_index(2, n => if n == 0 { first() } else { second() }))
-}
-
-fn error_of(reply: Reply) -> Text? {
-  if reply.status() < 400 { none } else { reply.text_at("error") }
-}
-
 test "two requests at once add one set of follow-ups" {
   with_server(() => {
-    scene = the_start()
+    scene = rest_passed()
     replies = race(() => scene.ask(), () => scene.ask())
     expect replies.filter_map(error_of) is [] | ["stale_revision"]
     expect scene.follow_ups().size == 3 and scene.report().int_at("revision") == 2
@@ -413,7 +333,7 @@ test "two requests at once add one set of follow-ups" {
 
 test "a request that races with an edit doesn't undo it, or add a case that it forbids" {
   with_server(() => {
-    scene = the_start()
+    scene = rest_passed()
     ban = `{"card":"debit","cur":"EUR","channel":"web"}`
     replies =
       race(() => scene.ask(), () => put_definition(scene.lead, scene.suite, 1, forbidding(ban)))
@@ -428,9 +348,9 @@ test "a request that races with an edit doesn't undo it, or add a case that it f
 
 test "a request that races with a passing rerun is saved whole or refused" {
   with_server(() => {
-    scene = the_start()
+    scene = rest_passed()
     replies =
-      race(() => scene.ask(), () => post_result(scene.lead, scene.suite, scene.failed, "passed"))
+      race(() => scene.ask(), () => post_result(scene.lead, scene.suite, scene.case_id, "passed"))
     expect replies[1].status() == 201 and error_of(replies[0]) is none | some("not_failed")
     expect scene.follow_ups().size == if replies[0].status() == 200 { 3 } else { 0 }
   })
@@ -439,7 +359,7 @@ test "a request that races with a passing rerun is saved whole or refused" {
 test "whatever fails, follow-ups are saved whole or not at all, and only once" {
   set_time_limit(120s)
   with_server(() => {
-    scene = the_start()
+    scene = rest_passed()
     reply = simulate(() => scene.ask())
     saved = (scene.report().int_at("revision"), scene.follow_ups().size)
     expect saved == (2, 3) or (saved == (1, 0) and reply.end is not :status(200))
@@ -449,34 +369,12 @@ test "whatever fails, follow-ups are saved whole or not at all, and only once" {
 
 // The rest are about withdrawing follow-ups.
 
-// The start, at revision 2, with three follow-ups that haven't been run.
+// Follow-ups have been asked for, which makes revision 2, and none of the three has been run.
 fn after_asking() -> Scene {
-  scene = the_start()
+  scene = rest_passed()
   expect scene.ask().int_at("revision") == 2
   expect scene.follow_ups() == ["credit EUR atm", "debit USD atm", "debit EUR web"]
   scene
-}
-
-fn Scene.withdraw(self) -> Reply { @lead.delete(@path()) }
-
-// The same suite, with requests for another of its cases.
-fn Scene.about(self, values: Str) -> Scene { Scene { ..self, failed: @id_of(values) } }
-
-fn Scene.retirement(self, values: Str) -> Text {
-  @lead.get("{@suite}/cases/{@id_of(values)}").json_at("retired")
-}
-
-data Effect { revision: Int, kept: Int, restored: Int = 0, added: Int = 0, retired: Int = 0 }
-
-fn effect_of(reply: Reply) -> Effect {
-  expect reply.status() == 200
-  Effect {
-    revision: reply.int_at("revision"),
-    kept: reply.int_at("changes.kept"),
-    restored: reply.int_at("changes.restored"),
-    added: reply.int_at("changes.added"),
-    retired: reply.int_at("changes.retired"),
-  }
 }
 
 test "withdrawing retires a false alarm's follow-ups, as a new revision, and only once" {
@@ -488,7 +386,7 @@ test "withdrawing retires a false alarm's follow-ups, as a new revision, and onl
     reply = scene.withdraw()
     expect effect_of(reply) == Effect { revision: 3, kept: 4, retired: 3 }
     expect reply.int_at("cases") == 4 and reply.int_at("results.not_run") == 0
-    expect reply.json_at("only_in_failures") == lead.get("{suite}/pairs-only-in-failures").body
+    expect scene.lists_same_pairs(reply)
     expect not reply.contains("narrowing")
 
     if each(false, true) {
@@ -496,7 +394,7 @@ test "withdrawing retires a false alarm's follow-ups, as a new revision, and onl
       start([])
     }
 
-    expect cases_at(lead, "{suite}/retired-cases") == follow_ups
+    expect scene.retired() == follow_ups
     for case in follow_ups {
       expect scene.retirement(spelled(case.values)) == `{"revision":3,"reason":"withdrawn"}`
     }
@@ -526,7 +424,7 @@ test "a follow-up that was run isn't withdrawn, and asking again replaces one th
     expect effect_of(scene.ask()) == Effect { revision: 4, kept: 6, added: 1 }
     added = scene.table()[6]
     expect spelled(added.values) == "debit USD atm" and added.id != unrun.id
-    expect cases_at(scene.lead, "{scene.suite}/retired-cases") == [unrun]
+    expect scene.retired() == [unrun]
   })
 }
 
@@ -550,19 +448,16 @@ test "a withdrawal brings back a case that was run since, and its reply counts t
   with_server(() => {
     scene = one_failure()
     expect [scene.ask(), scene.withdraw(), scene.ask()].all(reply => reply.status() == 200)
-    withdrawn = cases_at(scene.lead, "{scene.suite}/retired-cases")[2]
+    withdrawn = scene.retired()[2]
     expect spelled(withdrawn.values) == "debit EUR web"
     expect post_result(scene.lead, scene.suite, withdrawn.id, "passed").status() == 201
-    listed = "{scene.suite}/pairs-only-in-failures"
-    expect scenes.pairs_at(scene.lead, listed).map(pair => spelled(pair.values))
-      == ["debit EUR", "debit atm", "EUR atm"]
+    expect scene.only_in_failures() == ["debit EUR", "debit atm", "EUR atm"]
 
     reply = scene.withdraw()
     expect effect_of(reply) == Effect { revision: 5, kept: 4, restored: 1, retired: 3 }
     expect reply.int_at("only_in_failures.revision") == 5
-    expect reply.json_at("only_in_failures") == scene.lead.get(listed).body
-    expect scenes.pairs_at(scene.lead, listed).map(pair => spelled(pair.values))
-      == ["debit atm", "EUR atm"]
+    expect scene.lists_same_pairs(reply)
+    expect scene.only_in_failures() == ["debit atm", "EUR atm"]
   })
 }
 
@@ -608,7 +503,7 @@ test "withdrawing takes a lead and a case of that suite, which needs no result" 
   with_server(() => {
     scene = after_asking()
     expect hire("tom", "tester").delete(scene.path()).status() == 403
-    expect Scene { ..scene, failed: "unknown" }.withdraw().status() == 404
+    expect Scene { ..scene, case_id: "unknown" }.withdraw().status() == 404
     expect Scene { ..scene, suite: "/suites/unknown" }.withdraw().status() == 404
     expect Scene { ..scene, suite: after_asking().suite }.withdraw().status() == 404
     expect effect_of(scene.about("credit EUR atm").withdraw()) == Effect { revision: 2, kept: 7 }
@@ -634,11 +529,8 @@ test "a pair that only a withdrawn follow-up held gets an ordinary case" {
 
 test "a follow-up's own follow-ups aren't withdrawn with its failed case's" {
   with_server(() => {
-    lead = sign_in("root")
-    suite = add_suite(lead, cards_with([channel, `{"name": "auth", "values": ["pin", "3ds"]}`]))
-    first = cases_at(lead, "{suite}/cases")[0]
-    outer = Scene { lead, suite, failed: first.id }
-    outer.record(spelled(first.values), "failed")
+    outer = Scene(cards_with([channel, `{"name": "auth", "values": ["pin", "3ds"]}`]))
+    outer.record(spelled(outer.table()[0].values), "failed")
     asked = outer.ask().int_at("changes.added")
 
     inner = outer.about(outer.follow_ups()[0])
@@ -652,8 +544,8 @@ test "a follow-up's own follow-ups aren't withdrawn with its failed case's" {
 
 test "a repeated withdrawal gets its first reply, and leaves later follow-ups alone" {
   with_server(() => {
-    scene = if each(false, true) { after_asking() } else { the_start() }
-    keyed = Scene { ..scene, lead: scene.lead.with_header("idempotency-key", "k") }
+    scene = if each(false, true) { after_asking() } else { rest_passed() }
+    keyed = scene.keyed()
     first = keyed.withdraw()
     expect first.status() == 200 and keyed.withdraw().body == first.body
     expect scene.ask().int_at("changes.added") == 3
@@ -663,21 +555,19 @@ test "a repeated withdrawal gets its first reply, and leaves later follow-ups al
 
 test "a refusal doesn't use up a key, and only a withdrawal's 404 comes before key_reused" {
   with_server(() => {
-    lead = sign_in("root")
-    suite = add_suite(lead, cards_with([channel]))
-    scene = Scene { lead, suite, failed: cases_at(lead, "{suite}/cases")[0].id }
-    keyed = Scene { ..scene, lead: lead.with_header("idempotency-key", "k") }
+    scene = the_start()
+    keyed = scene.keyed()
     early = keyed.ask()
     expect early.status() == 409 and error_of(early) == "not_failed"
     scene.record("debit EUR atm", "failed")
     expect effect_of(keyed.ask()) == Effect { revision: 2, kept: 4, added: 3 }
 
-    unknown = Scene { ..keyed, failed: "unknown" }
+    unknown = Scene { ..keyed, case_id: "unknown" }
     for reply in [keyed.withdraw(), unknown.ask()] {
       expect reply.status() == 409 and error_of(reply) == "key_reused"
     }
 
-    expect unknown.withdraw().status() == 404 and lead.get(suite).int_at("revision") == 2
+    expect unknown.withdraw().status() == 404 and scene.report().int_at("revision") == 2
   })
 }
 

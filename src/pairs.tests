@@ -1,8 +1,8 @@
-import server/scenarios { Reply, TestClient, kill, start }
+import server/scenarios { kill, start }
 import ./scenes {
-  add_suite, cards_with, cases_at, channel, hire, holds, pairs_at, payments, post_result,
-  put_definition, sign_in, spelled, with_server,
+  add_suite, cards_with, cases_at, channel, hire, holds, pairs_at, payments, spelled, with_server,
 }
+import ./suite_scene { Scene, forbidding, one_failure, the_start }
 
 with scenarios
 
@@ -22,110 +22,82 @@ test "each pair is on one page, and is covered just if a case holds it" {
   })
 }
 
-fn suspects_of(client: TestClient, suite: Str) -> List<Text> {
-  pairs_at(client, "{suite}/pairs-only-in-failures").map(pair => spelled(pair.values))
-}
-
 test "a pair is seen only in failures until some case with it passes" {
   with_server(() => {
-    lead = sign_in("root")
-    suite = add_suite(lead, payments)
-    ids = Map.of(cases_at(lead, "{suite}/cases"), case => (spelled(case.values), case.id))
-    expect suspects_of(lead, suite) == []
+    scene = Scene(payments)
+    expect scene.only_in_failures() == []
 
-    _ = post_result(lead, suite, ids["prepaid EUR atm"], "failed")
-    expect suspects_of(lead, suite) == ["prepaid EUR", "prepaid atm", "EUR atm"]
-    _ = post_result(lead, suite, ids["debit EUR atm"], "passed")
-    expect suspects_of(lead, suite) == ["prepaid EUR", "prepaid atm"]
-    _ = post_result(lead, suite, ids["prepaid EUR atm"], "passed")
-    expect suspects_of(lead, suite) == []
-    _ = post_result(lead, suite, ids["debit EUR atm"], "failed")
-    expect suspects_of(lead, suite) == ["debit EUR", "debit atm"]
+    scene.record("prepaid EUR atm", "failed")
+    expect scene.only_in_failures() == ["prepaid EUR", "prepaid atm", "EUR atm"]
+    scene.record("debit EUR atm", "passed")
+    expect scene.only_in_failures() == ["prepaid EUR", "prepaid atm"]
+    scene.record("prepaid EUR atm", "passed")
+    expect scene.only_in_failures() == []
+    scene.record("debit EUR atm", "failed")
+    expect scene.only_in_failures() == ["debit EUR", "debit atm"]
   })
 }
 
 test "a change of definition lists them, even if the case that failed is retired" {
   with_server(() => {
-    lead = sign_in("root")
-    suite = add_suite(lead, payments)
-    ids = Map.of(cases_at(lead, "{suite}/cases"), case => (spelled(case.values), case.id))
-    _ = post_result(lead, suite, ids["prepaid EUR atm"], "failed")
-    reply = put_definition(lead, suite, 1, payments.replace("prepaid", "gift"))
+    scene = Scene(payments)
+    scene.record("prepaid EUR atm", "failed")
+    reply = scene.put(payments.replace("prepaid", "gift"))
     expect reply.json_at("only_in_failures.pairs")
       == `[{"values":{"currency":"EUR","channel":"atm"},"status":"covered"}]`
-    expect suspects_of(lead, suite) == ["EUR atm"]
+    expect scene.only_in_failures() == ["EUR atm"]
   })
 }
 
-// Records a result for the case of the table that has these values.
-fn record(client: TestClient, suite: Str, values: Str, outcome: Str) {
-  ids = Map.of(cases_at(client, "{suite}/cases"), case => (spelled(case.values), case.id))
-  expect post_result(client, suite, ids[values], outcome).status() == 201
-}
-
-// The reply to a revision has these pairs, and so does the list that's read after it.
-fn expect_listed(client: TestClient, suite: Str, reply: Reply, pairs: [Text]) {
-  expect suspects_of(client, suite) == pairs
-  expect reply.json_at("only_in_failures") == client.get("{suite}/pairs-only-in-failures").body
+// The reply to this edit has these pairs, and so does the list that's read after it.
+fn expect_edit_lists(scene: Scene, definition: Str, pairs: [Text]) {
+  reply = scene.put(definition)
+  expect scene.only_in_failures() == pairs and scene.lists_same_pairs(reply)
 }
 
 const new_channels = `{"name": "channel", "values": ["app", "pos"]}`
 
 test "a retired case's pass doesn't hide a pair that only fails in the table" {
   with_server(() => {
-    lead = sign_in("root")
-    suite = add_suite(lead, cards_with([channel]))
-    for case in cases_at(lead, "{suite}/cases") {
-      record(lead, suite, spelled(case.values), "passed")
-    }
+    scene = the_start()
+    for case in scene.table() { scene.record(spelled(case.values), "passed") }
 
-    expect put_definition(lead, suite, 1, cards_with([new_channels])).int_at("changes.retired") == 4
-    for values in cases_at(lead, "{suite}/cases").map(case => spelled(case.values)) {
-      record(lead, suite, values, if values == "debit EUR app" { "failed" } else { "passed" })
+    expect scene.put(cards_with([new_channels])).int_at("changes.retired") == 4
+    for values in scene.table().map(case => spelled(case.values)) {
+      scene.record(values, if values == "debit EUR app" { "failed" } else { "passed" })
     }
 
     failing: List<Text> = ["debit EUR", "debit app", "EUR app"]
-    expect suspects_of(lead, suite) == failing
+    expect scene.only_in_failures() == failing
     kill()
     start([])
-    expect suspects_of(lead, suite) == failing
-    expect_listed(lead, suite, put_definition(lead, suite, 2, cards_with([new_channels])), failing)
+    expect scene.only_in_failures() == failing
+    expect_edit_lists(scene, cards_with([new_channels]), failing)
 
-    record(lead, suite, "debit EUR app", "passed")
-    expect suspects_of(lead, suite) == []
+    scene.record("debit EUR app", "passed")
+    expect scene.only_in_failures() == []
   })
 }
 
 test "an edit's reply goes by the table that it leaves" {
   with_server(() => {
-    lead = sign_in("root")
-    suite = add_suite(lead, cards_with([channel]))
-    failed = cases_at(lead, "{suite}/cases")[0].id
-    record(lead, suite, "debit EUR atm", "failed")
-    expect lead.post("{suite}/cases/{failed}/narrowing", "").status() == 200
-    record(lead, suite, "debit EUR web", "passed")
-    expect suspects_of(lead, suite) == ["debit atm", "EUR atm"]
+    scene = one_failure()
+    expect scene.ask().status() == 200
+    scene.record("debit EUR web", "passed")
+    expect scene.only_in_failures() == ["debit atm", "EUR atm"]
 
-    ban = `"forbidden": [{"card": "debit", "cur": "EUR", "channel": "web"}]`
-    banned = put_definition(lead, suite, 2, "{cards_with([channel])}, {ban}")
-    expect_listed(lead, suite, banned, ["debit EUR", "debit atm", "EUR atm"])
+    banned = forbidding(`{"card": "debit", "cur": "EUR", "channel": "web"}`)
+    expect_edit_lists(scene, banned, ["debit EUR", "debit atm", "EUR atm"])
 
     // Lifting the ban brings the pass back, unless new channels retire the failure too.
     if each(false, true) {
-      expect_listed(lead, suite, put_definition(lead, suite, 3, cards_with([new_channels])), [])
+      expect_edit_lists(scene, cards_with([new_channels]), [])
     } else {
-      lifted = put_definition(lead, suite, 3, cards_with([channel]))
-      expect_listed(lead, suite, lifted, ["debit atm", "EUR atm"])
+      expect_edit_lists(scene, cards_with([channel]), ["debit atm", "EUR atm"])
     }
   })
 }
 
 test "a retired case's failure is listed while no case has passed the pair" {
-  with_server(() => {
-    lead = sign_in("root")
-    suite = add_suite(lead, cards_with([channel]))
-    record(lead, suite, "debit EUR atm", "failed")
-    reply = put_definition(lead, suite, 1, cards_with([new_channels]))
-    expect_listed(lead, suite, reply, ["debit EUR"])
-  })
+  with_server(() => expect_edit_lists(one_failure(), cards_with([new_channels]), ["debit EUR"]))
 }

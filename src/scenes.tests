@@ -1,5 +1,6 @@
 // Helpers for the tests that run the real server on a simulated network, disk and clock.
 import json { Json }
+import tasks
 import server/scenarios { Reply, TestClient, anonymous, as_user }
 import ./main
 
@@ -75,6 +76,15 @@ pub fn with_status() -> Text {
 
 pub fn post_result(tester: TestClient, suite: Str, case_id: Str, outcome: Str) -> Reply {
   tester.post("{suite}/cases/{case_id}/results", json.object().put("outcome", outcome).finish())
+}
+
+// Sends two requests at once, with no faults, and with the server's tasks in every order.
+pub fn race(first: fn() -> Reply, second: fn() -> Reply) -> List<Reply> {
+  simulate(only: [], () => tasks.map_index(2, n => if n == 0 { first() } else { second() }))
+}
+
+pub fn error_of(reply: Reply) -> Text? {
+  if reply.status() < 400 { none } else { reply.text_at("error") }
 }
 
 // The request was refused for what it had in this field.
