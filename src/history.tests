@@ -530,19 +530,3 @@ test "some fixed histories have every kind of event in withdrawing" with scenari
     ]))
   })
 }
-
-test "undecided pairs are settled by a larger budget" with scenarios {
-  // Five tellers can't each have their own till out of four, which takes a search to see.
-  tellers = List.filled_by(5, n => Column { name: "teller {n}", values: ["a", "b", "c", "d"] })
-  clashes = Draft { parameters: tellers, forbidden: [] }.pairs()
-    .filter(pair => Set.of(pair.values()).size == 1)
-  definition = `"parameters":` + json.encode(tellers) + `,"forbidden":` + json.encode(clashes)
-  with_server(() => {
-    lead = sign_in("root")
-    suite = scenes.add_suite(lead, definition + `,"search_budget":0`)
-    expect lead.get(suite).json_at("pairs")
-      == `{"total":160,"covered":0,"impossible":40,"undecided":120}`
-    expect pairs_at(lead, "{suite}/pairs?status=undecided").size == 120
-    expect scenes.put_definition(lead, suite, 1, definition).int_at("pairs.impossible") == 160
-  })
-}

@@ -1,4 +1,5 @@
 // The routes that narrow a failed case down to the values that cause it, or take that back.
+// Their tests are in report.tests, follow_ups.tests and withdrawals.tests.
 import error
 import server/http { Request, Response, SignedIn }
 import server/verbs { Verbs }

@@ -1,6 +1,7 @@
 import server/scenarios { kill, start }
 import ./scenes {
-  add_suite, cards_with, cases_at, channel, hire, holds, pairs_at, payments, spelled, with_server,
+  add_suite, cards_with, cases_at, channel, hire, holds, pairs_at, payments, put_definition,
+  sign_in, spelled, with_server,
 }
 import ./suite_scene { Scene, forbidding, one_failure, the_start }
 
@@ -19,6 +20,34 @@ test "each pair is on one page, and is covered just if a case holds it" {
     expect pairs_at(lea, "{suite}/pairs?status=impossible").map(pair => spelled(pair.values))
       == ["prepaid USD", "prepaid web", "prepaid branch", "USD atm"]
     expect lea.get("{suite}/pairs?from=nonsense").status() == 400
+  })
+}
+
+// Five tellers can't each have their own till out of four, which takes a search to see.
+fn too_few_tills() -> Text {
+  var tellers = List<Text>(), clashes = List<Text>()
+  for teller in 0..5 {
+    tellers.push(`{"name": "teller N", "values": ["a", "b", "c", "d"]}`.replace("N", "{teller}"))
+    for other in 0..teller {
+      for till in ["a", "b", "c", "d"] {
+        clashes.push(
+          json.object().put("teller {other}", till).put("teller {teller}", till).finish()
+        )
+      }
+    }
+  }
+
+  forbidding(clashes.join(", "), "\"parameters\": [{tellers.join(", ")}]")
+}
+
+test "undecided pairs are settled by a larger budget" {
+  with_server(() => {
+    lead = sign_in("root")
+    suite = add_suite(lead, too_few_tills() + `, "search_budget": 0`)
+    expect lead.get(suite).json_at("pairs")
+      == `{"total":160,"covered":0,"impossible":40,"undecided":120}`
+    expect pairs_at(lead, "{suite}/pairs?status=undecided").size == 120
+    expect put_definition(lead, suite, 1, too_few_tills()).int_at("pairs.impossible") == 160
   })
 }
 

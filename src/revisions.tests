@@ -1,7 +1,7 @@
 import server/scenarios { TestClient }
 import ./scenes {
-  SeenCase, add_suite, cards_with, cases_at, channel, pairs_at, payments, post_result,
-  put_definition, sign_in, spelled, with_server, with_status,
+  SeenCase, add_suite, cards_with, cases_at, channel, payments, post_result, put_definition,
+  sign_in, spelled, with_server, with_status,
 }
 
 with scenarios
@@ -67,38 +67,6 @@ test "a run case that's no longer valid is retired with its result, and comes ba
 
     expect put_definition(lead, suite, 2, payments).int_at("changes.restored") == 1
     expect prepaid(cases_at(lead, "{suite}/cases")) == SeenCase { ..run, outcome: "failed" }
-  })
-}
-
-// `payments` with two more parameters. A prepaid card can't go with any mix of them, which takes a
-// search to see.
-fn without_prepaid() -> Text {
-  mixes = `
-    {"card": "prepaid", "status": "new", "region": "eu"},
-    {"card": "prepaid", "status": "new", "region": "us"},
-    {"card": "prepaid", "status": "vip", "region": "eu"},
-    {"card": "prepaid", "status": "vip", "region": "us"},
-    `
-  with_status()
-    .replace(`"parameters": [`, `"parameters": [{"name": "region", "values": ["eu", "us"]},`)
-    .replace(`"forbidden": [`, `"forbidden": [` + mixes)
-}
-
-test "a run case that the search couldn't judge is marked, until a larger budget settles it" {
-  with_suite((lead, suite, before) => {
-    run = prepaid(before)
-    expect post_result(lead, suite, run.id, "passed").status() == 201
-
-    // The case stays, is retired, and then comes back.
-    for done, budget in [0, 10, 0] {
-      reply =
-        put_definition(lead, suite, done + 1, "{without_prepaid()}, \"search_budget\": {budget}")
-      undecided = pairs_at(lead, "{suite}/pairs?status=undecided").map(pair => spelled(pair.values))
-      expect undecided.join(", ") == if budget == 0 { "prepaid EUR, prepaid atm" } else { "" }
-      expect cases_at(lead, "{suite}/cases").any(case => case.id == run.id) == (budget == 0)
-      expect reply.int_at("unsettled_cases") == if budget == 0 { 1 } else { 0 }
-      expect lead.get("{suite}/cases/{run.id}").json_at("unsettled") == "{budget == 0}"
-    }
   })
 }
 

@@ -2,9 +2,10 @@
 import json
 import server/scenarios { TestClient }
 import ./scenes {
-  Named, SeenCase, add_suite, cards_with, cases_at, channel, holds, pairs_at, post_result,
-  put_definition, sign_in, spelled, unsettled_at, with_server,
+  Named, SeenCase, add_suite, cards_with, cases_at, channel, holds, pairs_at, payments, post_result,
+  put_definition, sign_in, spelled, unsettled_at, with_server, with_status,
 }
+import ./suite_scene { Scene }
 
 with scenarios
 
@@ -121,5 +122,37 @@ test "an unsettled case that failed still counts toward the pairs seen only in f
     expect suspects.map(pair => spelled(pair.values)) == ["debit EUR"]
     expect suspects[0].status != "covered"
     expect reply.json_at("only_in_failures") == lead.get("{suite}/pairs-only-in-failures").body
+  })
+}
+
+// `payments` with two more parameters. A prepaid card can't go with any mix of them, which takes a
+// search to see.
+fn without_prepaid() -> Text {
+  mixes = `
+    {"card": "prepaid", "status": "new", "region": "eu"},
+    {"card": "prepaid", "status": "new", "region": "us"},
+    {"card": "prepaid", "status": "vip", "region": "eu"},
+    {"card": "prepaid", "status": "vip", "region": "us"},
+    `
+  with_status()
+    .replace(`"parameters": [`, `"parameters": [{"name": "region", "values": ["eu", "us"]},`)
+    .replace(`"forbidden": [`, `"forbidden": [` + mixes)
+}
+
+test "a run case that the search couldn't judge is marked, until a larger budget settles it" {
+  with_server(() => {
+    scene = Scene(payments)
+    (lead, suite, run_id) = (scene.lead, scene.suite, scene.id_of("prepaid EUR atm"))
+    scene.record("prepaid EUR atm", "passed")
+
+    // The case stays, is retired, and then comes back.
+    for budget in [0, 10, 0] {
+      reply = scene.put("{without_prepaid()}, \"search_budget\": {budget}")
+      undecided = pairs_at(lead, "{suite}/pairs?status=undecided").map(pair => spelled(pair.values))
+      expect undecided.join(", ") == if budget == 0 { "prepaid EUR, prepaid atm" } else { "" }
+      expect scene.table().any(case => case.id == run_id) == (budget == 0)
+      expect reply.int_at("unsettled_cases") == if budget == 0 { 1 } else { 0 }
+      expect lead.get("{suite}/cases/{run_id}").json_at("unsettled") == "{budget == 0}"
+    }
   })
 }
