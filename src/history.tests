@@ -4,8 +4,7 @@ import json { Json }
 import random { Rng }
 import server/scenarios { Reply, TestClient }
 import ./scenes {
-  Named, SeenCase, SeenPair, cases_at, holds, pairs_at, post_result, sign_in, unsettled_at,
-  with_server,
+  Named, Retired, SeenCase, SeenPair, cases_at, holds, pairs_at, post_result, sign_in, with_server,
 }
 
 data Column is Json { name: Text, values: List<Text> }
@@ -94,9 +93,6 @@ fn Draft.objection(self, case: SeenCase) -> Text? {
   if @allowed().any(mix => holds(mix, relevant)) { none } else { "impossible" }
 }
 
-data Retired { revision: Int, reason: Text }
-data RetiredCase { id: Text, retired: Retired }
-data RetiredCases is Json { cases: List<RetiredCase> }
 data Changes is Json { kept: Int = 0, restored: Int = 0, added: Int = 0, retired: Int = 0 }
 
 // What the suite at `path` should hold.
@@ -104,12 +100,12 @@ data History {
   path: Text,
   draft: Draft,
   revision: Int = 1,
-  known: List<SeenCase>,  // every case so far, with the last result that was sent for it
-  retired: Map<Text, Retired> = Map(),
+  known: List<SeenCase>,   // every case so far, with the last result that was sent for it
   met: Set<Text> = Set(),  // the kinds of event that have come up
 }
 
-fn History.table(self) -> List<SeenCase> { @known.filter(case => not @retired.has(case.id)) }
+fn History.table(self) -> List<SeenCase> { @known.filter(case => case.retired is none) }
+fn History.settled(self) -> List<SeenCase> { @table().filter(case => not case.unsettled) }
 
 fn History.run_some_cases(edit self, tester: TestClient, edit rng: Rng) {
   for edit case in @known {
@@ -140,23 +136,25 @@ fn History.follow_revision(
   expect added.all(case => case.outcome is none and draft.allowed().has(case.values))
 
   var changes = Changes { added: added.size }
-  for case in @known {
+  for edit case in @known {
     var objection = draft.objection(case)
     if withdrawn.has(case) { objection = "withdrawn" }
 
-    // This is the one verdict that takes a search, which may give up if its budget is small.
-    if objection == "impossible" and draft.search_budget < ample_budget and table.has(case) {
+    // The model can't tell where a search with a small budget gives up, so it takes the marks as
+    // they're shown. `expect_no_hidden_doubt` checks them.
+    case.unsettled = table.any(shown => shown.id == case.id and shown.unsettled)
+    if objection == "impossible" and draft.search_budget < ample_budget and case.unsettled {
       @met.add("unsettled case")
       objection = none
     }
 
-    if @retired.has(case.id) {
+    if case.retired is not none {
       if objection is not none or case.outcome is none { continue }
-      _ = @retired.swap_remove(case.id)
+      case.retired = none
       changes.restored += 1
       @met.add("restored")
     } else if objection is some(reason) {
-      @retired[case.id] = Retired { revision: @revision, reason }
+      case.retired = Retired { revision: @revision, reason }
       changes.retired += 1
       @met.add(reason)
     } else {
@@ -181,9 +179,8 @@ fn History.suspects(self, pair: Named) -> Bool {
 
 fn History.expect_right_cases(self, client: TestClient) {
   expect cases_at(client, "{@path}/cases") == @table()
-  expect cases_at(client, "{@path}/retired-cases") == @known.filter(case => @retired.has(case.id))
-  listed = json.decode<RetiredCases>(client.get("{@path}/retired-cases?limit=1000").body)
-  expect Map.of(listed.cases, case => (case.id, case.retired)) == @retired
+  expect cases_at(client, "{@path}/retired-cases")
+    == @known.filter(case => case.retired is not none)
 
   (summary, outcomes) = (client.get(@path), @table().map(case => case.outcome else "not_run"))
   expect summary.int_at("cases") == outcomes.size and summary.int_at("revision") == @revision
@@ -193,7 +190,6 @@ fn History.expect_right_cases(self, client: TestClient) {
 }
 
 fn History.expect_right_pairs(edit self, client: TestClient) {
-  marked = unsettled_at(client, "{@path}/cases")
   (table, allowed) = (@table(), @draft.allowed())
   listed = pairs_at(client, "{@path}/pairs")
   suspects = pairs_at(client, "{@path}/pairs-only-in-failures")
@@ -202,7 +198,7 @@ fn History.expect_right_pairs(edit self, client: TestClient) {
     [SeenPair { status, .. }] =
       listed.filter(seen => seen.values == pair) else panic("a pair isn't listed exactly once")
     holders = table.filter(case => holds(case.values, pair))
-    expect (status == "covered") == holders.any(case => not marked.has(case.id))
+    expect (status == "covered") == holders.any(case => not case.unsettled)
     is_possible = allowed.any(mix => holds(mix, pair))
     if @draft.search_budget == ample_budget {
       expect status == if is_possible { "covered" } else { "impossible" }
@@ -225,8 +221,7 @@ fn History.expect_right_pairs(edit self, client: TestClient) {
 
 // The table and its coverage can be taken at their word, apart from the cases marked as unsettled.
 fn History.expect_no_hidden_doubt(self, client: TestClient) {
-  marked = ["cases", "retired-cases"].flat_map(list => unsettled_at(client, "{@path}/{list}"))
-  settled = @table().filter(case => not marked.has(case.id))
+  settled = @settled()
   expect settled.all(case => @draft.objection(case) is none)
 
   allowed = @draft.allowed()
@@ -235,10 +230,10 @@ fn History.expect_no_hidden_doubt(self, client: TestClient) {
   }
 
   // Only a small budget leaves any, and then only run cases of the table that lack a parameter.
-  unsettled = @table().filter(case => marked.has(case.id))
-  expect unsettled.size == marked.size == client.get(@path).int_at("unsettled_cases")
+  unsettled = @known.filter(case => case.unsettled)
+  expect unsettled.size == client.get(@path).int_at("unsettled_cases")
   for case in unsettled {
-    expect @draft.search_budget < ample_budget and case.outcome is not none
+    expect @draft.search_budget < ample_budget and case.outcome is not none and case.retired is none
     expect @draft.parameters.any(column => not case.values.has(column.name))
   }
 }
@@ -247,7 +242,7 @@ data SeenRow { parameter: Text, value: Text, verdict: Text, case: Text?, tried: 
 data SeenReport is Json { revision: Int, parameters: List<SeenRow>, cause: Named?, untried: Named }
 
 fn History.refusal(self, case: SeenCase) -> Text? {
-  if @retired.has(case.id) { return "retired_case" }
+  if case.retired is not none { return "retired_case" }
   if case.outcome != "failed" { return "not_failed" }
   if @draft.parameters.all(column => case.values.has(column.name)) {
     none
@@ -380,9 +375,9 @@ fn History.withdraw(edit self, lead: TestClient, named: SeenCase) {
     expect reply.json_at("changes") == json.encode(Changes { kept: @table().size })
   } else {
     added = @follow_revision(lead, @draft, reply, withdrawn: due)
-    @expect_no_replacements(lead, added)
+    @expect_no_replacements(added)
     if due.size < follow_ups.size { @met.add("run follow-up stayed") }
-    if @retired.has(named.id) { @met.add("withdrawn for a retired case") }
+    if named.retired is not none { @met.add("withdrawn for a retired case") }
     if reply.int_at("changes.restored") > 0 { @met.add("restored by a withdrawal") }
     if not added.is_empty() { @met.add("added by a withdrawal") }
     if @table().any(case => case.follow_up_of is not none and case.outcome is none) {
@@ -395,9 +390,8 @@ fn History.withdraw(edit self, lead: TestClient, named: SeenCase) {
 }
 
 // Each added case is an ordinary one, and holds a pair that no earlier case still covers.
-fn History.expect_no_replacements(self, client: TestClient, added: [SeenCase]) {
-  marked = unsettled_at(client, "{@path}/cases")
-  earlier = @table().filter(case => not added.has(case) and not marked.has(case.id))
+fn History.expect_no_replacements(self, added: [SeenCase]) {
+  earlier = @settled().filter(case => not added.has(case))
   missing = @draft.pairs().filter(pair => not earlier.any(case => holds(case.values, pair)))
   for case in added {
     expect case.follow_up_of is none and missing.any(pair => holds(case.values, pair))

@@ -34,8 +34,10 @@ test "a result that races with a change of definition stays with its case" {
     expect replies[1].status() == 201
     expect replies[0].status() == 200 or replies[0].text_at("error") == "try_again"
     all = cases_at(tom, "{suite}/cases") + cases_at(tom, "{suite}/retired-cases")
+    failed = scenes.SeenCase { ..case, outcome: "failed" }
+    was_too_late = cases_at(tom, "{suite}/retired-cases").any(seen => seen.id == case.id)
     expect all.filter(seen => seen.outcome is not none)
-      == [scenes.SeenCase { ..case, outcome: "failed" }]
+      == [if was_too_late { failed.retired_by(2, "incomplete") } else { failed }]
   })
 }
 
@@ -51,7 +53,8 @@ test "whatever fails, a change of definition is saved whole or not at all, and o
     }
 
     expect put_definition(keyed, suite, 1, with_status()).int_at("revision") == 2
-    expect cases_at(root, "{suite}/retired-cases") == before
+    expect cases_at(root, "{suite}/retired-cases")
+      == before.map(case => case.retired_by(2, "incomplete"))
     expect root.get(suite).int_at("pairs.covered") == 33
   })
 }

@@ -49,6 +49,7 @@ test "a run case that's no longer valid is retired with its result, and comes ba
   with_suite((lead, suite, before) => {
     run = prepaid(before)
     expect post_result(lead, suite, run.id, "failed").status() == 201
+    failed = SeenCase { ..run, outcome: "failed" }
     (reason, definition) = each(
       ("forbidden", payments.replace(`"forbidden": [`, `"forbidden": [{"card": "prepaid"},`)),
       ("value_removed", payments.replace("prepaid", "gift")),
@@ -62,11 +63,11 @@ test "a run case that's no longer valid is retired with its result, and comes ba
     )
 
     expect put_definition(lead, suite, 1, definition).int_at("results.failed") == 0
-    expect cases_at(lead, "{suite}/retired-cases").has(SeenCase { ..run, outcome: "failed" })
+    expect cases_at(lead, "{suite}/retired-cases").has(failed.retired_by(2, reason))
     expect lead.get("{suite}/cases/{run.id}").text_at("retired.reason") == reason
 
     expect put_definition(lead, suite, 2, payments).int_at("changes.restored") == 1
-    expect prepaid(cases_at(lead, "{suite}/cases")) == SeenCase { ..run, outcome: "failed" }
+    expect prepaid(cases_at(lead, "{suite}/cases")) == failed
   })
 }
 
@@ -75,7 +76,8 @@ test "a late result goes to the retired case, and not to its replacement" {
     expect put_definition(lead, suite, 1, with_status()).status() == 200
     expect post_result(lead, suite, before[0].id, "passed").status() == 201
     expect lead.get(suite).int_at("results.passed") == 0
-    expect cases_at(lead, "{suite}/retired-cases")[0] == SeenCase { ..before[0], outcome: "passed" }
+    expect cases_at(lead, "{suite}/retired-cases")[0]
+      == SeenCase { ..before[0], outcome: "passed" }.retired_by(2, "incomplete")
   })
 }
 

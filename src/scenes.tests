@@ -96,7 +96,23 @@ pub fn refuses_field(reply: Reply, field: Str) -> Bool {
 
 pub type Named = Map<Text, Text>
 
-pub data SeenCase { id: Text, revision: Int, values: Named, outcome: Text?, follow_up_of: Text? }
+pub data SeenCase {
+  id: Text,
+  revision: Int,
+  values: Named,
+  outcome: Text?,
+  unsettled: Bool,
+  retired: Retired?,
+  follow_up_of: Text?,
+}
+
+pub data Retired { revision: Int, reason: Text }
+
+// The same case, as it's shown once that revision has retired it.
+pub fn SeenCase.retired_by(self, revision: Int, reason: Str) -> SeenCase {
+  SeenCase { ..self, retired: Retired { revision, reason } }
+}
+
 pub data SeenPair { values: Named, status: Text }
 data Page is Json { cases: List<SeenCase> = [], pairs: List<SeenPair> = [], next: Text? }
 
@@ -118,15 +134,6 @@ pub fn cases_at(client: TestClient, path: Str, from: Str = "") -> List<SeenCase>
 
 pub fn pairs_at(client: TestClient, path: Str) -> List<SeenPair> {
   all_pages(client, path).flat_map(page => page.pairs)
-}
-
-data Mark { id: Text, unsettled: Bool }
-data Marks is Json { cases: List<Mark> }
-
-// The ids of the cases in a list that are marked as unsettled.
-pub fn unsettled_at(client: TestClient, path: Str) -> List<Text> {
-  marks = json.decode<Marks>(client.get("{path}?limit=1000").body).cases
-  marks.filter(mark => mark.unsettled).map(mark => mark.id)
 }
 
 pub fn holds(values: Named, part: Named) -> Bool {

@@ -3,7 +3,7 @@ import json
 import server/scenarios { TestClient }
 import ./scenes {
   Named, SeenCase, add_suite, cards_with, cases_at, channel, holds, pairs_at, payments, post_result,
-  put_definition, sign_in, spelled, unsettled_at, with_server, with_status,
+  put_definition, sign_in, spelled, with_server, with_status,
 }
 import ./suite_scene { Scene }
 
@@ -46,8 +46,7 @@ fn add_run_suite(lead: TestClient, definition: Str, failing: Str = "") -> Text {
 }
 
 fn cases_marked(client: TestClient, suite: Str, unsettled: Bool) -> List<SeenCase> {
-  marked = unsettled_at(client, "{suite}/cases")
-  cases_at(client, "{suite}/cases").filter(case => marked.has(case.id) == unsettled)
+  cases_at(client, "{suite}/cases").filter(case => case.unsettled == unsettled)
 }
 
 test "an unsettled case stays with its result, but covers no pair" {
@@ -73,16 +72,16 @@ test "a case that comes back unsettled covers no pair either" {
     lead = sign_in("root")
     suite = add_run_suite(lead, cards_with([]))
     expect put_definition(lead, suite, 1, without_debit() + no_budget).status() == 200
-    debit_ids = unsettled_at(lead, "{suite}/cases")
+    debit_cases = cases_marked(lead, suite, unsettled: true)
 
     settled = put_definition(lead, suite, 2, without_debit())
     expect settled.json_at("pairs") == `{"total":40,"covered":32,"impossible":8,"undecided":0}`
     expect settled.int_at("unsettled_cases") == 0
-    expect debit_ids.map(id => lead.get("{suite}/cases/{id}").text_at("retired.reason"))
+    expect debit_cases.map(case => lead.get("{suite}/cases/{case.id}").text_at("retired.reason"))
       == ["impossible", "impossible"]
 
     starved = put_definition(lead, suite, 3, without_debit() + no_budget)
-    expect unsettled_at(lead, "{suite}/cases") == debit_ids
+    expect cases_marked(lead, suite, unsettled: true) == debit_cases
     expect starved.int_at("changes.restored") == 2 and starved.int_at("changes.added") == 0
     expect starved.int_at("pairs.covered") == 32
   })

@@ -33,7 +33,7 @@ test "withdrawing retires a false alarm's follow-ups, as a new revision, and onl
       start([])
     }
 
-    expect scene.retired() == follow_ups
+    expect scene.retired() == follow_ups.map(case => case.retired_by(3, "withdrawn"))
     for case in follow_ups {
       expect scene.retirement(spelled(case.values)) == `{"revision":3,"reason":"withdrawn"}`
     }
@@ -63,7 +63,7 @@ test "a follow-up that was run isn't withdrawn, and asking again replaces one th
     expect effect_of(scene.ask()) == Effect { revision: 4, kept: 6, added: 1 }
     added = scene.table()[6]
     expect spelled(added.values) == "debit USD atm" and added.id != unrun.id
-    expect scene.retired() == [unrun]
+    expect scene.retired() == [unrun.retired_by(3, "withdrawn")]
   })
 }
 
