@@ -4,8 +4,8 @@ part proofs/definition
 import error
 import json { Json }
 import ./meaning {
-  Label, allows, can_complete, forbids, has_value_for, holds_choices, labels, lists, loses_value,
-  named, spells, width, differ_only_at, is_tied, share_value, is_removed,
+  Label, agree_on_removed, allows, can_complete, differ_only_at, forbids, has_value_for,
+  holds_choices, is_removed, is_tied, labels, lists, loses_value, named, share_value, spells, width,
 }
 import ./pairwise/model { Case, Model, Value, holds_all }
 import ./pairwise/neighbors { differs_only_in }
@@ -289,13 +289,18 @@ pub fn Numbered.removed_values(self, choices: Choices) -> Choices {
   choices.filter((parameter, _) => not @numbers.has(parameter))
 }
 
-// Returns true if both have a value for some parameter, and it isn't the same one.
-pub fn clash(one: Choices, other: Choices) -> Bool {
-  claim result == any name: Text {
-    one.has(name) and other.has(name) and one.get(name) != other.get(name)
+// Returns true if both cases have a value for some removed parameter, and it isn't the same one. A
+// model can't see that, but it keeps either case from being the other's neighbor.
+pub fn Numbered.differ_in_removed(self, one: Choices, other: Choices) -> Bool {
+  claim every one_labels: List<Label>, other_labels: List<Label> {
+    if spells(one, one_labels) and spells(other, other_labels) {
+      result == not agree_on_removed(@definition.parameters, one_labels, other_labels)
+    }
   }
 
-  one.any((parameter, value) => other.get(parameter) is some(theirs) and theirs != value)
+  one.any((parameter, value) => {
+    not @numbers.has(parameter) and other.get(parameter) is some(theirs) and theirs != value
+  })
 }
 
 fn invalid(field: Str, reason: error.Sentence) -> error.Error {

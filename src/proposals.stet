@@ -4,7 +4,7 @@ part proofs/proposals
 
 import error
 import ./basis { Basis, Candidate }
-import ./definition { Definition, Numbered, clash }
+import ./definition { Definition, Numbered }
 import ./meaning {
   Label, accounts_for_pairs, allows, can_complete, differ_in_one, holds_pair, loses_value, named,
   objection, pair_of, width,
@@ -13,7 +13,7 @@ import ./pairs { passed_pairs }
 import ./pairwise/grow { TooManyCases }
 import ./pairwise/ledger { Entry, times_listed }
 import ./pairwise/model { Case, Value, covers }
-import ./pairwise/neighbors { choose_follow_ups, differs_only_in }
+import ./pairwise/neighbors { changed_parameter, choose_follow_ups, differs_only_in }
 import ./pairwise/pair_set { PairSet }
 import ./pairwise/plan {
   Earlier, Limits, Plan, Unfit, Verdict, is_excused, is_judged_fairly, make_plan,
@@ -251,8 +251,8 @@ fn follow_ups_for(
   }
 
   :follow_ups(Failure { id, passed }) = kind else return []
-  cases = comparable_cases(basis, numbered, earlier, id)
-  follow_ups = choose_follow_ups(numbered.model, earlier[id].values, cases, passed)
+  neighbors = neighbors_among(earlier, basis, numbered, id)
+  follow_ups = choose_follow_ups(numbered.model, earlier[id].values, neighbors, passed)
   proof follow_ups_carry_over(kind, basis, numbered, earlier, id, follow_ups)
   follow_ups
 }
@@ -300,23 +300,23 @@ fn sift(kind: Kind, basis: Basis, numbered: Numbered) -> Sifted {
   Sifted { earlier, dropped }
 }
 
-// The planner can't see removed parameters, so this leaves out the earlier cases that differ from
-// the failed one in any of those. They can't be its neighbors.
-fn comparable_cases(
+// Returns those of the earlier cases that are the failed one's neighbors.
+fn neighbors_among(
+  earlier: Map<Text, Earlier>,
   basis: Basis,
   numbered: Numbered,
-  earlier: Map<Text, Earlier>,
   failed_id: Str,
 ) -> List<Case> {
-  untried = numbered.removed_values(basis.case_values(basis.candidates[failed_id]))
-  var cases = List<Case>()
+  failed = earlier[failed_id].values
+  failed_choices = basis.case_values(basis.candidates[failed_id])
+  var neighbors = List<Case>()
   for case_id, case in earlier {
-    if untried.is_empty() or not clash(untried, basis.case_values(basis.candidates[case_id])) {
-      cases.push(case.values)
-    }
+    if changed_parameter(failed, case.values) is none { continue }
+    choices = basis.case_values(basis.candidates[case_id])
+    if not numbered.differ_in_removed(failed_choices, choices) { neighbors.push(case.values) }
   }
 
-  cases
+  neighbors
 }
 
 // Adds the reason for each case that the planner found unfit. `verdicts` has its answer for each of

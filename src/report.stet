@@ -3,8 +3,8 @@ part proofs/report
 
 import error
 import json { Json }
-import ./definition { Choices, Definition, Numbered, clash }
-import ./meaning { Label, agree_except, agree_on_removed, is_neighbor, is_removed, is_tied, spells }
+import ./definition { Choices, Definition, Numbered }
+import ./meaning { Label, agree_except, is_neighbor, is_removed, is_tied, spells }
 import ./pairwise/model { Case }
 import ./pairwise/neighbors { allowed_neighbors, changed_parameter, differs_only_in }
 import ./state { CaseKey, Outcome, State }
@@ -172,7 +172,6 @@ fn neighbors_in_table(
   claim are_all_found(state, key, numbered.definition, result)
 
   failed_choices = state.case_values(key)
-  untried = numbered.removed_values(failed_choices)
   var neighbors = List<Neighbor>()
   table = state.current.all().under(key.0).keys()
   for done, other in table {
@@ -194,9 +193,8 @@ fn neighbors_in_table(
       state.labels_of(other),
     )
     parameter = changed_parameter(failed, values) else continue
+    if numbered.differ_in_removed(failed_choices, choices) { continue }
     spec (own, theirs) = (state.labels_of(key), state.labels_of(other))
-    proof clash_is_disagreement(numbered.definition, failed_choices, own, untried, choices, theirs)
-    if clash(untried, choices) { continue }
     proof neighbor_agrees(numbered.definition, failed_choices, own, choices, theirs, parameter)
     tried = choices[numbered.definition.parameters[parameter].name]
     neighbors.push(Neighbor { id: other.1, parameter, tried, outcome: state.outcome(other) })

@@ -81,25 +81,6 @@ proof fn row_is_right(
   numbered.tied_alike(failed, state.labels_of(key), index)
 }
 
-proof fn clash_is_disagreement(
-  definition: Definition,
-  failed: Choices,
-  failed_names: [Label],
-  untried: Choices,
-  choices: Choices,
-  case: [Label],
-) {
-  require spells(failed, failed_names), spells(choices, case)
-  require every name: Text {
-    untried.get(name)
-      == if is_removed(definition.parameters, name) { failed.get(name) } else { none }
-  }
-
-  claim agree_on_removed(definition.parameters, failed_names, case) == not any name: Text {
-    untried.has(name) and choices.has(name) and untried.get(name) != choices.get(name)
-  }
-}
-
 // Each parameter is either the definition's or a removed one, so a neighbor has no second
 // difference.
 proof fn neighbor_agrees(
