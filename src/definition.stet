@@ -4,11 +4,11 @@ part proofs/definition
 import error
 import json { Json }
 import ./meaning {
-  Label, agree_on_removed, allows, can_complete, differ_only_at, forbids, has_value_for,
-  holds_choices, is_removed, is_tied, labels, lists, loses_value, named, share_value, spells, width,
+  Label, agree_on_removed, allows, can_complete, forbids, has_value_for, holds_choices, is_removed,
+  is_tied, labels, labels_differ_only_at, lists, loses_value, named, share_value, spells, width,
 }
 import ./pairwise/model { Case, Model, Value, holds_all }
-import ./pairwise/neighbors { differs_only_in }
+import ./pairwise/variations { numbers_differ_only_at }
 
 const max_values = 1_000
 

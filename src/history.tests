@@ -254,11 +254,11 @@ fn History.refusal(self, case: SeenCase) -> Text? {
 fn Draft.is_neighbor(self, failed: SeenCase, values: Named, name: Str) -> Bool {
   clashes =
     values.count((other, value) => failed.values.has(other) and failed.values[other] != value)
-  clashes == 1 and @differs_only_in(failed, values, name)
+  clashes == 1 and @is_variation(failed, values, name)
 }
 
-// This leaves removed parameters aside.
-fn Draft.differs_only_in(self, failed: SeenCase, values: Named, name: Str) -> Bool {
+// Unlike `is_neighbor`, this leaves removed parameters aside.
+fn Draft.is_variation(self, failed: SeenCase, values: Named, name: Str) -> Bool {
   @parameters.all(column => {
     values.has(column.name)
       and (values.get(column.name) != failed.values.get(column.name)) == (column.name == name)
@@ -321,7 +321,7 @@ fn History.follow_ups(edit self, failed: SeenCase, missing: [Text]) -> List<Name
       continue
     }
 
-    if returning.any(case => @draft.differs_only_in(failed, case.values, name)) {
+    if returning.any(case => @draft.is_variation(failed, case.values, name)) {
       @met.add("differed in a removed parameter")
     }
 

@@ -76,7 +76,7 @@ pub spec fn width(parameters: [Parameter], case: [Label]) -> Int {
 }
 
 // Both have a listed value for every parameter, and the same one for all but the one at `changed`.
-pub spec fn differ_only_at(
+pub spec fn labels_differ_only_at(
   parameters: [Parameter],
   failed: [Label],
   case: [Label],
@@ -93,8 +93,9 @@ pub spec fn share_value(parameter: Parameter, one: [Label], other: [Label]) -> B
   any label in one { lists(parameter, label) and other.has(label) }
 }
 
-pub spec fn differ_in_one(parameters: [Parameter], failed: [Label], case: [Label]) -> Bool {
-  any changed in 0..parameters.size { differ_only_at(parameters, failed, case, changed) }
+// It differs from the failed case in exactly one of these parameters, whichever that is.
+pub spec fn is_variation(parameters: [Parameter], failed: [Label], case: [Label]) -> Bool {
+  any changed in 0..parameters.size { labels_differ_only_at(parameters, failed, case, changed) }
 }
 
 // Whichever removed parameters they both have a value for, they have the same one.
@@ -108,13 +109,15 @@ pub spec fn is_removed(parameters: [Parameter], name: Text) -> Bool {
   every parameter in parameters { parameter.name != name }
 }
 
+// It's a variation for the parameter at `changed`, and no removed parameter differs as well.
 pub spec fn is_neighbor(
   parameters: [Parameter],
   failed: [Label],
   case: [Label],
   changed: Int,
 ) -> Bool {
-  differ_only_at(parameters, failed, case, changed) and agree_on_removed(parameters, failed, case)
+  labels_differ_only_at(parameters, failed, case, changed)
+    and agree_on_removed(parameters, failed, case)
 }
 
 // Wherever both have a value, even for a removed parameter, it's the same one, except for `name`.
@@ -127,7 +130,8 @@ pub spec fn agree_except(name: Text, one: [Label], other: [Label]) -> Bool {
 // No other value can take the place of the one at `changed`.
 pub spec fn is_tied(definition: Definition, failed: [Label], changed: Int) -> Bool {
   every case: List<Label> {
-    not (allows(definition, case) and differ_only_at(definition.parameters, failed, case, changed))
+    not (allows(definition, case)
+      and labels_differ_only_at(definition.parameters, failed, case, changed))
   }
 }
 

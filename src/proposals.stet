@@ -6,19 +6,19 @@ import error
 import ./basis { Basis, Candidate }
 import ./definition { Definition, Numbered }
 import ./meaning {
-  Label, accounts_for_pairs, allows, can_complete, differ_in_one, holds_pair, loses_value, named,
+  Label, accounts_for_pairs, allows, can_complete, holds_pair, is_variation, loses_value, named,
   objection, pair_of, width,
 }
 import ./pairs { passed_pairs }
 import ./pairwise/grow { TooManyCases }
 import ./pairwise/ledger { Entry, times_listed }
 import ./pairwise/model { Case, Value, covers }
-import ./pairwise/neighbors { changed_parameter, choose_follow_ups, differs_only_in }
 import ./pairwise/pair_set { PairSet }
 import ./pairwise/plan {
   Earlier, Limits, Plan, Unfit, Verdict, is_excused, is_judged_fairly, make_plan,
 }
 import ./pairwise/search { Search }
+import ./pairwise/variations { changed_parameter, choose_follow_ups, numbers_differ_only_at }
 import ./state { CaseKey, Reason, State, StoredCase }
 
 // What a revision is for. The last two plan the suite's own definition again.
@@ -112,7 +112,7 @@ spec fn is_fit_to_add(kind: Kind, basis: Basis, definition: Definition, case: St
 
 spec fn is_follow_up(basis: Basis, definition: Definition, failed_id: Text, case: [Value]) -> Bool {
   failed = basis.candidates.get(failed_id) else return false
-  differ_in_one(definition.parameters, basis.labels_of(failed), named(definition.parameters, case))
+  is_variation(definition.parameters, basis.labels_of(failed), named(definition.parameters, case))
 }
 
 pub spec fn adds_pair(definition: Definition, added: [StoredCase], pair: [Label]) -> Bool {

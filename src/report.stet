@@ -6,7 +6,7 @@ import json { Json }
 import ./definition { Choices, Definition, Numbered }
 import ./meaning { Label, agree_except, is_neighbor, is_removed, is_tied, spells }
 import ./pairwise/model { Case }
-import ./pairwise/neighbors { allowed_neighbors, changed_parameter, differs_only_in }
+import ./pairwise/variations { allowed_variations, changed_parameter, numbers_differ_only_at }
 import ./state { CaseKey, Outcome, State }
 
 pub type Verdict = matters | ruled_out | waiting | tied | missing
@@ -148,7 +148,7 @@ fn row_for(
     return Row { parameter, value, verdict: verdict_for(outcome), case: id, tried }
   }
 
-  is_stuck = allowed_neighbors(numbered.model, failed, index).is_empty()
+  is_stuck = allowed_variations(numbered.model, failed, index).is_empty()
   Row {
     parameter,
     value,
@@ -186,7 +186,7 @@ fn neighbors_in_table(
 
     choices = state.case_values(other)
     values = numbered.known_values(choices)
-    proof numbered.known_neighbors_alike(
+    proof numbered.known_variations_alike(
       failed,
       state.labels_of(key),
       values,

@@ -1,9 +1,7 @@
 // What's proved of a change that gives a suite a new revision. Testing these would take as long as
 // planning does, so unlike the other rules in state.stet, they never run.
 import ./definition { Definition }
-import ./meaning {
-  Label, accounts_for_pairs, allows, differ_in_one, holds_pair, objection, pair_of,
-}
+import ./meaning { Label, accounts_for_pairs, allows, holds_pair, is_variation, objection, pair_of }
 import ./state { CaseKey, State }
 
 // The suite has the same definitions, cases, table, marks and pairs as before.
@@ -91,7 +89,7 @@ pub spec fn is_rightly_placed(
       and not after.has_result(key)
       and if case.follow_up_of is some(failed_id) {
         failed = before.labels_of((key.0, failed_id))
-        differ_in_one(definition.parameters, failed, after.labels_of(key)) and false_alarm is none
+        is_variation(definition.parameters, failed, after.labels_of(key)) and false_alarm is none
       }
   }
 

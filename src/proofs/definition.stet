@@ -84,8 +84,8 @@ pub proof fn Numbered.completes_alike(self, values: [Value], case: [Label]) {
   }
 }
 
-// Two whole cases are neighbors by their numbers just if they are by their names.
-pub proof fn Numbered.neighbors_alike(
+// One whole case is a variation of another by their numbers just if it is by their labels.
+pub proof fn Numbered.variations_alike(
   self,
   failed: [Value],
   failed_names: [Label],
@@ -95,8 +95,8 @@ pub proof fn Numbered.neighbors_alike(
   require @stands_for(failed, failed_names), @stands_for(values, case)
   require @model.is_whole(failed), @model.is_whole(values)
   claim every changed: Int {
-    differs_only_in(failed, values, changed)
-      == differ_only_at(@definition.parameters, failed_names, case, changed)
+    numbers_differ_only_at(failed, values, changed)
+      == labels_differ_only_at(@definition.parameters, failed_names, case, changed)
   }
 
   prove every index, parameter in @definition.parameters {
@@ -119,8 +119,8 @@ pub proof fn Numbered.only_value_for(self, values: [Value], case: [Label], index
   }
 }
 
-// The same goes for a case that may lack a parameter, and is then no neighbor.
-pub proof fn Numbered.known_neighbors_alike(
+// The same goes for a case that may lack a parameter, and is then no variation.
+pub proof fn Numbered.known_variations_alike(
   self,
   failed: [Value],
   failed_names: [Label],
@@ -131,40 +131,40 @@ pub proof fn Numbered.known_neighbors_alike(
   require values.size == width(@definition.parameters, case)
   require (values.size == @definition.parameters.size) == @model.is_whole(values)
   claim every changed: Int {
-    differs_only_in(failed, values, changed)
-      == differ_only_at(@definition.parameters, failed_names, case, changed)
+    numbers_differ_only_at(failed, values, changed)
+      == labels_differ_only_at(@definition.parameters, failed_names, case, changed)
   }
 
-  if @model.is_whole(values) { @neighbors_alike(failed, failed_names, values, case) }
+  if @model.is_whole(values) { @variations_alike(failed, failed_names, values, case) }
 }
 
-// A value is tied by its name just if the model allows no neighbor for it.
+// A value is tied by its name just if the model allows no variation for it.
 pub proof fn Numbered.tied_alike(self, failed: [Value], failed_names: [Label], changed: Int) {
   require @stands_for(failed, failed_names), @model.is_whole(failed)
   claim is_tied(@definition, failed_names, changed) == every values: Case {
-    not (@model.is_allowed(values) and differs_only_in(failed, values, changed))
+    not (@model.is_allowed(values) and numbers_differ_only_at(failed, values, changed))
   }
 
   prove every values: Case {
-    if @model.is_allowed(values) and differs_only_in(failed, values, changed) {
+    if @model.is_allowed(values) and numbers_differ_only_at(failed, values, changed) {
       not is_tied(@definition, failed_names, changed)
     }
   } by {
     @names_stand(values)
-    @neighbors_alike(failed, failed_names, values, named(@definition.parameters, values))
+    @variations_alike(failed, failed_names, values, named(@definition.parameters, values))
   }
 
   prove every names: List<Label> {
     if allows(@definition, names)
-        and differ_only_at(@definition.parameters, failed_names, names, changed) {
+        and labels_differ_only_at(@definition.parameters, failed_names, names, changed) {
       any values: Case {
-        @model.is_allowed(values) and differs_only_in(failed, values, changed)
+        @model.is_allowed(values) and numbers_differ_only_at(failed, values, changed)
       }
     }
   } by {
     spec whole = names.map(label => number_in(@numbers, label.0, label.1) else 0)
     prove named(@definition.parameters, whole) == names
     @allows_alike(whole)
-    @neighbors_alike(failed, failed_names, whole, names)
+    @variations_alike(failed, failed_names, whole, names)
   }
 }

@@ -231,12 +231,13 @@ proof fn follow_ups_carry_over(
 ) {
   require are_renumbered(kind, basis, numbered, earlier)
   require earlier.get(failed_id) is some(failed) and every case in follow_ups {
-    numbered.model.is_allowed(case)
-      and any changed in 0..failed.values.size { differs_only_in(failed.values, case, changed) }
+    numbered.model.is_allowed(case) and any changed in 0..failed.values.size {
+      numbers_differ_only_at(failed.values, case, changed)
+    }
   }
 
   claim every case in follow_ups { is_follow_up(basis, numbered.definition, failed_id, case) } by {
-    numbered.neighbors_alike(
+    numbered.variations_alike(
       earlier[failed_id].values,
       basis.labels_of(basis.candidates[failed_id]),
       case,

@@ -48,7 +48,7 @@ spec fn follows_from(
   }
 
   is_stuck = every case: Case {
-    not (numbered.model.is_allowed(case) and differs_only_in(failed, case, index))
+    not (numbered.model.is_allowed(case) and numbers_differ_only_at(failed, case, index))
   }
 
   row.case is none and row.tried is none and row.verdict == if is_stuck { :tied } else { :missing }

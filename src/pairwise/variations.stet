@@ -1,18 +1,19 @@
-// A failed case's neighbors, which are the whole cases that differ from it in just one parameter.
-// A model has no removed parameters, so it's for callers to leave out a case that differs in one.
+// A failed case's variations, which are the whole cases that differ from it in just one of a
+// model's parameters. A variation is only a neighbor if no removed parameter differs too, which a
+// model can't see.
 import ./model { Case, Model, Value }
 import ./pair_set { PairSet }
 
-pub spec fn differs_only_in(failed: [Value], case: [Value], changed: Int) -> Bool {
+pub spec fn numbers_differ_only_at(failed: [Value], case: [Value], changed: Int) -> Bool {
   case.size == failed.size
     and 0 <= changed < case.size
     and every parameter, value in case { (value != failed[parameter]) == (parameter == changed) }
 }
 
-// Returns the parameter that `case` is a neighbor for, if there is one. `failed` has to be whole.
+// Returns the parameter that `case` is a variation for, if there is one. `failed` has to be whole.
 pub fn changed_parameter(failed: [Value], case: [Value]) -> Size? {
   claim every parameter: Size {
-    (result == parameter) == differs_only_in(failed, case, parameter)
+    (result == parameter) == numbers_differ_only_at(failed, case, parameter)
   }
 
   if case.size != failed.size { return none }
@@ -29,20 +30,22 @@ pub fn changed_parameter(failed: [Value], case: [Value]) -> Size? {
   changed
 }
 
-// Returns every neighbor for a parameter that the model allows, in the order of its values.
-pub fn allowed_neighbors(model: Model, failed: Case, parameter: Size) -> List<Case> {
+// Returns every variation for a parameter that the model allows, in the order of its values.
+pub fn allowed_variations(model: Model, failed: Case, parameter: Size) -> List<Case> {
   claim every case in result {
-    model.is_allowed(case) and differs_only_in(failed, case, parameter)
+    model.is_allowed(case) and numbers_differ_only_at(failed, case, parameter)
   }
 
   claim every case: Case {
-    if model.is_allowed(case) and differs_only_in(failed, case, parameter) { not result.is_empty() }
+    if model.is_allowed(case) and numbers_differ_only_at(failed, case, parameter) {
+      not result.is_empty()
+    }
   }
 
   var allowed = List<Case>(), case = copy failed
   for done, value in model.values_of[parameter] {
     invariant every other: Case {
-      if model.is_allowed(other) and differs_only_in(failed, other, parameter) {
+      if model.is_allowed(other) and numbers_differ_only_at(failed, other, parameter) {
         not allowed.is_empty() or not model.values_of[parameter][..done].has(other[parameter])
       }
     }
@@ -54,21 +57,21 @@ pub fn allowed_neighbors(model: Model, failed: Case, parameter: Size) -> List<Ca
   allowed
 }
 
-// Returns a new neighbor for each parameter that can have one, unless an earlier case is an allowed
-// neighbor already, and so will be in the table. `passed` has the pairs that a passed case holds.
+// Returns a variation for each parameter that can have one, unless it has an allowed one among the
+// earlier `neighbors`, which will be in the table. `passed` has the pairs that a passed case holds.
 pub fn choose_follow_ups(
   model: Model,
   failed: Case,
-  earlier: [Case],
+  neighbors: [Case],
   passed: PairSet,
 ) -> List<Case> {
   claim every case in result {
     model.is_allowed(case)
-      and any changed in 0..failed.size { differs_only_in(failed, case, changed) }
+      and any changed in 0..failed.size { numbers_differ_only_at(failed, case, changed) }
   }
 
   var has_neighbor = List.filled(failed.size, false)
-  for case in earlier {
+  for case in neighbors {
     parameter = changed_parameter(failed, case) else continue
     if model.allows(case) { has_neighbor[parameter] = true }
   }
@@ -76,7 +79,7 @@ pub fn choose_follow_ups(
   var follow_ups = List<Case>()
   for parameter in 0..failed.size {
     if has_neighbor[parameter] { continue }
-    options = allowed_neighbors(model, failed, parameter)
+    options = allowed_variations(model, failed, parameter)
     follow_ups.push(options.min_by(case => unproven_pairs(case, parameter, passed)) else continue)
   }
 
@@ -90,18 +93,18 @@ fn unproven_pairs(case: Case, parameter: Size, passed: PairSet) -> Int {
   case.count(other => other != tried and not passed.has(tried, other))
 }
 
-test "a neighbor is whole, and differs in exactly one parameter" {
+test "a variation is whole, and differs in exactly one parameter" {
   expect changed_parameter([0, 2, 4], [0, 3, 4]) == 1
   expect changed_parameter([0, 2, 4], [0, 2, 4]) is none
   expect changed_parameter([0, 2, 4], [1, 2, 5]) is none
   expect changed_parameter([0, 2, 4], [0, 3]) is none
 }
 
-test "a forbidden combination, or having no other value, leaves a parameter without neighbors" {
+test "a forbidden combination, or having no other value, leaves a parameter without variations" {
   model = Model([4, 2, 1], [[2, 4], [1, 5]])
-  expect allowed_neighbors(model, [1, 4, 6], 0) == [[0, 4, 6], [3, 4, 6]]
-  expect allowed_neighbors(model, [1, 4, 6], 1).is_empty()
-  expect allowed_neighbors(model, [1, 4, 6], 2).is_empty()
+  expect allowed_variations(model, [1, 4, 6], 0) == [[0, 4, 6], [3, 4, 6]]
+  expect allowed_variations(model, [1, 4, 6], 1).is_empty()
+  expect allowed_variations(model, [1, 4, 6], 2).is_empty()
 }
 
 test "a follow-up has the fewest pairs that never passed, or else the first value" {
