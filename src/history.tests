@@ -164,7 +164,8 @@ fn History.follow_revision(
 
   @known.extend(added)
   expect reply.json_at("changes") == json.encode(changes)
-  expect reply.int_at("only_in_failures.total") == draft.pairs().count(pair => @suspects(pair))
+  expect reply.int_at("only_in_failures.total")
+    == draft.pairs().count(pair => @is_only_in_failures(pair))
   added
 }
 
@@ -173,7 +174,7 @@ fn only_fails(pair: Named, cases: [SeenCase]) -> Bool {
   outcomes.has("failed") and not outcomes.has("passed")
 }
 
-fn History.suspects(self, pair: Named) -> Bool {
+fn History.is_only_in_failures(self, pair: Named) -> Bool {
   only_fails(pair, @known) or only_fails(pair, @table())
 }
 
@@ -192,7 +193,7 @@ fn History.expect_right_cases(self, client: TestClient) {
 fn History.expect_right_pairs(edit self, client: TestClient) {
   (table, allowed) = (@table(), @draft.allowed())
   listed = pairs_at(client, "{@path}/pairs")
-  suspects = pairs_at(client, "{@path}/pairs-only-in-failures")
+  only_in_failures = pairs_at(client, "{@path}/pairs-only-in-failures")
   expect listed.size == @draft.pairs().size
   for pair in @draft.pairs() {
     [SeenPair { status, .. }] =
@@ -211,7 +212,7 @@ fn History.expect_right_pairs(edit self, client: TestClient) {
     if status != "covered" and not holders.is_empty() { @met.add("pair only in unsettled cases") }
   }
 
-  expect suspects == listed.filter(seen => @suspects(seen.values))
+  expect only_in_failures == listed.filter(seen => @is_only_in_failures(seen.values))
   summary = client.get(@path)
   expect summary.int_at("pairs.total") == listed.size
   for status in ["covered", "impossible", "undecided"] {

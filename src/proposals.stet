@@ -9,7 +9,6 @@ import ./meaning {
   Label, accounts_for_pairs, allows, can_complete, holds_pair, is_variation, loses_value, named,
   objection, pair_of, width,
 }
-import ./pairs { passed_pairs }
 import ./pairwise/grow { TooManyCases }
 import ./pairwise/ledger { Entry, times_listed }
 import ./pairwise/model { Case, Value, covers }
@@ -19,6 +18,7 @@ import ./pairwise/plan {
 }
 import ./pairwise/search { Search }
 import ./pairwise/variations { changed_parameter, choose_follow_ups, numbers_differ_only_at }
+import ./seen_pairs { passed_pairs }
 import ./state { CaseKey, Reason, State, StoredCase }
 
 // What a revision is for. The last two plan the suite's own definition again.

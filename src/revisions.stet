@@ -6,7 +6,7 @@ import json { Json }
 import server/http { Request, Response }
 import ./accounts { Lead }
 import ./paging { first_page }
-import ./pairs { PairPage, planned_suspects, saved_suspects }
+import ./pairs { PairPage, planned_only_in_failures, saved_only_in_failures }
 import ./proposals { Kind, Proposal }
 import ./report { Report, report_on }
 import ./saving { Changes, save }
@@ -43,14 +43,14 @@ pub type Planned =
   | proposed(Proposal, PairPage)  // The page is the reply's `only_in_failures`.
 
 pub fn Planned.from_proposal(state: State, suite_id: Str, take proposal: Proposal) -> Planned {
-  only_in_failures = planned_suspects(state, suite_id, proposal)
+  only_in_failures = planned_only_in_failures(state, suite_id, proposal)
   :proposed(proposal, only_in_failures)
 }
 
 pub fn Planned.no_change(state: State, suite_id: Str, take narrowing: Report? = none) -> Planned {
   changes = Changes { kept: state.current.count_under(suite_id) }
   :unchanged(
-    reply(state, suite_id, changes, saved_suspects(state, suite_id, first_page), narrowing)
+    reply(state, suite_id, changes, saved_only_in_failures(state, suite_id, first_page), narrowing)
   )
 }
 

@@ -3,7 +3,7 @@ import json
 import tasks
 import server/saved_state
 import ./definition { Definition, Numbered, Parameter }
-import ./pairs { planned_suspects }
+import ./pairs { planned_only_in_failures }
 import ./proposals { propose_first, propose_follow_ups, propose_next, propose_withdrawal }
 import ./report { report_on }
 import ./scenes { payments, with_status }
@@ -94,7 +94,7 @@ fn revise(edit state: State, edit tx: Tx, kind: Revising, failed: CaseKey) {
     :by_withdrawal => propose_withdrawal(state, failed)
   }
 
-  expect planned_suspects(state, "s", proposal).total > 0
+  expect planned_only_in_failures(state, "s", proposal).total > 0
   changes = save(proposal, edit state, edit tx, "s")
   expect changes.added + changes.retired > 0 and report_on(state, failed).revision == revision
 }

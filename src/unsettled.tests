@@ -117,9 +117,9 @@ test "an unsettled case that failed still counts toward the pairs seen only in f
     lead = sign_in("root")
     suite = add_run_suite(lead, cards_with([]), failing: "debit EUR")
     reply = put_definition(lead, suite, 1, without_debit() + no_budget)
-    suspects = pairs_at(lead, "{suite}/pairs-only-in-failures")
-    expect suspects.map(pair => spelled(pair.values)) == ["debit EUR"]
-    expect suspects[0].status != "covered"
+    only_in_failures = pairs_at(lead, "{suite}/pairs-only-in-failures")
+    expect only_in_failures.map(pair => spelled(pair.values)) == ["debit EUR"]
+    expect only_in_failures[0].status != "covered"
     expect reply.json_at("only_in_failures") == lead.get("{suite}/pairs-only-in-failures").body
   })
 }

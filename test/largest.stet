@@ -26,8 +26,8 @@ fn largest_table(api: web.Client) -> Suite {
     body: :json(reordered),
   })
 
-  suspects = api.get_json<Pairs>("/suites/{made.id}/pairs-only-in-failures?limit=1000")
-  ensure(suspects.total == 100 * 99 / 2, "each pair of the failed case is listed")
+  only_in_failures = api.get_json<Pairs>("/suites/{made.id}/pairs-only-in-failures?limit=1000")
+  ensure(only_in_failures.total == 100 * 99 / 2, "each pair of the failed case is listed")
   listed = api.get_json<Pairs>("/suites/{made.id}/pairs?limit=1000")
   ensure(listed.total == made.pairs.total, "every pair is listed")
   Suite { ..made, results: Progress { failed: 1 } }

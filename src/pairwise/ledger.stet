@@ -49,28 +49,6 @@ table status_of(is_covered: Bool, is_impossible: Bool) -> Status {
   false | false => :undecided
 }
 
-// The pairs that some cases hold, by their results.
-pub data Seen { failed: PairSet, passed: PairSet }
-
-// Returns the pairs that are in a failed case and in no passed one, in the same order. A retired
-// case's pass only counts against a retired case's failure.
-pub fn only_in_failures(entries: [Entry], in_table: Seen, retired: Seen) -> List<Entry> {
-  claim every entry: Entry {
-    (a, b) = (entry.first, entry.second)
-    fails_in_table = in_table.failed.holds(a, b) and not in_table.passed.holds(a, b)
-    ever_failed = in_table.failed.holds(a, b) or retired.failed.holds(a, b)
-    ever_passed = in_table.passed.holds(a, b) or retired.passed.holds(a, b)
-    result.has(entry)
-      == (entries.has(entry) and (fails_in_table or (ever_failed and not ever_passed)))
-  }
-
-  entries.filter(entry => {
-    (a, b) = (entry.first, entry.second)
-    not in_table.passed.has(a, b)
-      and (in_table.failed.has(a, b) or (retired.failed.has(a, b) and not retired.passed.has(a, b)))
-  })
-}
-
 test "each pair of values from two parameters is listed once" {
   var impossible = PairSet(4)
   impossible.add(3, 1)

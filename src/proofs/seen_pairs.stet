@@ -1,5 +1,5 @@
 // The proof that no result is lost by parting the table's cases from the retired ones.
-part of pairs
+part of seen_pairs
 
 proof fn outcomes_split(
   state: State,
@@ -15,11 +15,6 @@ proof fn outcomes_split(
 
   require every id: Text {
     retired.get(id) == if table.has(id) { none } else { outcomes.get(id) }
-  }
-
-  claim every wanted: Outcome, pair: List<Label> {
-    was_seen_in(table, state, suite_id, outcomes, wanted, pair)
-      == was_seen(state, suite_id, in_table, wanted, pair)
   }
 
   claim every wanted: Outcome, pair: List<Label> {
