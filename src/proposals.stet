@@ -76,7 +76,12 @@ pub type Proposal {
   claim every entry in @pairs {
     entry.status is not :undecided or is_excused(entry, @search, @numbered.definition.search_budget)
   }
-  claim @search.steps_given == 4_000_000_000 and @judge.steps_given == 1_000_000_000
+  claim @search.steps_given == due_search_steps and @judge.steps_given == due_judging_steps
+
+// A search that ran out of steps is excused, so the claims also say how many each was given. These
+// repeat the planner's `Limits` on purpose, so that cutting those by mistake fails the proof.
+const due_search_steps = 4_000_000_000
+const due_judging_steps = 1_000_000_000
 
 // A case that isn't withdrawn leaves for the first reason that applies, unless its search gave up.
 // Then it's unsettled, and stays.

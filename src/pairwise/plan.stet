@@ -23,8 +23,12 @@ pub type Verdict =
 pub data Limits {
   dead_ends: Int,  // for each search
   cases: Int = 10_000,
-  steps: Int = 4_000_000_000,  // for all of the searches for new cases
+  steps: Int = 4_000_000_000,  // for all of the searches for new cases, and some seconds of work
 }
+
+// Judging the earlier cases has steps of its own, so that hard ones can't use up those for new
+// cases. It gets only a quarter as many, since running out just leaves a case unsettled.
+fn Limits.judging_steps(self) -> Int { @steps / 4 }
 
 pub data Plan {
   verdicts: List<Verdict>,  // for each earlier case
@@ -120,7 +124,7 @@ pub fn make_plan(model: Model, earlier: [Earlier], limits: Limits, wanted: [Case
   // Each earlier case stays, or leaves for the right reason.
   claim if succeeds {
     result.verdicts.size == earlier.size
-      and result.judge.steps_given == limits.steps / 4
+      and result.judge.steps_given == limits.judging_steps()
       and every index, case in earlier {
         is_judged_fairly(model, case, result.verdicts[index], result.judge, limits.dead_ends)
       }
@@ -139,7 +143,9 @@ pub fn make_plan(model: Model, earlier: [Earlier], limits: Limits, wanted: [Case
     }
   }
 
-  var judge = Search(model, limits.steps / 4), verdicts = List<Verdict>(), valid = List<Case>()
+  var judge = Search(model, limits.judging_steps())
+  var verdicts = List<Verdict>()
+  var valid = List<Case>()
   for done, case in earlier {
     invariant verdicts.size == done and every index, verdict in verdicts {
       is_judged_fairly(model, earlier[index], verdict, judge, limits.dead_ends)

@@ -9,6 +9,12 @@ import ./model { Case, Model, Value, covers }
 const max_steps = 200_000_000
 const max_moves_per_case = 2_000
 
+// A move's cost is its net loss of pairs, plus up to one and a half pairs by chance. So chance
+// breaks ties, and sometimes picks a move that's one pair worse than the best, but never one that's
+// two.
+const cost_per_pair = 100
+const chance_cost = 150
+
 type Draft {
   cases: List<Case>,
   holders: List<List<Int>>,         // For each pair, how many cases hold it, including kept ones.
@@ -165,7 +171,8 @@ fn Draft.best_move(edit self, model: Model, first: Value, second: Value) -> Move
       if case[model.parameter_of[held]] != held { continue }
       @steps += 2 * case.size + 20
       parameter = model.parameter_of[value]
-      cost = 100 * net_loss(@holders, case, case[parameter], value) + @rng.below(150)
+      loss = net_loss(@holders, case, case[parameter], value)
+      cost = cost_per_pair * loss + @rng.below(chance_cost)
       if cost >= least { continue }
 
       @steps += 5 * model.forbidden.size
