@@ -14,7 +14,7 @@ import ./pairwise/ledger { Entry, times_listed }
 import ./pairwise/model { Case, Value, covers }
 import ./pairwise/pair_set { PairSet }
 import ./pairwise/plan {
-  Earlier, Limits, Plan, Unfit, Verdict, is_excused, is_judged_fairly, make_plan,
+  Earlier, Limits, Plan, Standing, Unfit, is_excused, is_right_standing, make_plan,
 }
 import ./pairwise/search { Search }
 import ./pairwise/variations { changed_parameter, choose_follow_ups, numbers_differ_only_at }
@@ -54,7 +54,7 @@ pub type Proposal {
 }
   claim every case in @added { is_fit_to_add(@kind, @basis, @numbered.definition, case) }
   claim every case_id, candidate in @basis.candidates {
-    is_fair(
+    stays_or_leaves_rightly(
       @numbered,
       @basis.labels_of(candidate),
       candidate.was_run,
@@ -85,7 +85,7 @@ const due_judging_steps = 1_000_000_000
 
 // A case that isn't withdrawn leaves for the first reason that applies, unless its search gave up.
 // Then it's unsettled, and stays.
-spec fn is_fair(
+spec fn stays_or_leaves_rightly(
   numbered: Numbered,
   case: [Label],
   was_run: Bool,
@@ -207,12 +207,12 @@ fn propose(take kind: Kind, take basis: Basis, numbered: Numbered) -> Proposal {
     fail error.new(422, "the table would need over {limits.cases} cases", code: "too_many_cases")
   }
 
-  Plan { added: new_values, pairs, judge, search, verdicts } = take plan
+  Plan { added: new_values, pairs, judge, search, standings } = take plan
   added = as_stored(kind, basis.revision + 1, new_values, follow_ups.size)
-  reasons = with_unfit(dropped, earlier, verdicts)
-  unsettled = unsettled_ids(earlier, verdicts)
+  reasons = with_unfit(dropped, earlier, standings)
+  unsettled = unsettled_ids(earlier, standings)
 
-  proof verdicts_carry_over(kind, basis, numbered, earlier, verdicts, reasons, unsettled, judge)
+  proof standings_carry_over(kind, basis, numbered, earlier, standings, reasons, unsettled, judge)
 
   // A pair is impossible for the planner just if no case that the definition allows holds it.
   proof pairs_carry_over(numbered, pairs)
@@ -223,7 +223,7 @@ fn propose(take kind: Kind, take basis: Basis, numbered: Numbered) -> Proposal {
         or keeps_pair(basis, reasons, unsettled, pair))
   } by {
     added_pair_carries_over(numbered, new_values, added, entry)
-    kept_pair_carries_over(kind, basis, numbered, earlier, verdicts, reasons, unsettled, entry)
+    kept_pair_carries_over(kind, basis, numbered, earlier, standings, reasons, unsettled, entry)
   }
 
   Proposal { kind, basis, numbered, reasons, unsettled, added, pairs, judge, search }
@@ -324,45 +324,45 @@ fn neighbors_among(
   neighbors
 }
 
-// Adds the reason for each case that the planner found unfit. `verdicts` has its answer for each of
-// `earlier`, in order.
+// Adds the reason for each case that the planner found unfit. `standings` has its answer for each
+// of `earlier`, in order.
 fn with_unfit(
   take dropped: Map<Text, Reason>,
   earlier: Map<Text, Earlier>,
-  verdicts: [Verdict],
+  standings: [Standing],
 ) -> Map<Text, Reason> {
   proved require every id, _ in earlier { not dropped.has(id) }
-  claim are_reasons(earlier, verdicts, result)
+  claim are_reasons(earlier, standings, result)
   claim every id: Text { earlier.has(id) or result.get(id) == (old dropped).get(id) }
 
   var reasons = dropped
   for index, case_id in earlier.keys() {
     invariant every id: Text { earlier.has(id) or reasons.get(id) == (old dropped).get(id) }
-    invariant index <= verdicts.size and every at, entry in earlier.entry_list() {
+    invariant index <= standings.size and every at, entry in earlier.entry_list() {
       if at < index {
-        is_same_reason(verdicts[at], reasons.get(entry.key))
+        is_same_reason(standings[at], reasons.get(entry.key))
       } else {
         not reasons.has(entry.key)
       }
     }
 
-    if verdicts[index] is :unfit(why) { reasons[case_id] = reason_for(why) }
+    if standings[index] is :unfit(why) { reasons[case_id] = reason_for(why) }
   }
 
   reasons
 }
 
-fn unsettled_ids(earlier: Map<Text, Earlier>, verdicts: [Verdict]) -> Set<Text> {
-  claim are_unsettled(earlier, verdicts, result)
+fn unsettled_ids(earlier: Map<Text, Earlier>, standings: [Standing]) -> Set<Text> {
+  claim are_unsettled(earlier, standings, result)
 
   var ids = Set<Text>()
   for index, case_id in earlier.keys() {
     invariant every id in ids { earlier.has(id) }
-    invariant index <= verdicts.size and every at, entry in earlier.entry_list() {
-      ids.has(entry.key) == (at < index and verdicts[at] is :unsettled)
+    invariant index <= standings.size and every at, entry in earlier.entry_list() {
+      ids.has(entry.key) == (at < index and standings[at] is :unsettled)
     }
 
-    if verdicts[index] is :unsettled { ids.add(case_id) }
+    if standings[index] is :unsettled { ids.add(case_id) }
   }
 
   ids

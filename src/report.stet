@@ -58,7 +58,7 @@ spec fn is_right(state: State, key: CaseKey, definition: Definition, index: Int,
     and state.labels_of((key.0, case_id)).has((row.parameter, tried))
 }
 
-spec fn is_fair_test(state: State, key: CaseKey, row: Row) -> Bool {
+spec fn has_no_second_difference(state: State, key: CaseKey, row: Row) -> Bool {
   case_id = row.case else return true
   agree_except(row.parameter, state.labels_of(key), state.labels_of((key.0, case_id)))
 }
@@ -86,7 +86,7 @@ pub fn report_on(state: State, key: CaseKey) -> Report {
 
   // No verdict rests on a case whose result a second parameter could explain.
   claim if succeeds {
-    every row in result.parameters { is_fair_test(state, key, row) }
+    every row in result.parameters { has_no_second_difference(state, key, row) }
   }
 
   claim if succeeds { is_cause(result.cause, result.parameters) }
@@ -119,7 +119,7 @@ pub fn report_on(state: State, key: CaseKey) -> Report {
   for index, parameter in numbered.definition.parameters {
     invariant rows.size == index
       and every done, row in rows { is_right(state, key, numbered.definition, done, row) }
-    invariant every row in rows { is_fair_test(state, key, row) }
+    invariant every row in rows { has_no_second_difference(state, key, row) }
 
     row = row_for(numbered, failed, index, choices[parameter.name], neighbors)
     proof row_is_right(state, key, numbered, failed, index, neighbors, row)

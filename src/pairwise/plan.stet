@@ -14,8 +14,9 @@ pub type Unfit =
   | impossible  // It lacks some parameters, and any values for them would be forbidden.
   | incomplete  // It lacks some parameters, and has no result or no pair to keep it for.
 
-// An unsettled case stays in the table, but covers no pair, since it may be impossible.
-pub type Verdict =
+// What the planner makes of an earlier case. An unsettled one stays in the table, but covers no
+// pair, since it may be impossible.
+pub type Standing =
   | valid
   | unsettled  // It lacks some parameters, and the search for values for them gave up.
   | unfit(Unfit)
@@ -31,7 +32,7 @@ pub data Limits {
 fn Limits.judging_steps(self) -> Int { @steps / 4 }
 
 pub data Plan {
-  verdicts: List<Verdict>,  // for each earlier case
+  standings: List<Standing>,  // for each earlier case
   added: List<Case>,
   pairs: List<Entry>,
   judge: ProofOnly<Search>,   // the search that tried to complete earlier cases, as it ended
@@ -40,12 +41,12 @@ pub data Plan {
 
 // An added case holds the pair, or an earlier one that's known to be valid.
 pub spec fn Plan.covers_pair(self, earlier: [Earlier], first: Value, second: Value) -> Bool {
-  covers(@added, first, second) or keeps_pair(earlier, @verdicts, first, second)
+  covers(@added, first, second) or keeps_pair(earlier, @standings, first, second)
 }
 
-spec fn keeps_pair(earlier: [Earlier], verdicts: [Verdict], first: Value, second: Value) -> Bool {
-  any index in 0..min(earlier.size, verdicts.size) {
-    verdicts[index] is :valid
+spec fn keeps_pair(earlier: [Earlier], standings: [Standing], first: Value, second: Value) -> Bool {
+  any index in 0..min(earlier.size, standings.size) {
+    standings[index] is :valid
       and earlier[index].values.has(first)
       and earlier[index].values.has(second)
   }
@@ -65,16 +66,16 @@ pub spec fn objection(model: Model, case: Earlier) -> Unfit? {
   if model.is_impossible(case.values) { :impossible } else { none }
 }
 
-// A verdict is right, or else says that the search gave up.
-pub spec fn is_judged_fairly(
+// A standing is right, or else says that the search gave up.
+pub spec fn is_right_standing(
   model: Model,
   case: Earlier,
-  verdict: Verdict,
+  standing: Standing,
   judge: Search,
   dead_ends: Int,
 ) -> Bool {
   due = objection(model, case)
-  match verdict {
+  match standing {
     :valid => due is none
     :unfit(why) => due == why
     :unsettled => due is none | some(:impossible) and judge.gave_up_on(case.values, dead_ends)
@@ -123,10 +124,10 @@ pub fn make_plan(model: Model, earlier: [Earlier], limits: Limits, wanted: [Case
 
   // Each earlier case stays, or leaves for the right reason.
   claim if succeeds {
-    result.verdicts.size == earlier.size
+    result.standings.size == earlier.size
       and result.judge.steps_given == limits.judging_steps()
       and every index, case in earlier {
-        is_judged_fairly(model, case, result.verdicts[index], result.judge, limits.dead_ends)
+        is_right_standing(model, case, result.standings[index], result.judge, limits.dead_ends)
       }
   }
 
@@ -135,7 +136,7 @@ pub fn make_plan(model: Model, earlier: [Earlier], limits: Limits, wanted: [Case
     every index, case in earlier {
       is_valid = model.is_allowed(case.values)
         or (case.was_run and case.values.size >= 2 and not model.is_impossible(case.values))
-      if result.verdicts[index] is not :unfit(_) {
+      if result.standings[index] is not :unfit(_) {
         not model.is_forbidden(case.values) and (case.was_run or is_valid)
       } else {
         not is_valid
@@ -144,33 +145,33 @@ pub fn make_plan(model: Model, earlier: [Earlier], limits: Limits, wanted: [Case
   }
 
   var judge = Search(model, limits.judging_steps())
-  var verdicts = List<Verdict>()
+  var standings = List<Standing>()
   var valid = List<Case>()
   for done, case in earlier {
-    invariant verdicts.size == done and every index, verdict in verdicts {
-      is_judged_fairly(model, earlier[index], verdict, judge, limits.dead_ends)
+    invariant standings.size == done and every index, standing in standings {
+      is_right_standing(model, earlier[index], standing, judge, limits.dead_ends)
     }
 
     invariant every a: Value, b: Value {
-      covers(valid, a, b) == keeps_pair(earlier, verdicts, a, b)
+      covers(valid, a, b) == keeps_pair(earlier, standings, a, b)
     }
 
-    verdict = verdict_on(model, edit judge, case, limits.dead_ends)
-    if verdict is :valid { valid.push(case.values) }
-    verdicts.push(verdict)
+    standing = standing_of(model, edit judge, case, limits.dead_ends)
+    if standing is :valid { valid.push(case.values) }
+    standings.push(standing)
   }
 
-  room = limits.cases - verdicts.count(verdict => verdict is not :unfit(_)) - wanted.size
+  room = limits.cases - standings.count(standing => standing is not :unfit(_)) - wanted.size
   if room < 0 { fail TooManyCases {} }
   var search = Search(model, limits.steps)
   growth = grow(model, edit search, valid + wanted, limits.dead_ends, room)
   added = wanted + growth.added
   pairs = list_pairs(model, valid + added, growth.impossible)
-  Plan { verdicts, added, pairs, judge: proof_only(judge), search: proof_only(search) }
+  Plan { standings, added, pairs, judge: proof_only(judge), search: proof_only(search) }
 }
 
-fn verdict_on(model: Model, edit search: Search, case: Earlier, dead_ends: Int) -> Verdict {
-  claim is_judged_fairly(model, case, result, search, dead_ends) and search.follows(old search)
+fn standing_of(model: Model, edit search: Search, case: Earlier, dead_ends: Int) -> Standing {
+  claim is_right_standing(model, case, result, search, dead_ends) and search.follows(old search)
 
   if model.allows(case.values) { return :valid }
   if model.forbids(case.values) { return :unfit(:forbidden) }

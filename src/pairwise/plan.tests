@@ -19,7 +19,7 @@ fn earlier_cases(model: Model, seed: u32) -> List<Earlier> {
 fn settled_table(plan: Plan, earlier: [Earlier]) -> List<Case> {
   var table = copy plan.added
   for index, case in earlier {
-    if plan.verdicts[index] is :valid { table.push(case.values) }
+    if plan.standings[index] is :valid { table.push(case.values) }
   }
 
   table
@@ -32,8 +32,8 @@ test "a plan agrees with a list of every allowed case" (seed: u32, history: u32)
   for index, case in earlier {
     fits = allowed.any(whole => has_all(whole, case.values))
     stays = allowed.has(case.values) or (case.was_run and case.values.size >= 2 and fits)
-    expect plan.verdicts[index] is not :unsettled
-    expect (plan.verdicts[index] is :valid) == stays
+    expect plan.standings[index] is not :unsettled
+    expect (plan.standings[index] is :valid) == stays
   }
 
   table = settled_table(plan, earlier)
@@ -59,8 +59,8 @@ fn expect_exact_plan(patchwork: Patchwork, seed: u32) {
   plan = make_plan(model, earlier, roomy)
   for index, case in earlier {
     is_usable = case.values.size == model.values_of.size or (case.was_run and case.values.size >= 2)
-    expect plan.verdicts[index] is not :unsettled
-    expect (plan.verdicts[index] is :valid) == (is_usable and patchwork.can_hold(case.values))
+    expect plan.standings[index] is not :unsettled
+    expect (plan.standings[index] is :valid) == (is_usable and patchwork.can_hold(case.values))
   }
 
   expect plan.added.all(case => case.size == model.values_of.size and patchwork.can_hold(case))
@@ -100,7 +100,7 @@ test "a starved search says less, but nothing false" (seed: u32, history: u32, s
 test "each case that leaves is given its reason" {
   model = Model([2, 2, 2], [[1, 3], [0, 4], [2, 5]])
   earlier = [ran([1, 3, 4]), ran([0, 2]), unrun([1, 2]), ran([1]), ran([1, 2]), unrun([0, 3, 5])]
-  expect make_plan(model, earlier, roomy).verdicts == [
+  expect make_plan(model, earlier, roomy).standings == [
     :unfit(:forbidden),
     :unfit(:impossible),
     :unfit(:incomplete),
@@ -112,8 +112,8 @@ test "each case that leaves is given its reason" {
 
 test "a case that was run stays until it's shown to be invalid" {
   model = pigeonholes(2, 6)
-  expect make_plan(model, [ran([0, 2])], Limits { dead_ends: 1 }).verdicts == [:unsettled]
-  expect make_plan(model, [ran([0, 2])], roomy).verdicts == [:unfit(:impossible)]
+  expect make_plan(model, [ran([0, 2])], Limits { dead_ends: 1 }).standings == [:unsettled]
+  expect make_plan(model, [ran([0, 2])], roomy).standings == [:unfit(:impossible)]
 }
 
 test "kept cases count toward the limit on a table" {
@@ -128,7 +128,7 @@ test "an unsettled case counts toward that limit too, though it covers nothing" 
   model = Model([2, 1, 2, 2], [[0, 3, 5], [0, 3, 6], [0, 4, 5], [0, 4, 6]])
   earlier = [ran([0, 2])]
   plan = make_plan(model, earlier, Limits { dead_ends: 0, cases: 5 })
-  expect plan.verdicts == [:unsettled] and plan.added.size == 4
+  expect plan.standings == [:unsettled] and plan.added.size == 4
   expect make_plan(model, earlier, Limits { dead_ends: 0, cases: 4 }) fails TooManyCases {}
 }
 

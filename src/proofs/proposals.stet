@@ -35,8 +35,8 @@ spec fn are_renumbered(
     }
 }
 
-spec fn is_same_reason(verdict: Verdict, reason: Reason?) -> Bool {
-  (verdict, reason) is (:valid | :unsettled, none)
+spec fn is_same_reason(standing: Standing, reason: Reason?) -> Bool {
+  (standing, reason) is (:valid | :unsettled, none)
     | (:unfit(:forbidden), some(:forbidden))
     | (:unfit(:impossible), some(:impossible))
     | (:unfit(:incomplete), some(:incomplete))
@@ -60,64 +60,72 @@ spec fn are_dropped(
 
 spec fn are_reasons(
   earlier: Map<Text, Earlier>,
-  verdicts: [Verdict],
+  standings: [Standing],
   reasons: Map<Text, Reason>,
 ) -> Bool {
-  earlier.size <= verdicts.size and every at, entry in earlier.entry_list() {
-    is_same_reason(verdicts[at], reasons.get(entry.key))
+  earlier.size <= standings.size and every at, entry in earlier.entry_list() {
+    is_same_reason(standings[at], reasons.get(entry.key))
   }
 }
 
-spec fn are_unsettled(earlier: Map<Text, Earlier>, verdicts: [Verdict], ids: Set<Text>) -> Bool {
-  earlier.size <= verdicts.size
+spec fn are_unsettled(earlier: Map<Text, Earlier>, standings: [Standing], ids: Set<Text>) -> Bool {
+  earlier.size <= standings.size
     and (every id in ids { earlier.has(id) })
     and every at, entry in earlier.entry_list() {
-      ids.has(entry.key) == (verdicts[at] is :unsettled)
+      ids.has(entry.key) == (standings[at] is :unsettled)
     }
 }
 
-proof fn verdict_carries_over(
+proof fn standing_carries_over(
   numbered: Numbered,
   case: [Label],
   earlier: Earlier,
-  verdict: Verdict,
+  standing: Standing,
   reason: Reason?,
   judge: Search,
 ) {
-  require is_renumbered(numbered, case, earlier.was_run, earlier), is_same_reason(verdict, reason)
-  require is_judged_fairly(
-    numbered.model, earlier, verdict, judge, numbered.definition.search_budget,
+  require is_renumbered(numbered, case, earlier.was_run, earlier), is_same_reason(standing, reason)
+  require is_right_standing(
+    numbered.model, earlier, standing, judge, numbered.definition.search_budget,
   )
-  claim is_fair(numbered, case, earlier.was_run, false, reason, verdict is :unsettled, judge)
+  claim stays_or_leaves_rightly(
+    numbered,
+    case,
+    earlier.was_run,
+    false,
+    reason,
+    standing is :unsettled,
+    judge,
+  )
 
   numbered.forbids_alike(earlier.values, case)
   numbered.completes_alike(earlier.values, case)
 }
 
-proof fn verdicts_carry_over(
+proof fn standings_carry_over(
   kind: Kind,
   basis: Basis,
   numbered: Numbered,
   earlier: Map<Text, Earlier>,
-  verdicts: [Verdict],
+  standings: [Standing],
   reasons: Map<Text, Reason>,
   unsettled: Set<Text>,
   judge: Search,
 ) {
-  require are_reasons(earlier, verdicts, reasons), are_unsettled(earlier, verdicts, unsettled)
+  require are_reasons(earlier, standings, reasons), are_unsettled(earlier, standings, unsettled)
   require are_renumbered(kind, basis, numbered, earlier), are_dropped(kind, basis, earlier, reasons)
   require every at, entry in earlier.entry_list() {
-    is_judged_fairly(
+    is_right_standing(
       numbered.model,
       entry.value,
-      verdicts[at],
+      standings[at],
       judge,
       numbered.definition.search_budget,
     )
   }
 
   claim every case_id, candidate in basis.candidates {
-    is_fair(
+    stays_or_leaves_rightly(
       numbered,
       basis.labels_of(candidate),
       candidate.was_run,
@@ -128,11 +136,11 @@ proof fn verdicts_carry_over(
     )
   } by {
     if earlier.entry_list().find_where(entry => entry.key == case_id) is some(at) {
-      verdict_carries_over(
+      standing_carries_over(
         numbered,
         basis.labels_of(candidate),
         earlier.entry_list()[at].value,
-        verdicts[at],
+        standings[at],
         reasons.get(case_id),
         judge,
       )
@@ -195,17 +203,17 @@ proof fn kept_pair_carries_over(
   basis: Basis,
   numbered: Numbered,
   earlier: Map<Text, Earlier>,
-  verdicts: [Verdict],
+  standings: [Standing],
   reasons: Map<Text, Reason>,
   unsettled: Set<Text>,
   entry: Entry,
 ) {
-  require are_reasons(earlier, verdicts, reasons), are_unsettled(earlier, verdicts, unsettled)
+  require are_reasons(earlier, standings, reasons), are_unsettled(earlier, standings, unsettled)
   require are_renumbered(kind, basis, numbered, earlier), are_dropped(kind, basis, earlier, reasons)
   require numbered.model.is_pair(entry.first, entry.second)
   claim keeps_pair(basis, reasons, unsettled, pair_of(numbered.definition, entry))
     == any at, kept in earlier.entry_list() {
-      verdicts[at] is :valid
+      standings[at] is :valid
         and kept.value.values.has(entry.first)
         and kept.value.values.has(entry.second)
     }

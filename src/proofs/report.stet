@@ -76,7 +76,8 @@ proof fn row_is_right(
   require are_all_found(state, key, numbered.definition, neighbors)
   require follows_from(numbered, failed, index, neighbors, row)
   require state.labels_of(key).has((row.parameter, row.value))
-  claim is_right(state, key, numbered.definition, index, row) and is_fair_test(state, key, row)
+  claim is_right(state, key, numbered.definition, index, row)
+    and has_no_second_difference(state, key, row)
 
   numbered.tied_alike(failed, state.labels_of(key), index)
 }

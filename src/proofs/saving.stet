@@ -1,7 +1,7 @@
 // The proof that saving a proposal leaves a suite as revision_rules.stet says.
 part of saving
 
-// No result has arrived that would alter a verdict.
+// No result has arrived that would keep a case from leaving.
 spec fn has_same_results(proposal: Proposal, state: State, suite_id: Text) -> Bool {
   every case_id, candidate in proposal.basis.candidates {
     candidate.was_run
@@ -15,14 +15,16 @@ spec fn is_left(before: State, after: State, key: CaseKey) -> Bool {
     and after.retired.row(key) == before.retired.row(key)
 }
 
+// A candidate is in the table, unless it has a reason to leave. If it was in it, that reason is
+// saved.
 spec fn is_moved(
   before: State,
   after: State,
   key: CaseKey,
-  verdict: Reason?,
+  reason_to_leave: Reason?,
   revision: Int,
 ) -> Bool {
-  reason = verdict else return after.current.row(key) is not none
+  reason = reason_to_leave else return after.current.row(key) is not none
   after.current.row(key) is none
     and (before.current.row(key) is none
       or (after.retired.row(key) is some(retirement)
