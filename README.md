@@ -184,13 +184,18 @@ size, names of 200 bytes, and 2 MB of JSON. A table may have 10,000 cases, which
 seconds to build. An edit reads every case that was ever run, including retired ones, and gets 500 if
 they're too many for a request's memory. With 100 parameters, over 125,000 fit if the retired ones left
 as `value_removed`, but only about 57,000 if they left as `forbidden`. Revisions have no limit of their
-own, though the server keeps each one's definition in memory, like all of its data. There are three more
-limits:
+own, though the server keeps each one's definition in memory, like all of its data. There are more limits:
 - Removing a parameter can get 422 `too_many_cases`, even if the new definition needs only a few,
   because the run cases that are valid again all come back.
 - A definition that only just fits in 10,000 cases can get 422 too, as three parameters of 100 values
   each do.
 - One value that's very hard to rule out can use up a revision's work, and leave easy pairs undecided.
+- Undoing an edit doesn't shorten the table, since valid cases stay. Add a parameter of 100 values to a
+  suite of four cases and take it out again, and the table keeps 200 cases that nobody has run.
+- Many small edits leave a longer table than a new suite would have. Six parameters that grow from 2
+  values to 10, one value at a time, end with 310 cases, where a new suite has 122.
+- A steady run of results can keep an edit of a large suite at 409 `try_again`. With 20 parameters of 30
+  values, four first results a second were enough to stop a lead from adding a parameter.
 
 ## What's proved
 
