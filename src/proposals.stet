@@ -337,7 +337,6 @@ fn with_unfit(
 
   var reasons = dropped
   for index, case_id in earlier.keys() {
-    invariant every id: Text { earlier.has(id) or reasons.get(id) == (old dropped).get(id) }
     invariant index <= standings.size and every at, entry in earlier.entry_list() {
       if at < index {
         is_same_reason(standings[at], reasons.get(entry.key))
