@@ -25,13 +25,12 @@ pub data Revised is Json {
 }
 
 fn reply(
-  state: State,
-  suite_id: Str,
+  take suite: Summary,
   changes: Changes,
   take only_in_failures: PairPage,
   take narrowing: Report?,
 ) -> Revised {
-  Revised { suite: Flat(summary(state, suite_id)), changes, only_in_failures, narrowing }
+  Revised { suite: Flat(suite), changes, only_in_failures, narrowing }
 }
 
 // What planning came to. Each of these goes through a write, since that's where a request that
@@ -48,10 +47,9 @@ pub fn Planned.from_proposal(state: State, suite_id: Str, take proposal: Proposa
 }
 
 pub fn Planned.no_change(state: State, suite_id: Str, take narrowing: Report? = none) -> Planned {
-  changes = Changes { kept: state.current.count_under(suite_id) }
-  :unchanged(
-    reply(state, suite_id, changes, saved_only_in_failures(state, suite_id, first_page), narrowing)
-  )
+  suite = summary(state, suite_id)
+  changes = Changes { kept: suite.cases }
+  :unchanged(reply(suite, changes, saved_only_in_failures(state, suite_id, first_page), narrowing))
 }
 
 pub fn Planned.save_and_reply(self, lead: Lead, request: Request, suite_id: Str) -> Response {
@@ -61,7 +59,7 @@ pub fn Planned.save_and_reply(self, lead: Lead, request: Request, suite_id: Str)
     :proposed(proposal, only_in_failures) => {
       changes = save(proposal, edit state, edit tx, suite_id)
       narrowing = narrowing_after(state, suite_id, proposal.kind)
-      http.json_of(200, reply(state, suite_id, changes, only_in_failures, narrowing))
+      http.json_of(200, reply(summary(state, suite_id), changes, only_in_failures, narrowing))
     }
   })
 }
